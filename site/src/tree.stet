@@ -1,0 +1,71 @@
+// The channels that one strike has burned, and the charge that has passed through each of them.
+// Other modules can only change a Tree through `add`, so its rules hold whatever they do.
+
+// A channel is one cell long. Its charge flows on into `parent`, which is the number of an earlier
+// channel, or else straight into the ground. `pickup` is the charge that it took from the slab
+// itself, and `through` is all that has passed through it.
+pub data Channel { cell: Size, parent: Size?, pickup: Size, through: Size }
+
+// The charge that flows into a channel from its twigs, or into the ground if `parent` is none.
+spec fn inflow(channels: [Channel], parent: Size?) -> Int {
+  channels.sum(twig => if twig.parent == parent { twig.through } else { 0 })
+}
+
+pub type Tree { pub readonly channels: List<Channel> = [], pub readonly drained: Size = 0 }
+  // There are no loops, so every channel leads to the ground.
+  claim every id, channel in @channels {
+    if channel.parent is some(parent) { parent < id }
+  }
+  // The total through any branch is its own pickup plus that of its twigs.
+  claim every id, channel in @channels { channel.through == channel.pickup + inflow(@channels, id) }
+  // What has drained is what reached the ground, and is also all that was picked up.
+  claim @drained == inflow(@channels, none)
+  claim @drained == @channels.sum(channel => channel.pickup)
+
+pub fn Tree.new() -> Tree {
+  claim result.channels.is_empty() and result.drained == 0
+
+  Tree {}
+}
+
+// Whether every channel of `before` is still in `after`, where it was, and no thinner.
+pub spec fn has_grown_from(after: [Channel], before: [Channel]) -> Bool {
+  after.size >= before.size and every id, was in before {
+    now = after[id]
+    now.cell == was.cell
+      and now.parent == was.parent
+      and now.pickup == was.pickup
+      and now.through >= was.through
+  }
+}
+
+// Adds a channel, and sends the charge that it picked up all the way down to the ground.
+pub fn Tree.add(edit self, cell: Size, parent: Size?, pickup: Size) {
+  require parent is none or (parent else 0) < @channels.size
+  claim @channels.size == old @channels.size + 1
+  claim @channels.last() == some(Channel { cell, parent, pickup, through: pickup })
+  claim @drained == old @drained + pickup
+  claim has_grown_from(@channels, old @channels)
+
+  @channels.push(Channel { cell, parent, pickup, through: pickup })
+  var next = parent
+  while next is some(id) {
+    // Only the next channel down has yet to count the new charge.
+    invariant if next is some(waiting) { waiting < @channels.size - 1 }
+    invariant @channels.size == old @channels.size + 1 and @drained == old @drained
+    invariant @channels.last() == some(Channel { cell, parent, pickup, through: pickup })
+    invariant has_grown_from(@channels, old @channels)
+    invariant every k, channel in @channels {
+      channel.through + (if next == some(k) { pickup } else { 0 })
+        == channel.pickup + inflow(@channels, k)
+    }
+
+    invariant @drained + (if next is none { pickup } else { 0 }) == inflow(@channels, none)
+    invariant @drained + pickup == @channels.sum(channel => channel.pickup)
+
+    @channels[id].through += pickup
+    next = @channels[id].parent
+  }
+
+  @drained += pickup
+}
