@@ -16,7 +16,7 @@ pub table Step | across: Int | down: Int {
   north_east   | 1           | -1
 }
 
-pub fn Step.is_diagonal(self) -> Bool { self.across != 0 and self.down != 0 }
+pub fn Step.is_diagonal(self) -> Bool { @across != 0 and @down != 0 }
 
 pub fn Grid.size(self) -> Size { @columns * @rows }
 

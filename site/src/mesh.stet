@@ -33,7 +33,8 @@ pub fn Mesh.relax(edit self) {
     for row in 0..@rows {
       start = @index(0, row)
       for i in start + (row + color) % 2..start + @columns by 2 {
-        around = @potential[i - 1] + @potential[i + 1] + @potential[i - stride] + @potential[i + stride]
+        around =
+          @potential[i - 1] + @potential[i + 1] + @potential[i - stride] + @potential[i + stride]
         @potential[i] = (@source[i] + around) / (4.0 + @leak[i])
       }
     }

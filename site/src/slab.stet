@@ -1,0 +1,188 @@
+// The slab's charge, its toughness and its trees, all in whole numbers. Other modules can only
+// change a Slab through these methods, so its rules hold however they paint it or strike it.
+import ./field { Field }
+import ./grid { Grid, Step }
+import ./tree { Tree, has_grown_from }
+
+pub const most_charge = 255
+pub const most_toughness = 255
+pub const clear_strength = 150
+
+// `live` is the tree of the strike that's under way, which conducts, and `is_live` marks its cells.
+// `scars` are the trees of earlier strikes. They've cooled, and no longer conduct.
+pub type Slab {
+  pub readonly grid: Grid,
+  pub readonly charge: List<u8>,
+  pub readonly toughness: List<u8>,
+  pub readonly is_live: List<Bool>,
+  pub readonly live: Tree = Tree(),
+  pub readonly scars: List<Tree> = [],
+  pub readonly painted: Size = 0,
+}
+  claim @charge.size == @grid.size()
+    and @toughness.size == @grid.size()
+    and @is_live.size == @grid.size()
+  // Charge left in the slab plus charge drained always equals charge painted.
+  claim total_of(@charge) + @live.drained + @scars.sum(scar => scar.drained) == @painted
+  // A strike never burns a cell twice, and never jumps a gap.
+  claim every channel in @live.channels { channel.cell < @grid.size() and @is_live[channel.cell] }
+  claim every later, channel in @live.channels {
+    every earlier in 0..later { @live.channels[earlier].cell != channel.cell }
+  }
+  claim every channel in @live.channels {
+    if channel.parent is some(parent) {
+      @grid.are_touching(channel.cell, @live.channels[parent].cell)
+    }
+  }
+
+spec fn total_of(charge: [u8]) -> Int { charge.sum(amount => Int(amount)) }
+
+pub fn Slab.new(grid: Grid) -> Slab {
+  claim result.painted == 0 and result.live.channels.is_empty() and result.scars.is_empty()
+
+  zeros = List.filled(grid.size(), u8(0))
+  Slab { grid, charge: zeros, toughness: zeros, is_live: List.filled(grid.size(), false) }
+}
+
+// The three figures that the exhibit shows.
+pub data Ledger { painted: Int = 0, left: Int = 0, drained: Int = 0 }
+
+pub fn Slab.ledger(self) -> Ledger {
+  claim result.left + result.drained == result.painted
+  claim result.painted == @painted and result.left == total_of(@charge)
+
+  Ledger {
+    painted: @painted,
+    left: @charge.sum(amount => Int(amount)),
+    drained: @live.drained + @scars.sum(scar => scar.drained),
+  }
+}
+
+// The greatest field that a cell can stand.
+pub fn Slab.strength(self, cell: Size) -> Int {
+  require cell < @grid.size()
+  claim result >= clear_strength
+  claim (result == clear_strength) == (@toughness[cell] == 0)
+
+  clear_strength + Int(@toughness[cell]) * @toughness[cell]
+}
+
+// ## Painting
+
+// A cell can only hold so much, and what doesn't fit isn't counted as painted.
+pub fn Slab.add_charge(edit self, cell: Size, amount: u8) {
+  require cell < @grid.size()
+  spec added = min(Int(amount), most_charge - old @charge[cell])
+  claim @charge[cell] == old @charge[cell] + added and @painted == old @painted + added
+  claim identical(self, Slab { ..old self, charge: @charge, painted: @painted })
+
+  fitting = min(amount, most_charge - @charge[cell])
+  @charge[cell] += fitting
+  @painted += fitting
+}
+
+pub fn Slab.toughen(edit self, cell: Size, amount: u8) {
+  require cell < @grid.size()
+  claim @toughness[cell] == min(Int(old @toughness[cell]) + amount, most_toughness)
+  claim identical(self, Slab { ..old self, toughness: @toughness })
+
+  @toughness[cell] += min(amount, most_toughness - @toughness[cell])
+}
+
+// ## Striking
+
+// Drives a grounded nail into a cell, unless the live tree is there already.
+pub fn Slab.ground(edit self, cell: Size) -> Bool {
+  require cell < @grid.size()
+  claim result == not old @is_live[cell]
+  claim if result { has_burned(self, old self, cell, none) } else { identical(self, old self) }
+
+  if @is_live[cell] { return false }
+  @burn(cell, none)
+  true
+}
+
+// Extends a live channel by one step, but only where the field exceeds the material's strength.
+pub fn Slab.extend(edit self, id: Size, step: Step, field: Field) -> Bool {
+  require id < @live.channels.size
+  spec from = old @live.channels[id].cell
+  spec to = (old @grid).neighbor(from, step)
+  claim result
+    == (to is some(cell)
+      and not (old @is_live)[cell]
+      and field.along(from, step) > F64((old self).strength(cell)))
+  claim if result { to is some(cell) and has_burned(self, old self, cell, id) }
+  claim if not result { identical(self, old self) }
+
+  start = @live.channels[id].cell
+  end = @grid.neighbor(start, step) else return false
+  if @is_live[end] or not (field.along(start, step) > F64(@strength(end))) { return false }
+  @burn(end, id)
+  true
+}
+
+// Whether the only change is one new channel, which has taken all the charge that it touches.
+spec fn has_burned(after: Slab, before: Slab, cell: Size, parent: Size?) -> Bool {
+  after.live.channels.size == before.live.channels.size + 1
+    and after.live.channels.last() is some(added)
+    and added.cell == cell
+    and added.parent == parent
+    and added.pickup == total_of(before.charge) - total_of(after.charge)
+    and has_grown_from(after.live.channels, before.live.channels)
+    and is_emptied_around(after.charge, before.charge, before.grid, cell)
+    and identical(after, Slab {
+      ..before,
+      charge: after.charge,
+      live: after.live,
+      is_live: after.is_live,
+    })
+}
+
+spec fn is_emptied_around(after: [u8], before: [u8], grid: Grid, center: Size) -> Bool {
+  after.size == before.size and every cell, amount in before {
+    after[cell] == (if grid.are_touching(cell, center) { 0 } else { amount })
+  }
+}
+
+fn Slab.burn(edit self, cell: Size, parent: Size?) {
+  proved require cell < @grid.size() and not @is_live[cell]
+  proved require if parent is some(id) {
+    id < @live.channels.size and @grid.are_touching(cell, @live.channels[id].cell)
+  }
+
+  claim has_burned(self, old self, cell, parent)
+
+  pickup = take_charge_around(edit @charge, @grid, cell)
+  @live.add(cell, parent, pickup)
+  @is_live[cell] = true
+}
+
+fn take_charge_around(edit charge: [u8], grid: Grid, center: Size) -> Size {
+  require charge.size == grid.size(), center < grid.size()
+  claim is_emptied_around(charge, old charge, grid, center)
+  claim result == total_of(old charge) - total_of(charge)
+
+  var taken: Size = replace(edit charge[center], 0)
+  for done, step in Step.all {
+    invariant taken == total_of(old charge) - total_of(charge)
+    invariant every cell, amount in old charge {
+      is_taken =
+        cell == center or Step.all[..done].any(way => grid.neighbor(center, way) == some(cell))
+      charge[cell] == (if is_taken { 0 } else { amount })
+    }
+
+    if grid.neighbor(center, step) is some(cell) { taken += replace(edit charge[cell], 0) }
+  }
+
+  taken
+}
+
+// Ends the strike. Its tree stays for good, and the charge that it missed stays where it is.
+pub fn Slab.cool(edit self) {
+  claim @scars == old @scars + [old @live] and @live.channels.is_empty()
+  claim every is_live in @is_live { not is_live }
+  claim identical(self, Slab { ..old self, scars: @scars, live: @live, is_live: @is_live })
+
+  @scars.push(replace(edit @live, Tree()))
+  @is_live.fill(false)
+}

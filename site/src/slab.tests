@@ -1,0 +1,56 @@
+const small = Grid { columns: 6, rows: 5 }
+
+fn evenly_charged(amount: u8) -> Slab {
+  var slab = Slab(small)
+  for cell in 0..small.size() { slab.add_charge(cell, amount) }
+  slab
+}
+
+fn field_of(slab: Slab) -> Field {
+  var field = Field(slab.grid)
+  field.solve(slab.charge, slab.is_live, 40)
+  field
+}
+
+test "charge that doesn't fit in a cell isn't counted as painted" {
+  var slab = Slab(small)
+  slab.add_charge(3, 200)
+  slab.add_charge(3, 200)
+  expect slab.ledger() == Ledger { painted: 255, left: 255, drained: 0 }
+}
+
+test "a nail takes the charge that it touches, and none from across the slab" {
+  var slab = evenly_charged(10)
+  expect slab.ground(12)
+  expect not slab.ground(12)
+  expect slab.ledger() == Ledger { painted: 300, left: 240, drained: 60 }
+  expect slab.charge[11] == 10 and slab.charge[17] == 10
+}
+
+test "a channel extends into clear material, but not into tough material or out of the slab" {
+  var slab = evenly_charged(100)
+  slab.toughen(7, 255)
+  expect slab.ground(12)
+  field = field_of(slab)
+  expect not slab.extend(0, :north_east, field)
+  expect not slab.extend(0, :west, field)
+  expect slab.extend(0, :east, field)
+  expect not slab.extend(0, :east, field)
+  expect slab.live.channels.map(channel => (channel.cell, channel.through))
+    == [(12, 900), (13, 300)]
+}
+
+test "a little charge isn't enough to extend a channel" {
+  var slab = evenly_charged(1)
+  expect slab.ground(12)
+  expect not slab.extend(0, each(Step.all), field_of(slab))
+}
+
+test "a later strike in the same place finds the charge gone" {
+  var slab = evenly_charged(10)
+  expect slab.ground(14)
+  slab.cool()
+  expect slab.ground(15)
+  slab.cool()
+  expect slab.scars.map(scar => scar.drained) == [90, 30]
+}
