@@ -14,12 +14,13 @@ const diagonal = 2.0.sqrt()
 const mesh_count = 7
 
 // The first mesh has the slab's own cells, and each of the rest is half as fine as the one before.
-pub type Field { grid: Grid, meshes: List<Mesh> }
+// `previous` is the first mesh's potential from before the latest cycle.
+pub type Field { grid: Grid, meshes: List<Mesh>, previous: List<F64> }
 
 pub fn Field.new(grid: Grid) -> Field {
   var meshes: List<Mesh> = [Mesh(grid.columns, grid.rows)]
   for k in 1..mesh_count { meshes.push(meshes[k - 1].halved()) }
-  Field { grid, meshes }
+  Field { grid, previous: meshes[0].potential, meshes }
 }
 
 pub fn Field.potential_at(self, column: Int, row: Int) -> F64 {
@@ -30,15 +31,25 @@ pub fn Field.potential_at(self, column: Int, row: Int) -> F64 {
 // divided by the distance.
 pub fn Field.along(self, cell: Size, step: Step) -> F64 {
   (column, row) = (@grid.column_of(cell), @grid.row_of(cell))
-  rise = @potential_at(column + step.across, row + step.down) - @potential_at(column, row)
+  rise = @expected_at(column + step.across, row + step.down) - @potential_at(column, row)
   if step.is_diagonal() { rise / diagonal } else { rise }
+}
+
+// The solver lags behind a growing tree. Where the potential is still falling, it has about twice
+// its latest drop to go, and a channel mustn't break through on what isn't really there.
+fn Field.expected_at(self, column: Int, row: Int) -> F64 {
+  i = @meshes[0].index(column, row)
+  potential = @meshes[0].potential[i]
+  potential - 2.0 * max(@previous[i] - potential, 0.0)
 }
 
 // Solves by multigrid, starting from the last answer. Each cycle removes about a third of the
 // error, so a few are enough to follow a growing tree.
 pub fn Field.solve(edit self, charge: [u8], is_grounded: [Bool], cycles: Size) {
   @pose(charge, is_grounded)
-  for _ in 0..cycles { @run_cycle() }
+  for _ in 1..cycles { @run_cycle() }
+  for i, potential in @meshes[0].potential { @previous[i] = potential }
+  @run_cycle()
 }
 
 fn Field.pose(edit self, charge: [u8], is_grounded: [Bool]) {

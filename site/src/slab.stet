@@ -6,7 +6,7 @@ import ./tree { Tree, has_grown_from }
 
 pub const most_charge = 255
 pub const most_toughness = 255
-pub const clear_strength = 150
+pub const clear_strength = 120
 
 // `live` is the tree of the strike that's under way, which conducts, and `is_live` marks its cells.
 // `scars` are the trees of earlier strikes. They've cooled, and no longer conduct.

@@ -1,0 +1,109 @@
+// How a discharge grows. Each round solves the field and then extends channels at random, most
+// often where the field is strongest. A branch that gets ahead drains the field around it, and so
+// starves those behind.
+import random
+import vectors { Vec2, vec2 }
+import ./field { Field }
+import ./grid { Grid, Step }
+import ./slab { Slab }
+
+// The higher this is, the more the strongest tips win, and the barer the tree.
+const greed = 1.25
+
+// A crack prefers to run straight on, which makes its twigs lean outward like a fern's. It keeps
+// `inertia` of its heading at each step.
+const straightness = 2.4
+const inertia = 0.85
+
+// The chance that the most eager channel extends in a round.
+const pace = 0.7
+
+// Two cycles leave the field a little too strong here and there. So a channel waits until it beats
+// the material by more than that error.
+const cycles_per_round = 2
+const headroom = 1.2
+
+// A new nail changes the whole field, so nothing grows until the solver has had this long.
+const settling_rounds = 15
+
+// `headings` has one entry for each of the slab's live channels.
+pub type Strike {
+  pub readonly field: Field,
+  headings: List<Vec2<F64>> = [],
+  rounds_to_settle: Size = 0,
+  rng: random.Rng,
+}
+
+// A step that a channel could take, and how eager it is to take one.
+data Sprout { id: Size, step: Step, urge: F64 }
+
+pub fn Strike.new(grid: Grid, seed: Int) -> Strike {
+  Strike { field: Field(grid), rng: random.new(seed) }
+}
+
+// Starts a strike at a cell, or gives the one that's under way another root.
+pub fn Strike.ground(edit self, edit slab: Slab, cell: Size) {
+  if not slab.ground(cell) { return }
+  @headings.push(inward(slab.grid, cell))
+  @rounds_to_settle = settling_rounds
+}
+
+// A nail in an edge splits the slab straight inward, and one in the face favors no direction.
+fn inward(grid: Grid, cell: Size) -> Vec2<F64> {
+  var sum = Vec2<F64>.zero()
+  for step in Step.all {
+    if grid.neighbor(cell, step) is none { sum -= direction(step) }
+  }
+
+  sum.normalize_or_zero()
+}
+
+fn direction(step: Step) -> Vec2<F64> {
+  vec2(F64(step.across), F64(step.down)) * (if step.is_diagonal() { 0.5.sqrt() } else { 1.0 })
+}
+
+// Plays one round. When the field is too weak everywhere, the strike is over and its tree cools.
+pub fn Strike.advance(edit self, edit slab: Slab) {
+  @field.solve(slab.charge, slab.is_live, cycles_per_round)
+  if @rounds_to_settle > 0 {
+    @rounds_to_settle -= 1
+  } else if not slab.live.channels.is_empty() and not @grow(edit slab) {
+    slab.cool()
+    @headings.clear()
+  }
+}
+
+// Returns false if no channel can extend.
+fn Strike.grow(edit self, edit slab: Slab) -> Bool {
+  var sprouts = List<Sprout>()
+  for id in 0..slab.live.channels.size {
+    if @sprout_of(slab, id) is some(sprout) { sprouts.push(sprout) }
+  }
+
+  strongest = sprouts.max_by(sprout => sprout.urge) else return false
+  for sprout in sprouts {
+    is_chosen = @rng.chance(pace * sprout.urge / strongest.urge)
+    if is_chosen and slab.extend(sprout.id, sprout.step, @field) {
+      @headings.push(@headings[sprout.id] * inertia + direction(sprout.step) * (1.0 - inertia))
+    }
+  }
+
+  true
+}
+
+// Picks one of the steps that are open to a channel, each in proportion to its urge.
+fn Strike.sprout_of(edit self, slab: Slab, id: Size) -> Sprout? {
+  start = slab.live.channels[id].cell
+  var total = 0.0, chosen = Step.east
+  for step in Step.all {
+    end = slab.grid.neighbor(start, step) else continue
+    stress = @field.along(start, step) / F64(slab.strength(end))
+    if stress <= headroom or slab.is_live[end] { continue }
+
+    urge = stress.pow(greed) * (straightness * direction(step).dot(@headings[id])).exp()
+    total += urge
+    if @rng.chance(urge / total) { chosen = step }
+  }
+
+  if total > 0.0 { Sprout { id, step: chosen, urge: total } } else { none }
+}

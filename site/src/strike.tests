@@ -1,0 +1,98 @@
+import ./slab { Slab }
+
+const test_grid = Grid { columns: 72, rows: 48 }
+const bottom_middle = 47 * 72 + 36
+
+fn charged_where(is_charged: fn(Int, Int) -> Bool, amount: u8 = 150) -> Slab {
+  var slab = Slab(test_grid)
+  for cell in 0..test_grid.size() {
+    if is_charged(test_grid.column_of(cell), test_grid.row_of(cell)) {
+      slab.add_charge(cell, amount)
+    }
+  }
+
+  slab
+}
+
+fn discharge(edit slab: Slab, nails: [Size], seed: Int = 1) {
+  var strike = Strike(slab.grid, seed)
+  for nail in nails { strike.ground(edit slab, nail) }
+  while not slab.live.channels.is_empty() { strike.advance(edit slab) }
+}
+
+fn step_between(from: Size, to: Size) -> Step {
+  Step.all.first_where(step => test_grid.neighbor(from, step) == some(to)) else panic("no gaps")
+}
+
+test "a strike crosses clear material to reach the charge, drains most of it, and ends" {
+  var slab = charged_where((_, row) => row < 24)
+  discharge(edit slab, [bottom_middle], seed: each(0..3))
+  ledger = slab.ledger()
+  expect ledger.painted == 72 * 24 * 150
+  expect ledger.painted * 3 / 4 < ledger.drained < ledger.painted
+  expect slab.scars.size == 1 and slab.scars[0].channels[0].through == ledger.drained
+}
+
+test "a tap on an empty slab leaves only the nail's mark" {
+  var slab = Slab(test_grid)
+  discharge(edit slab, [bottom_middle])
+  expect slab.scars.map(scar => scar.channels.size) == [1]
+}
+
+test "a tough wall keeps a strike from the charge behind it, and a later strike finds that" {
+  var slab = charged_where((column, _) => column < 32 or column >= 40)
+  for cell in 0..test_grid.size() {
+    if 33 <= test_grid.column_of(cell) < 39 { slab.toughen(cell, 255) }
+  }
+
+  half = 32 * 48 * 150
+  discharge(edit slab, [24 * 72])
+  expect slab.scars[0].channels.all(channel => test_grid.column_of(channel.cell) < 33)
+  expect half * 3 / 4 < slab.scars[0].drained <= half
+
+  discharge(edit slab, [24 * 72 + 71])
+  expect slab.scars[1].channels.all(channel => test_grid.column_of(channel.cell) >= 39)
+  expect half * 3 / 4 < slab.scars[1].drained <= half
+}
+
+test "two nails at once share the charge between them" {
+  var slab = charged_where((_, _) => true)
+  discharge(edit slab, [24 * 72, 24 * 72 + 71])
+  roots = slab.scars[0].channels.filter(channel => channel.parent is none)
+  expect roots.size == 2 and roots.all(root => root.through > slab.painted / 5)
+}
+
+test "the leaders reach the far side long before the gaps behind them fill in" {
+  var slab = charged_where((_, _) => true), strike = Strike(test_grid, each(0..3))
+  strike.ground(edit slab, bottom_middle)
+  while slab.live.channels.all(channel => test_grid.row_of(channel.cell) > 11) {
+    strike.advance(edit slab)
+  }
+
+  leaders = slab.live.channels.size
+  while not slab.live.channels.is_empty() { strike.advance(edit slab) }
+  expect leaders * 3 < slab.scars[0].channels.size
+}
+
+// The slab's proof is about the field that it's given. This checks each new channel against a field
+// that has been solved to the end.
+test "no channel extends unless the fully solved field exceeds the strength there" {
+  set_time_limit(120s)
+  var slab = charged_where((column, row) => row < 36 or column > 50, amount: each(30, 255))
+  for cell in 20 * 72..24 * 72 { slab.toughen(cell, u8(test_grid.column_of(cell))) }
+  var strike = Strike(test_grid, 5), solved = Field(test_grid)
+  strike.ground(edit slab, bottom_middle)
+  while not slab.live.channels.is_empty() {
+    solved.solve(slab.charge, slab.is_live, 25)
+    known = slab.live.channels.size
+    strike.advance(edit slab)
+    for id in known..slab.live.channels.size {
+      channel = slab.live.channels[id]
+      start = slab.live.channels[channel.parent else panic("only the nail has no parent")].cell
+      pull = solved.along(start, step_between(start, channel.cell))
+      expect pull > F64(slab.strength(channel.cell))
+    }
+  }
+
+  expect slab.scars[0].channels.size > 300
+}
