@@ -1,0 +1,36 @@
+// Where the slab is in the picture. Places are measured in cells from its top left corner.
+import shading { Camera2d, Vec2, vec2 }
+import ./grid { Grid }
+
+// The solver has to cover every cell in each frame, so a small screen gets a coarser slab.
+const most_cells = 92_000.0
+const least_pixels_per_cell = 2.4
+
+// The room that's left around the slab, as a share of its shorter side.
+const margin: F32 = 0.1
+
+// A slab of about the same shape as a canvas of this size, in CSS pixels.
+pub fn grid_for(width: F64, height: F64) -> Grid {
+  cells = (0.75 * width * height / least_pixels_per_cell.powi(2)).clamp(6000.0, most_cells)
+  aspect = (width / max(height, 1.0)).clamp(0.6, 1.8)
+  Grid {
+    columns: (cells * aspect).sqrt().to_int_clamped(1, 1024),
+    rows: (cells / aspect).sqrt().to_int_clamped(1, 1024),
+  }
+}
+
+pub fn size_of(grid: Grid) -> Vec2 { vec2(F32(grid.columns), F32(grid.rows)) }
+
+pub fn shorter_side(grid: Grid) -> F32 { F32(min(grid.columns, grid.rows)) }
+
+pub fn center_of(grid: Grid, cell: Size) -> Vec2 {
+  vec2(F32(grid.column_of(cell)) + 0.5, F32(grid.row_of(cell)) + 0.5)
+}
+
+// A camera that shows the whole slab in the middle of a picture. `aspect` is the picture's width
+// over its height.
+pub fn camera_for(grid: Grid, aspect: F32) -> Camera2d {
+  needed = size_of(grid) + vec2(2, 2) * (margin * shorter_side(grid))
+  size = vec2(aspect, 1) * max(needed.y, needed.x / aspect)
+  Camera2d { top_left: (size_of(grid) - size) / 2, size }
+}

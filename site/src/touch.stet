@@ -1,0 +1,38 @@
+// A finger or a button that's down. It paints once it has moved or lingered, and if it's lifted
+// before that, it was a tap.
+import shading { Vec2 }
+import ./brush { Brush }
+import ./slab { Slab }
+
+// A tap may wander by this many cells, and last for this many steps.
+const tap_wobble: F32 = 3.5
+const tap_steps = 24
+
+const steps_between_pours = 4
+
+pub type Touch {
+  pub readonly brush: Brush,
+  pub readonly at: Vec2,
+  pub readonly is_painting: Bool = false,
+  last_dab: Vec2,
+  steps_at_rest: Int = 0,
+}
+
+pub fn Touch.new(brush: Brush, at: Vec2) -> Touch { Touch { brush, at, last_dab: at } }
+
+pub fn Touch.move_to(edit self, edit slab: Slab, at: Vec2) {
+  @at = at
+  if not @is_painting and (at - @last_dab).length() <= tap_wobble { return }
+  @is_painting = true
+  dab = @brush.drag(edit slab, @last_dab, at)
+  if dab != @last_dab { (@last_dab, @steps_at_rest) = (dab, 0) }
+}
+
+// A brush that's held still keeps pouring.
+pub fn Touch.step(edit self, edit slab: Slab) {
+  @steps_at_rest += 1
+  if @steps_at_rest > tap_steps and @steps_at_rest % steps_between_pours == 0 {
+    @is_painting = true
+    @brush.dab(edit slab, @at)
+  }
+}
