@@ -11,7 +11,7 @@ view Page() {
       on.pointerdown={send(:press(event.id, spot_of(event)))}
       on.pointermove={send(:drag(event.id, spot_of(event)))}
       on.pointerup={send(:release(event.id))}
-      on.pointercancel={send(:release(event.id))}
+      on.pointercancel={send(:cancel(event.id))}
     ></canvas>
     if exhibit.gpu_state == :missing { <p>"This page needs WebGPU."</p> }
   </main>

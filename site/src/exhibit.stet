@@ -14,6 +14,7 @@ pub type Input =
   | press(pointer: Int, spot: Vec2)
   | drag(pointer: Int, spot: Vec2)
   | release(pointer: Int)
+  | cancel(pointer: Int)
 
 // Each GPU that the browser gives the page has a new number.
 pub type GpuState = awaited | missing | ready(Int)
@@ -46,7 +47,8 @@ task find_gpu {
 
 pub fn run(canvas: HTMLCanvasElement) {
   await until @gpu_state is :ready(_)
-  var world = World(layout.grid_for(F64(canvas.client_width), F64(canvas.client_height)))
+  grid = layout.grid_for(F64(canvas.client_width), F64(canvas.client_height))
+  var world = World(grid, Random.below(1_000_000))
   loop {
     await until @gpu_state is :ready(_)
     await play(edit world, canvas)
@@ -83,5 +85,6 @@ fn apply(edit world: World, input: Input, canvas: HTMLCanvasElement) {
     :press(pointer, spot) => world.press(pointer, camera.top_left + spot * camera.size, brush)
     :drag(pointer, spot) => world.drag(pointer, camera.top_left + spot * camera.size)
     :release(pointer) => world.release(pointer)
+    :cancel(pointer) => world.cancel(pointer)
   }
 }

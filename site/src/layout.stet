@@ -6,8 +6,10 @@ import ./grid { Grid }
 const most_cells = 92_000.0
 const least_pixels_per_cell = 2.4
 
-// The room that's left around the slab, as a share of its shorter side.
+// The room that's left around the slab, and the band inside it that counts as its edge. Both are
+// shares of its shorter side.
 const margin: F32 = 0.1
+const edge_band: F32 = 0.04
 
 // A slab of about the same shape as a canvas of this size, in CSS pixels.
 pub fn grid_for(width: F64, height: F64) -> Grid {
@@ -33,4 +35,21 @@ pub fn camera_for(grid: Grid, aspect: F32) -> Camera2d {
   needed = size_of(grid) + vec2(2, 2) * (margin * shorter_side(grid))
   size = vec2(aspect, 1) * max(needed.y, needed.x / aspect)
   Camera2d { top_left: (size_of(grid) - size) / 2, size }
+}
+
+// The cell that a tap grounds. A tap that's outside the slab, or nearly so, means its edge.
+pub fn cell_to_ground(grid: Grid, tap: Vec2) -> Size {
+  snap = (edge_band * shorter_side(grid)).to_int_clamped(0, 1024)
+  (last_column, last_row) = (grid.columns - 1, grid.rows - 1)
+  (column, row) = (tap.x.to_int_clamped(0, last_column), tap.y.to_int_clamped(0, last_row))
+  nearest = min(min(column, last_column - column), min(row, last_row - row))
+  (x, y) = match nearest {
+    _ if nearest > snap => (column, row)
+    _ if nearest == last_row - row => (column, last_row)
+    _ if nearest == row => (column, 0)
+    _ if nearest == column => (0, row)
+    else => (last_column, row)
+  }
+
+  y * grid.columns + x
 }

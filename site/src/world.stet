@@ -1,23 +1,34 @@
-// The exhibit: a slab, and the hands that paint it. It holds nothing on the GPU, so a visitor's
-// work outlives a GPU that's lost.
+// The exhibit: a slab, the hands that paint it, and the strikes that drain it. It holds nothing on
+// the GPU, so a visitor's work outlives a GPU that's lost.
 import shading { Vec2 }
 import ./brush { Brush }
+import ./figure { Figure }
 import ./grid { Grid }
+import ./layout
 import ./slab { Slab }
+import ./strike { Strike }
+import ./tree { Tree }
 import ./touch { Touch }
 
 pub const step_seconds = 1.0 / 60.0
 
+// There's a figure for each of the slab's scars, and then one for its live tree during a strike.
 // `touches` has the pointers that are down, by the browser's numbers for them. `revision` goes up
 // whenever the slab may have changed.
 pub type World {
   pub readonly slab: Slab,
+  pub readonly strike: Strike,
+  pub readonly figures: List<Figure> = [],
   pub readonly touches: Map<Int, Touch> = Map(),
   pub readonly time: F64 = 0.0,
   pub readonly revision: Int = 0,
 }
 
-pub fn World.new(grid: Grid) -> World { World { slab: Slab(grid) } }
+pub fn World.new(grid: Grid, seed: Int) -> World {
+  World { slab: Slab(grid), strike: Strike(grid, seed) }
+}
+
+pub fn World.is_striking(self) -> Bool { not @slab.live.channels.is_empty() }
 
 pub fn World.press(edit self, pointer: Int, at: Vec2, brush: Brush) {
   @touches[pointer] = Touch(brush, at)
@@ -30,10 +41,32 @@ pub fn World.drag(edit self, pointer: Int, at: Vec2) {
   }
 }
 
-pub fn World.release(edit self, pointer: Int) { _ = @touches.swap_remove(pointer) }
+pub fn World.release(edit self, pointer: Int) {
+  touch = @touches.swap_remove(pointer) else return
+  if not touch.is_painting { @tap(touch.at) }
+}
+
+// The browser has taken the pointer away, which isn't a tap.
+pub fn World.cancel(edit self, pointer: Int) { _ = @touches.swap_remove(pointer) }
+
+pub fn World.tap(edit self, at: Vec2) {
+  if not @is_striking() { @figures.push(Figure()) }
+  @strike.ground(edit @slab, layout.cell_to_ground(@slab.grid, at))
+}
 
 pub fn World.step(edit self) {
   @time += step_seconds
+  if @is_striking() or not @touches.is_empty() { @revision += 1 }
   for _, edit touch in @touches { touch.step(edit @slab) }
-  if not @touches.is_empty() { @revision += 1 }
+  if @is_striking() { @strike.advance(edit @slab) }
+  for number, edit figure in @figures {
+    if figure.is_cold() { continue }
+    is_live = number == @slab.scars.size
+    figure.follow(tree_of(@slab, number), @slab.grid, is_live, F32(step_seconds))
+  }
+}
+
+// The tree that a figure shows.
+pub fn tree_of(slab: Slab, figure: Size) -> read Tree {
+  if figure < slab.scars.size { slab.scars[figure] } else { slab.live }
 }

@@ -1,0 +1,84 @@
+// How a tree looks: where its channels run, how thick they are, and how much current is in them.
+// The tree itself only knows cells and charges.
+import shading { Vec2, random, vec2 }
+import ./grid { Grid }
+import ./layout
+import ./tree { Tree }
+
+// A figure has stopped glowing by this long after its strike has ended.
+const afterglow_seconds: F32 = 6
+
+// One channel, from its parent's place to its own. `current` is the charge that has lately passed
+// in each step. `born` is the figure's age when it appeared, and `distance` is how far it is from
+// the nail, along the branches.
+pub data Segment {
+  from: Vec2,
+  to: Vec2,
+  radius: F32 = 0,
+  current: F32 = 0,
+  born: F32,
+  distance: F32,
+}
+
+// What the CPU remembers of a channel. Its `heir` is its busiest twig, which carries its line on.
+data Joint { home: Vec2, through: Int = 0, heir: Size? = none }
+
+// There's a segment and a joint for each channel, in the same order. `age` is the time since the
+// strike began, and `cooling` the time since it ended.
+pub type Figure {
+  pub readonly segments: List<Segment> = [],
+  pub readonly age: F32 = 0,
+  pub readonly cooling: F32 = 0,
+  joints: List<Joint> = [],
+}
+
+pub fn Figure.new() -> Figure { Figure {} }
+
+pub fn Figure.is_cold(self) -> Bool { @cooling >= afterglow_seconds }
+
+// A channel is thickest where the most charge has passed. One that carried none is a hairline.
+pub fn radius_for(through: Int) -> F32 { 0.0058 * (F32(through) + 40).pow(0.375) }
+
+pub fn Figure.follow(edit self, tree: Tree, grid: Grid, is_live: Bool, seconds: F32) {
+  @age += seconds
+  if not is_live { @cooling += seconds }
+  for id in @segments.size..tree.channels.size { @add(tree, grid, id) }
+  for id in 0..@segments.size {
+    @measure(tree, id)
+    if tree.channels[id].parent is some(parent) { @smooth(id, parent) }
+  }
+}
+
+// Each channel is shifted a little within its cell, which hides the grid.
+fn Figure.add(edit self, tree: Tree, grid: Grid, id: Size) {
+  channel = tree.channels[id]
+  shift = vec2(random(channel.cell * 2) - 0.5, random(channel.cell * 2 + 1) - 0.5) * 0.7
+  home = layout.center_of(grid, channel.cell) + shift
+  distance = if channel.parent is some(parent) { @segments[parent].distance + 1 } else { 0 }
+  @joints.push(Joint { home })
+  @segments.push(Segment { from: home, to: home, born: @age, distance })
+}
+
+fn Figure.measure(edit self, tree: Tree, id: Size) {
+  channel = tree.channels[id]
+  passed = channel.through - @joints[id].through
+  edit segment = @segments[id]
+  segment.current += (F32(passed) - segment.current) * 0.08
+  if passed == 0 and segment.radius > 0 { return }
+
+  @joints[id].through = channel.through
+  segment.radius = radius_for(channel.through)
+  edit parent = @joints[channel.parent else return]
+  if parent.heir is some(heir) and tree.channels[heir].through >= channel.through { return }
+  parent.heir = id
+}
+
+// A channel is drawn toward its parent and its heir, which turns a staircase of cells into a curve.
+fn Figure.smooth(edit self, id: Size, parent: Size) {
+  from = @segments[parent].to
+  if @joints[id].heir is some(heir) {
+    @segments[id].to = (from + @joints[id].home + @segments[heir].to) / 3
+  }
+
+  @segments[id].from = from
+}
