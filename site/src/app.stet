@@ -1,6 +1,9 @@
 // The page: a canvas that shows the slab.
 import browser
+import site
 import ./exhibit { send, spot_of }
+
+const config = site.Config { wasm: ["site/src/solver"] }
 
 view Page() {
   <main>

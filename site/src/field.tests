@@ -1,4 +1,9 @@
 import random
+import ./solver { reach }
+
+fn Field.potential_at(self, column: Int, row: Int) -> F64 {
+  F64(@potential.latest[row * @grid.columns + column])
+}
 
 fn is_close(a: F64, b: F64, tolerance: F64) -> Bool {
   (a - b).abs() <= tolerance * max(b.abs(), 1.0)

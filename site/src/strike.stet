@@ -97,8 +97,9 @@ fn Strike.sprout_of(edit self, slab: Slab, id: Size) -> Sprout? {
   var total = 0.0, chosen = Step.east
   for step in Step.all {
     end = slab.grid.neighbor(start, step) else continue
+    if slab.is_live[end] { continue }
     stress = @field.along(start, step) / F64(slab.strength(end))
-    if stress <= headroom or slab.is_live[end] { continue }
+    if stress <= headroom { continue }
 
     urge = stress.pow(greed) * (straightness * direction(step).dot(@headings[id])).exp()
     total += urge
