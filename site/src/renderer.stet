@@ -1,36 +1,84 @@
 // Draws a World. All that's kept on the GPU is here, and can be made again from the world.
 import browser
 import gpu
-import graphics { Frame, Texture }
-import shading { black, rgba }
+import graphics { Frame, RenderPass, Texture }
+import shading { black, rgba, transparent }
+import ./bloom
+import ./figure { Segment }
+import ./frost { Frost }
 import ./glass { Glass }
 import ./layout
 import ./slab { Slab }
 import ./world { World }
 
-pub type Renderer { paint: Texture, revision: Int? = none }
+const glow_strength: F32 = 0.11
+
+// `paint` shows the world as it was at `revision`. `cold` has the segments of the figures that have
+// stopped changing, which are always the first ones.
+pub type Renderer { paint: Texture, revision: Int? = none, cold: List<gpu.Buffer<Segment>> = [] }
 
 pub fn Renderer.new(world: World) -> Renderer {
-  Renderer {
-    paint: graphics.create_writable_texture(world.slab.grid.columns, world.slab.grid.rows),
-  }
+  grid = world.slab.grid
+  Renderer { paint: graphics.create_writable_texture(grid.columns, grid.rows) }
 }
 
 pub fn Renderer.draw(edit self, world: World, canvas: HTMLCanvasElement) {
-  if replace(edit @revision, world.revision) != world.revision { @upload_paint(world.slab) }
-  frame = Frame.new(canvas)
+  @catch_up(world)
+  var frame = Frame.new(canvas)
   camera = layout.camera_for(world.slab.grid, F32(frame.width) / F32(frame.height))
+  pixel_width = camera.size.y / F32(frame.height)
+
+  marks = frame.render_to_texture(frame.width, frame.height, transparent, (edit pass) => {
+    pass.camera = camera
+    @draw_figures(edit pass, world, pixel_width)
+  })
+
   glass = Glass {
     size: layout.size_of(world.slab.grid),
-    pixel: camera.size.y / F32(frame.height),
+    camera,
+    pixel: pixel_width,
     time: F32(world.time % 3600.0),
     paint: @paint,
+    marks,
   }
 
-  frame.render_to_screen(black, (edit pass) => {
+  scene = frame.render_to_texture(frame.width, frame.height, transparent, (edit pass) => {
     pass.camera = camera
     pass.fill(pixel => glass.color_at(pixel.position_2d()))
   })
+
+  glow = bloom.glow_of(edit frame, scene)
+  frame.render_to_screen(black, (edit pass) => pass.fill(pixel => {
+    bloom.expose((scene.sample(pixel.uv) + glow.sample(pixel.uv) * glow_strength).rgb())
+  }))
+}
+
+fn Renderer.catch_up(edit self, world: World) {
+  if replace(edit @revision, world.revision) != world.revision { @upload_paint(world.slab) }
+  while world.figures.get(@cold.size) is some(figure) and figure.is_cold() {
+    @cold.push(gpu.Buffer.of(figure.segments))
+  }
+}
+
+fn Renderer.draw_figures(self, edit pass: RenderPass, world: World, pixel_width: F32) {
+  for number, figure in world.figures {
+    frost = Frost.of(figure, number, pixel_width)
+    if number < @cold.size {
+      draw_segments(edit pass, @cold[number], frost)
+    } else {
+      draw_segments(edit pass, gpu.Buffer.of(figure.segments), frost)
+    }
+  }
+}
+
+// Segments overlap at every joint, so each pixel keeps the brightest and not their sum.
+fn draw_segments(edit pass: RenderPass, segments: gpu.Buffer<Segment>, frost: Frost) {
+  pass.draw_quads(
+    segments,
+    :max,
+    segment => frost.quad(segment),
+    (pixel, segment) => frost.mark(segment, pixel.position_2d()),
+  )
 }
 
 // The charge is blurred a little, so that what's left between the twigs doesn't show its squares.
