@@ -26,11 +26,16 @@ const headroom = 1.2
 // A new nail changes the whole field, so nothing grows until the solver has had this long.
 const settling_rounds = 15
 
+// A tip that has just moved may pause while the solver catches up, so one quiet round isn't the
+// end.
+const quiet_rounds_to_end = 10
+
 // `headings` has one entry for each of the slab's live channels.
 pub type Strike {
   pub readonly field: Field,
   headings: List<Vec2<F64>> = [],
   rounds_to_settle: Size = 0,
+  quiet_rounds: Size = 0,
   rng: random.Rng,
 }
 
@@ -45,7 +50,7 @@ pub fn Strike.new(grid: Grid, seed: Int) -> Strike {
 pub fn Strike.ground(edit self, edit slab: Slab, cell: Size) {
   if not slab.ground(cell) { return }
   @headings.push(inward(slab.grid, cell))
-  @rounds_to_settle = settling_rounds
+  (@rounds_to_settle, @quiet_rounds) = (settling_rounds, 0)
 }
 
 // A nail in an edge splits the slab straight inward, and one in the face favors no direction.
@@ -64,10 +69,15 @@ fn direction(step: Step) -> Vec2<F64> {
 
 // Plays one round. When the field is too weak everywhere, the strike is over and its tree cools.
 pub fn Strike.advance(edit self, edit slab: Slab) {
+  if slab.live.channels.is_empty() { return }
   @field.solve(slab.charge, slab.is_live, cycles_per_round)
   if @rounds_to_settle > 0 {
     @rounds_to_settle -= 1
-  } else if not slab.live.channels.is_empty() and not @grow(edit slab) {
+    return
+  }
+
+  @quiet_rounds = if @grow(edit slab) { 0 } else { @quiet_rounds + 1 }
+  if @quiet_rounds == quiet_rounds_to_end {
     slab.cool()
     @headings.clear()
   }

@@ -96,3 +96,17 @@ test "no channel extends unless the fully solved field exceeds the strength ther
 
   expect slab.scars[0].channels.size > 300
 }
+
+test "a faint strike doesn't give up while the field could still extend it" {
+  var slab = charged_where((_, row) => row < 8, amount: each(5, 10))
+  var strike = Strike(test_grid, each(1..4)), solved = Field(test_grid)
+  strike.ground(edit slab, bottom_middle)
+  while not slab.live.channels.is_empty() { strike.advance(edit slab) }
+
+  var is_burned = List.filled(test_grid.size(), false)
+  for channel in slab.scars[0].channels { is_burned[channel.cell] = true }
+  solved.solve(slab.charge, is_burned, 40)
+  for channel in slab.scars[0].channels {
+    expect Step.all.all(step => solved.along(channel.cell, step) < 1.25 * 120.0)
+  }
+}

@@ -58,7 +58,7 @@ pub fn World.step(edit self) {
   @time += step_seconds
   if @is_striking() or not @touches.is_empty() { @revision += 1 }
   for _, edit touch in @touches { touch.step(edit @slab) }
-  if @is_striking() { @strike.advance(edit @slab) }
+  @strike.advance(edit @slab)
   for number, edit figure in @figures {
     if figure.is_cold() { continue }
     is_live = number == @slab.scars.size
