@@ -1,21 +1,56 @@
-// The page: a canvas that shows the slab.
+// The page: the slab, with its ledger above it and its controls below.
 import browser
+import shading { Vec2, vec2 }
 import site
-import ./exhibit { send, spot_of }
+import widgets/tooltips
+import ./controls { Controls }
+import ./exhibit { send }
+import ./slab { Ledger }
 
 const config = site.Config { wasm: ["site/src/solver"] }
 
 view Page() {
-  <main>
-    <canvas
-      role="img"
-      aria-label="A clear slab. Drag to paint charge into it."
-      on.mount={await exhibit.run(element)}
-      on.pointerdown={send(:press(event.id, spot_of(event)))}
-      on.pointermove={send(:drag(event.id, spot_of(event)))}
-      on.pointerup={send(:release(event.id))}
-      on.pointercancel={send(:cancel(event.id))}
-    ></canvas>
-    if exhibit.gpu_state == :missing { <p>"This page needs WebGPU."</p> }
+  <main class="dark" on.keydown={controls.press_key(event)}>
+    <header>
+      <h1>"Lightning in a Block"</h1>
+      <Totals ledger={exhibit.ledger}/>
+    </header>
+    <Stage/>
+    <p class="caption" role="status">
+      if exhibit.gpu_state == :missing { "This page needs WebGPU." } else { {exhibit.caption_text} }
+    </p>
+    <Controls/>
+    <tooltips.Tooltips/>
   </main>
+}
+
+fn spot_of(event: PointerEvent) -> Vec2 {
+  vec2(F32(event.x / max(event.width, 1.0)), F32(event.y / max(event.height, 1.0)))
+}
+
+view Stage() {
+  <canvas
+    role="img"
+    aria-label="A clear slab. Drag to paint charge into it, and tap to ground it."
+    on.mount={await exhibit.run(element)}
+    on.pointerdown={if event.button == 0 { send(:press(event.id, spot_of(event))) }}
+    on.pointermove={send(:move(event.id, spot_of(event)))}
+    on.pointerup={send(:release(event.id))}
+    on.pointercancel={send(:cancel(event.id))}
+  ></canvas>
+}
+
+// The figures are exact, so a visitor can add them up.
+view Totals(ledger: Ledger) {
+  <div class="ledger">
+    <dl>
+      <div class="left"><dt>"In the slab"</dt><dd>"{ledger.left.with_commas()} nC"</dd></div>
+      <div class="drained"><dt>"Drained"</dt><dd>"{ledger.drained.with_commas()} nC"</dd></div>
+      <div class="painted"><dt>"Painted"</dt><dd>"{ledger.painted.with_commas()} nC"</dd></div>
+    </dl>
+    <div class="bar" aria-hidden="true">
+      <span class="left" style.flex-grow={ledger.left}></span>
+      <span class="drained" style.flex-grow={ledger.drained}></span>
+    </div>
+  </div>
 }

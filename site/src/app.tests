@@ -1,81 +1,90 @@
-import test_tabs { BrowserTab, TestColor, css, open_blank_tab, open_tab, wait }
+import test_tabs { css, open_tab, wait }
+import ./visitor {
+  caption, color, draw, finish_strike, is_amber, is_dark, is_frost, is_teal, is_violet,
+  open_exhibit, scan, stroke, tap, totals,
+}
 
 with test_tabs
 
-const canvas = css("canvas")
-
-// The GPU is drawn in software, so it only draws when a test is about to look.
-fn open_exhibit() -> BrowserTab {
-  tab = open_blank_tab()
-  tab.add_gpu()
-  tab.resize(480, 300)
-  tab.set_gpu_drawing(false)
-  tab.visit("/")
-  wait(100ms)
-  tab
-}
-
-fn draw(tab: BrowserTab) {
-  tab.set_gpu_drawing(true)
-  wait(35ms)
-  tab.set_gpu_drawing(false)
-}
-
-fn stroke(tab: BrowserTab, from: (F64, F64), to: (F64, F64)) {
-  tab.point_at(canvas, from.0, from.1)
-  tab.pointer_down()
-  tab.point_at(canvas, to.0, to.1)
-  tab.pointer_up()
-  wait(35ms)
-}
-
-fn tap(tab: BrowserTab, x: F64, y: F64) {
-  tab.point_at(canvas, x, y)
-  tab.pointer_down()
-  tab.pointer_up()
-  wait(35ms)
-}
-
-// The colors along a level line, two pixels apart.
-fn scan(tab: BrowserTab, y: F64, from: Int, to: Int) -> List<TestColor> {
-  List.filled_by((to - from) / 2, k => tab.color_at(canvas, F64(from + k * 2), y))
-}
-
-fn is_violet(color: TestColor) -> Bool { color.b > 170 and color.r > color.g + 25 }
-
-fn is_frost(color: TestColor) -> Bool { color.b > 170 and color.b > color.g > color.r }
-
-fn is_dark(color: TestColor) -> Bool { max(color.r, max(color.g, color.b)) < 60 }
-
-fn is_teal(color: TestColor) -> Bool { color.g > color.r + 35 and color.b > color.r + 35 }
-
-test "charge glows where it's painted, and nowhere else" {
+test "charge and toughness show where they're painted, and a new slab has neither" {
   tab = open_exhibit()
-  stroke(tab, (100.0, 90.0), (240.0, 90.0))
+  stroke(tab, (0.2, 0.3), (0.5, 0.3))
+  tab.click("Toughen")
+  stroke(tab, (0.5, 0.7), (0.8, 0.7))
   draw(tab)
-  expect is_teal(tab.color_at(canvas, 170.0, 90.0))
-  expect is_dark(tab.color_at(canvas, 170.0, 210.0)) and is_dark(tab.color_at(canvas, 350.0, 90.0))
-}
+  expect is_teal(color(tab, (0.35, 0.3))) and is_amber(color(tab, (0.65, 0.7)))
+  expect is_dark(color(tab, (0.35, 0.7))) and is_dark(color(tab, (0.7, 0.3)))
 
-test "a browser without a GPU is told what's missing" {
-  tab = open_tab("/")
-  wait(100ms)
-  expect tab.is_visible("This page needs WebGPU.")
+  tab.click("New slab")
+  draw(tab)
+  expect is_dark(color(tab, (0.35, 0.3))) and is_dark(color(tab, (0.65, 0.7)))
+  expect totals(tab) == [0, 0, 0]
 }
 
 test "a tap on the edge flashes violet, and leaves a frosted tree where the charge was" {
   set_time_limit(2m)
   tab = open_exhibit()
-  stroke(tab, (100.0, 150.0), (240.0, 150.0))
-  tap(tab, 170.0, 295.0)
+  stroke(tab, (0.2, 0.5), (0.5, 0.5))
+  tap(tab, (0.35, 0.98))
   wait(1.5s)
   draw(tab)
-  expect scan(tab, 255.0, 130, 210).any(is_violet)
+  expect scan(tab, 0.8, 0.25, 0.45).any(is_violet)
 
-  wait(11s)
+  finish_strike(tab)
+  wait(7s)
   draw(tab)
-  crown = scan(tab, 150.0, 110, 230)
+  crown = scan(tab, 0.5, 0.25, 0.45)
   expect crown.count(is_frost) >= 5 and not crown.any(is_violet)
-  expect scan(tab, 255.0, 130, 210).any(is_frost)
-  expect scan(tab, 70.0, 340, 380).all(is_dark)
+  expect scan(tab, 0.8, 0.25, 0.45).any(is_frost)
+  expect scan(tab, 0.25, 0.72, 0.78).all(is_dark)
+}
+
+test "the ledger adds up before, during and after a strike" {
+  set_time_limit(2m)
+  tab = open_exhibit()
+  expect caption(tab) == "Drag across the slab to paint charge into it."
+  stroke(tab, (0.3, 0.7), (0.5, 0.7))
+  painted = totals(tab)[2]
+  expect painted > 100_000 and totals(tab) == [painted, 0, painted]
+
+  tab.press("s")
+  wait(1s)
+  early = totals(tab)[1]
+  expect early > 0 and totals(tab) == [painted - early, early, painted]
+
+  finish_strike(tab)
+  drained = totals(tab)[1]
+  expect drained > early and totals(tab) == [painted - drained, drained, painted]
+  expect caption(tab).contains("channels drained {drained.with_commas()} nC.")
+}
+
+test "a larger brush paints more" {
+  tab = open_exhibit()
+  tab.type("Brush size", "1")
+  stroke(tab, (0.3, 0.2), (0.7, 0.2))
+  thin = totals(tab)[2]
+  tab.type("Brush size", "9")
+  stroke(tab, (0.3, 0.6), (0.7, 0.6))
+  expect 4 * thin < totals(tab)[2] - thin < 6 * thin
+}
+
+test "a visitor's work outlives a lost GPU" {
+  tab = open_exhibit()
+  stroke(tab, (0.2, 0.3), (0.5, 0.3))
+  tab.lose_gpu(missing_for: 1s)
+  wait(3s)
+  draw(tab)
+  expect is_teal(color(tab, (0.35, 0.3)))
+}
+
+test "the page fits a phone" {
+  tab = open_exhibit(width: 360, height: 700)
+  expect not tab.overflows_horizontally(css("html"))
+  expect tab.bounding_box(css("canvas")).height > 400.0
+}
+
+test "a browser without a GPU is told what's missing" {
+  tab = open_tab("/")
+  wait(100ms)
+  expect caption(tab) == "This page needs WebGPU."
 }

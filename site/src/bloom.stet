@@ -1,6 +1,6 @@
 // The glow around bright things, and the curve that fits their light onto a screen.
 import graphics { Frame, Texture }
-import shading { Rgb, Vec2, black, exp, gray, transparent, vec2 }
+import shading { Rgb, Vec2, black, exp, gray, smoothstep, transparent, vec2 }
 
 const level_count = 6
 
@@ -40,6 +40,11 @@ fn blurred(source: Texture, uv: Vec2) -> Rgb {
   above = source.sample(uv + vec2(-x, -y)) + source.sample(uv + vec2(x, -y))
   below = source.sample(uv + vec2(-x, y)) + source.sample(uv + vec2(x, y))
   (above + below).rgb() / 4
+}
+
+// The picture fades out at its borders, so that no glow is cut off where the page begins.
+pub fn vignette(uv: Vec2) -> F32 {
+  smoothstep(0, 0.02, min(uv.x, 1 - uv.x)) * smoothstep(0, 0.05, min(uv.y, 1 - uv.y))
 }
 
 // Deepens the shadows, and lets the brightest light fade gently to white.

@@ -1,31 +1,37 @@
-// The page's state, and the loop that runs the world. Handlers leave their input in a queue, since
-// the world is large and belongs to that loop.
+// The loop that runs the world, and what it tells the page. Handlers leave their input in a queue,
+// since the world is large and belongs to that loop.
 import browser
 import gpu
 import graphics
-import shading { Vec2, vec2 }
+import shading { Vec2 }
+import ./aim
 import ./brush { Brush }
+import ./caption
 import ./layout
 import ./renderer { Renderer }
+import ./settings
+import ./slab { Ledger }
 import ./world { World, step_seconds }
 
 // A `spot` runs from (0, 0) to (1, 1) across the canvas.
 pub type Input =
   | press(pointer: Int, spot: Vec2)
-  | drag(pointer: Int, spot: Vec2)
+  | move(pointer: Int, spot: Vec2)
   | release(pointer: Int)
   | cancel(pointer: Int)
+  | strike
+  | new_slab
 
 // Each GPU that the browser gives the page has a new number.
 pub type GpuState = awaited | missing | ready(Int)
 
 pub var gpu_state = GpuState.awaited
+pub var ledger = Ledger {}
+pub var caption_text = ""
 var inputs: List<Input> = []
 
-pub fn send(input: Input) { @inputs.push(input) }
-
-pub fn spot_of(event: PointerEvent) -> Vec2 {
-  vec2(F32(event.x / max(event.width, 1.0)), F32(event.y / max(event.height, 1.0)))
+pub fn send(input: Input) {
+  if @gpu_state is :ready(_) { @inputs.push(input) }
 }
 
 // A browser may take its GPU away, as after a long sleep, and then have none for a while.
@@ -47,12 +53,16 @@ task find_gpu {
 
 pub fn run(canvas: HTMLCanvasElement) {
   await until @gpu_state is :ready(_)
-  grid = layout.grid_for(F64(canvas.client_width), F64(canvas.client_height))
-  var world = World(grid, Random.below(1_000_000))
+  var world = world_for(canvas)
   loop {
     await until @gpu_state is :ready(_)
     await play(edit world, canvas)
   }
+}
+
+fn world_for(canvas: HTMLCanvasElement) -> World {
+  grid = layout.grid_for(F64(canvas.client_width), F64(canvas.client_height))
+  World(grid, Random.below(1_000_000))
 }
 
 // Plays for as long as the GPU lasts.
@@ -68,23 +78,33 @@ fn play(edit world: World, canvas: HTMLCanvasElement) {
     unspent = min(unspent + (now - last_frame) / 1000.0, 2.25 * step_seconds)
     last_frame = now
     graphics.resize_to_display(canvas)
-    for input in replace(edit @inputs, []) { apply(edit world, input, canvas) }
+    for input in replace(edit @inputs, []) { apply(edit world, edit renderer, input, canvas) }
     while unspent >= step_seconds {
       world.step()
       unspent -= step_seconds
     }
 
     renderer.draw(world, canvas)
+    (@ledger, @caption_text) = (world.slab.ledger(), caption.of(world))
   }
 }
 
-fn apply(edit world: World, input: Input, canvas: HTMLCanvasElement) {
+fn apply(edit world: World, edit renderer: Renderer, input: Input, canvas: HTMLCanvasElement) {
   camera = layout.camera_for(world.slab.grid, F32(canvas.width) / F32(max(canvas.height, 1)))
-  brush = Brush { paint: :charge, radius: 24 }
+  brush = Brush {
+    paint: settings.paint,
+    radius: settings.brush_share * layout.shorter_side(world.slab.grid),
+  }
+
   match input {
     :press(pointer, spot) => world.press(pointer, camera.top_left + spot * camera.size, brush)
-    :drag(pointer, spot) => world.drag(pointer, camera.top_left + spot * camera.size)
+    :move(pointer, spot) => world.drag(pointer, camera.top_left + spot * camera.size)
     :release(pointer) => world.release(pointer)
     :cancel(pointer) => world.cancel(pointer)
+    :strike => world.tap(aim.best_edge(world.slab))
+    :new_slab => {
+      world = world_for(canvas)
+      renderer = Renderer(world)
+    }
   }
 }

@@ -11,7 +11,8 @@ pub fn charge(at: Vec2, amount: F32, time: F32, pixel: F32) -> Rgb {
   swirl = noise(at * 0.025 + vec2(time * 0.1, 0)) * 3
   mist = noise(at * 0.05 + vec2(swirl, swirl - time * 0.2))
   wisps = (1 - abs(mist - noise(at * 0.08 + vec2(-swirl, time * 0.15)))).powi(14)
-  haze = deep_charge_color.mix(charge_color, 0.3 + 0.7 * mist) * (0.1 + 0.06 * wisps)
+  haze =
+    deep_charge_color.mix(charge_color, 0.35 + 0.4 * mist) * (0.15 + 0.06 * mist + 0.05 * wisps)
   haze * (amount * (1.3 - 0.3 * amount)) + rgb(0.3, 1, 0.95) * motes(at, amount, time, pixel)
 }
 

@@ -49,7 +49,8 @@ pub fn Renderer.draw(edit self, world: World, canvas: HTMLCanvasElement) {
 
   glow = bloom.glow_of(edit frame, scene)
   frame.render_to_screen(black, (edit pass) => pass.fill(pixel => {
-    bloom.expose((scene.sample(pixel.uv) + glow.sample(pixel.uv) * glow_strength).rgb())
+    light = scene.sample(pixel.uv) + glow.sample(pixel.uv) * glow_strength
+    bloom.expose(light.rgb() * bloom.vignette(pixel.uv))
   }))
 }
 

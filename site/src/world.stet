@@ -22,6 +22,7 @@ pub type World {
   pub readonly touches: Map<Int, Touch> = Map(),
   pub readonly time: F64 = 0.0,
   pub readonly revision: Int = 0,
+  painted_before_tap: Int = 0,
 }
 
 pub fn World.new(grid: Grid, seed: Int) -> World {
@@ -29,6 +30,9 @@ pub fn World.new(grid: Grid, seed: Int) -> World {
 }
 
 pub fn World.is_striking(self) -> Bool { not @slab.live.channels.is_empty() }
+
+// Whether any charge has been painted since the latest tap.
+pub fn World.has_fresh_charge(self) -> Bool { @slab.painted > @painted_before_tap }
 
 pub fn World.press(edit self, pointer: Int, at: Vec2, brush: Brush) {
   @touches[pointer] = Touch(brush, at)
@@ -51,6 +55,7 @@ pub fn World.cancel(edit self, pointer: Int) { _ = @touches.swap_remove(pointer)
 
 pub fn World.tap(edit self, at: Vec2) {
   if not @is_striking() { @figures.push(Figure()) }
+  @painted_before_tap = @slab.painted
   @strike.ground(edit @slab, layout.cell_to_ground(@slab.grid, at))
 }
 

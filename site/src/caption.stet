@@ -1,0 +1,23 @@
+// The line under the slab, which says what's happening and what to try next.
+import ./world { World }
+
+// A strike that burns fewer channels than this has hardly left its nail.
+const fizzle_channels = 12
+
+pub fn of(world: World) -> Text {
+  slab = world.slab
+  if world.is_striking() {
+    return "The channels race for the strongest field, and starve those behind them."
+  }
+
+  if slab.painted == 0 { return "Drag across the slab to paint charge into it." }
+  if world.has_fresh_charge() { return "Tap an edge, or anywhere in the slab, to ground it." }
+
+  scar = slab.scars[slab.scars.size - 1]
+  if scar.channels.size < fizzle_channels {
+    return "The field there was too weak. Paint more charge, or tap closer to it."
+  }
+
+  "{scar.channels.size.with_commas()} channels drained {scar.drained.with_commas()} nC. "
+    + "Another strike can only reach what's left."
+}

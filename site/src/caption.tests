@@ -1,0 +1,36 @@
+import shading { vec2 }
+import ./brush { Brush }
+import ./grid { Grid }
+
+fn paint(edit world: World) {
+  world.press(1, vec2(10, 10), Brush { paint: :charge, radius: 8 })
+  world.drag(1, vec2(30, 10))
+  world.release(1)
+}
+
+fn strike(edit world: World) {
+  world.tap(vec2(20, 30))
+  expect of(world).starts_with("The channels race")
+  while world.is_striking() { world.step() }
+}
+
+test "the caption follows a visitor from painting to striking and back" {
+  var world = World(Grid { columns: 40, rows: 30 }, 1)
+  strike(edit world)
+  expect of(world).starts_with("Drag across")
+  paint(edit world)
+  expect of(world).starts_with("Tap an edge")
+
+  strike(edit world)
+  scar = copy world.slab.scars[1]
+  expect of(world)
+    .starts_with("{scar.channels.size} channels drained {scar.drained.with_commas()} nC.")
+
+  world.press(1, vec2(0, 29), Brush { paint: :toughness, radius: 6 })
+  world.drag(1, vec2(40, 29))
+  world.release(1)
+  strike(edit world)
+  expect of(world).starts_with("The field there was too weak.")
+  paint(edit world)
+  expect of(world).starts_with("Tap an edge")
+}

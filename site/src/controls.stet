@@ -1,0 +1,69 @@
+// The bar of buttons under the slab, and their keys.
+import icons { Icon }
+import widgets/shortcuts
+import ./exhibit
+import ./settings
+
+table Control | label: Str | keys: Literal | tip: Str {
+  charge      | "Charge"   | "c"           | "Drag to paint charge, or hold still to pour it"
+  toughen     | "Toughen"  | "t"           | "Drag to make walls that the lightning has to go round"
+  strike      | "Strike"   | "s"           | "Ground the edge that's nearest the charge"
+  new_slab    | "New slab" | "n"           | "Start again with a clear slab"
+}
+
+const commands: List<shortcuts.Command<Control>> = Control.all.map(control => shortcuts.Command {
+  id: control,
+  label: control.label,
+  keys: control.keys,
+})
+
+var listener = shortcuts.Listener()
+
+pub fn press_key(event: KeyEvent) {
+  if @listener.press(event, commands) is some(control) { use(control) }
+}
+
+fn use(control: Control) {
+  match control {
+    :charge => settings.choose(:charge)
+    :toughen => settings.choose(:toughness)
+    :strike => exhibit.send(:strike)
+    :new_slab => exhibit.send(:new_slab)
+  }
+}
+
+view Button(control: Control, children: view(), ...button) {
+  <button
+    data-tip={control.tip}
+    data-tip-keys={control.keys.upper_ascii()}
+    on.click={use(control)}
+    ...
+  >
+    children()
+    <span class="name">{control.label}</span>
+  </button>
+}
+
+pub view Controls() {
+  <footer>
+    <div class="segmented" role="group" aria-label="Tool">
+      <Button control={:charge} class="charge" aria-pressed={settings.paint == :charge}>
+        <Icon name={icons.paintbrush}/>
+      </Button>
+      <Button control={:toughen} class="toughness" aria-pressed={settings.paint == :toughness}>
+        <Icon name={icons.hexagon}/>
+      </Button>
+    </div>
+    <input
+      type="range"
+      aria-label="Brush size"
+      data-tip="Brush size"
+      min="1"
+      max="10"
+      value={settings.brush_size}
+      on.input={settings.set_brush_size(value)}
+    />
+    <Button control={:strike} class="primary"><Icon name={icons.zap}/></Button>
+    <Button control={:new_slab} class="ghost"><Icon name={icons.rotate_ccw}/></Button>
+  </footer>
+}

@@ -1,0 +1,75 @@
+// What the page's tests do and look for, as a visitor would.
+import test_tabs { BrowserTab, TestColor, css, open_blank_tab, wait }
+
+pub const canvas = css("canvas")
+
+// A place in the canvas, from (0, 0) to (1, 1).
+pub type Spot = (F64, F64)
+
+// The GPU is drawn in software, so it only draws when a test is about to look.
+pub fn open_exhibit(width: Int = 560, height: Int = 400) -> BrowserTab {
+  tab = open_blank_tab()
+  tab.add_gpu()
+  tab.resize(width, height)
+  tab.set_gpu_drawing(false)
+  tab.visit("/")
+  wait(100ms)
+  tab
+}
+
+pub fn draw(tab: BrowserTab) {
+  tab.set_gpu_drawing(true)
+  wait(35ms)
+  tab.set_gpu_drawing(false)
+}
+
+pub fn point(tab: BrowserTab, spot: Spot) {
+  box = tab.bounding_box(canvas)
+  tab.point_at(canvas, spot.0 * box.width, spot.1 * box.height)
+}
+
+pub fn stroke(tab: BrowserTab, from: Spot, to: Spot) {
+  point(tab, from)
+  tab.pointer_down()
+  point(tab, to)
+  tab.pointer_up()
+  wait(35ms)
+}
+
+pub fn tap(tab: BrowserTab, spot: Spot) { stroke(tab, spot, spot) }
+
+pub fn caption(tab: BrowserTab) -> Text { tab.texts(css(".caption")).join("") }
+
+pub fn finish_strike(tab: BrowserTab) {
+  while caption(tab).starts_with("The channels race") { wait(500ms) }
+}
+
+// The numbers that are written in a text, without their commas.
+pub fn numbers_in(text: Str) -> List<Int> {
+  text.replace(",", "").split(' ').list().filter_map(word => word.to_int())
+}
+
+// The charge in the slab, the charge drained and the charge painted.
+pub fn totals(tab: BrowserTab) -> List<Int> { numbers_in(tab.texts(css(".ledger dd")).join(" ")) }
+
+pub fn color(tab: BrowserTab, spot: Spot) -> TestColor {
+  box = tab.bounding_box(canvas)
+  tab.color_at(canvas, spot.0 * box.width, spot.1 * box.height)
+}
+
+// The color of each pixel along a level line.
+pub fn scan(tab: BrowserTab, y: F64, from: F64, to: F64) -> List<TestColor> {
+  box = tab.bounding_box(canvas)
+  count = ((to - from) * box.width).to_int_clamped(0, 1000)
+  List.filled_by(count, k => tab.color_at(canvas, from * box.width + F64(k), y * box.height))
+}
+
+pub fn is_dark(color: TestColor) -> Bool { max(color.r, max(color.g, color.b)) < 60 }
+
+pub fn is_teal(color: TestColor) -> Bool { min(color.g, color.b) > color.r + 35 and color.b < 150 }
+
+pub fn is_amber(color: TestColor) -> Bool { color.r > color.g > color.b and color.r > color.b + 35 }
+
+pub fn is_violet(color: TestColor) -> Bool { color.b > 170 and color.r > color.g + 25 }
+
+pub fn is_frost(color: TestColor) -> Bool { color.b > 170 and color.b > color.g > color.r }
