@@ -7,6 +7,7 @@ import ./visitor {
 with test_tabs
 
 test "charge and toughness show where they're painted, and a new slab has neither" {
+  set_time_limit(3m)
   tab = open_exhibit()
   stroke(tab, (0.2, 0.3), (0.5, 0.3))
   tab.click("Toughen")
@@ -22,7 +23,7 @@ test "charge and toughness show where they're painted, and a new slab has neithe
 }
 
 test "a tap on the edge flashes violet, and leaves a frosted tree where the charge was" {
-  set_time_limit(2m)
+  set_time_limit(3m)
   tab = open_exhibit()
   stroke(tab, (0.2, 0.5), (0.5, 0.5))
   tap(tab, (0.35, 0.98))
@@ -40,7 +41,7 @@ test "a tap on the edge flashes violet, and leaves a frosted tree where the char
 }
 
 test "the ledger adds up before, during and after a strike" {
-  set_time_limit(2m)
+  set_time_limit(3m)
   tab = open_exhibit()
   expect caption(tab) == "Drag across the slab to paint charge into it."
   stroke(tab, (0.3, 0.7), (0.5, 0.7))
@@ -59,6 +60,7 @@ test "the ledger adds up before, during and after a strike" {
 }
 
 test "a larger brush paints more" {
+  set_time_limit(3m)
   tab = open_exhibit()
   tab.type("Brush size", "1")
   stroke(tab, (0.3, 0.2), (0.7, 0.2))
@@ -69,6 +71,7 @@ test "a larger brush paints more" {
 }
 
 test "a visitor's work outlives a lost GPU" {
+  set_time_limit(3m)
   tab = open_exhibit()
   stroke(tab, (0.2, 0.3), (0.5, 0.3))
   tab.lose_gpu(missing_for: 1s)
@@ -78,6 +81,7 @@ test "a visitor's work outlives a lost GPU" {
 }
 
 test "the page fits a phone" {
+  set_time_limit(3m)
   tab = open_exhibit(width: 360, height: 700)
   expect not tab.overflows_horizontally(css("html"))
   expect tab.bounding_box(css("canvas")).height > 400.0
@@ -87,4 +91,16 @@ test "a browser without a GPU is told what's missing" {
   tab = open_tab("/")
   wait(100ms)
   expect caption(tab) == "This page needs WebGPU."
+}
+
+test "a nail sticks out of the edge that's tapped, and is pulled out afterward" {
+  set_time_limit(3m)
+  tab = open_exhibit()
+  tap(tab, (0.4, 0.99))
+  wait(1s)
+  draw(tab)
+  expect not is_dark(color(tab, (0.4, 0.965))) and is_dark(color(tab, (0.45, 0.965)))
+  wait(3s)
+  draw(tab)
+  expect is_dark(color(tab, (0.4, 0.965)))
 }

@@ -9,16 +9,20 @@ import ./tree { Tree }
 const afterglow_seconds: F32 = 6
 
 // One channel, from its parent's place to its own. `current` is the charge that has lately passed
-// in each step. `born` is the figure's age when it appeared, and `distance` is how far it is from
-// the nail, along the branches.
+// in each step. `born` is the figure's age when it appeared, and `extended` its age when anything
+// last grew beyond it. `distance` is how far it is from the nail, along the branches.
 pub data Segment {
   from: Vec2,
   to: Vec2,
   radius: F32 = 0,
   current: F32 = 0,
   born: F32,
+  extended: F32 = -99,
   distance: F32,
 }
+
+// A channel that a nail made.
+pub data Root { id: Size, cell: Size }
 
 // What the CPU remembers of a channel. Its `heir` is its busiest twig, which carries its line on.
 data Joint { home: Vec2, through: Int = 0, heir: Size? = none }
@@ -27,6 +31,7 @@ data Joint { home: Vec2, through: Int = 0, heir: Size? = none }
 // strike began, and `cooling` the time since it ended.
 pub type Figure {
   pub readonly segments: List<Segment> = [],
+  pub readonly roots: List<Root> = [],
   pub readonly age: F32 = 0,
   pub readonly cooling: F32 = 0,
   joints: List<Joint> = [],
@@ -57,6 +62,17 @@ fn Figure.add(edit self, tree: Tree, grid: Grid, id: Size) {
   distance = if channel.parent is some(parent) { @segments[parent].distance + 1 } else { 0 }
   @joints.push(Joint { home })
   @segments.push(Segment { from: home, to: home, born: @age, distance })
+  if channel.parent is none { @roots.push(Root { id, cell: channel.cell }) }
+  @mark_extended(tree, channel.parent)
+}
+
+// Lights the way from a growing tip back to its nail, even where no charge is flowing yet.
+fn Figure.mark_extended(edit self, tree: Tree, from: Size?) {
+  var next = from
+  while next is some(id) and @segments[id].extended != @age {
+    @segments[id].extended = @age
+    next = tree.channels[id].parent
+  }
 }
 
 fn Figure.measure(edit self, tree: Tree, id: Size) {

@@ -35,3 +35,12 @@ test "current dies away when no more charge comes, but only an ended strike goes
   expect figure_after(99, true).segments[0].current < 1
   expect figure_after(99, false).is_cold() and not figure_after(99, true).is_cold()
 }
+
+test "a new twig lights its way back to the nail, and no other branch" {
+  var figure = figure_after(10, true), tree = forked_tree()
+  tree.add(13 * 20 + 8, 5, 0)
+  figure.follow(tree, test_grid, true, 0.1)
+  is_lit = figure.segments.map(segment => segment.extended == figure.age)
+  expect is_lit == [true, true, true, true, true, true, false, false]
+  expect figure.roots == [Root { id: 0, cell: 19 * 20 + 10 }]
+}

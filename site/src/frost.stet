@@ -59,12 +59,13 @@ fn Frost.frostiness(self, segment: Segment) -> F32 {
   mix(0.1, 1, smoothstep(0, 2.5 + segment.radius, @cooling))
 }
 
-// A channel sparks as it opens, and then glows with the current in it, which runs toward the nail
-// in pulses. The thickest stay hot for longest.
+// A channel sparks as it opens, flickers while it leads to a growing tip, and glows with the
+// current in it, which runs toward the nail in pulses. The thickest stay hot for longest.
 fn Frost.heat(self, segment: Segment) -> F32 {
   spark = 16 * exp((segment.born - @age) * 9)
+  leading = 7 * exp((segment.extended - @age) * 5)
   pulse = 1 + 0.35 * sin(segment.distance * 0.22 + @age * 15)
   current = 0.42 * max(segment.current, 0).pow(0.3) * pulse
   ember = (1.3 + segment.radius * 1.5) * exp(-@cooling / (0.6 + segment.radius * 0.5))
-  (spark + current + ember) * smoothstep(6, 3, @cooling)
+  (spark + max(leading, current) + ember) * smoothstep(6, 3, @cooling)
 }

@@ -8,6 +8,7 @@ import ./figure { Segment }
 import ./frost { Frost }
 import ./glass { Glass }
 import ./layout
+import ./nail
 import ./slab { Slab }
 import ./world { World }
 
@@ -45,6 +46,7 @@ pub fn Renderer.draw(edit self, world: World, canvas: HTMLCanvasElement) {
   scene = frame.render_to_texture(frame.width, frame.height, transparent, (edit pass) => {
     pass.camera = camera
     pass.fill(pixel => glass.color_at(pixel.position_2d()))
+    draw_nails(edit pass, world, pixel_width)
   })
 
   glow = bloom.glow_of(edit frame, scene)
@@ -79,6 +81,22 @@ fn draw_segments(edit pass: RenderPass, segments: gpu.Buffer<Segment>, frost: Fr
     :max,
     segment => frost.quad(segment),
     (pixel, segment) => frost.mark(segment, pixel.position_2d()),
+  )
+}
+
+fn draw_nails(edit pass: RenderPass, world: World, pixel_width: F32) {
+  nails = world.figures.flat_map(figure => nail.nails_of(figure, world.slab.grid))
+  pass.draw_quads(
+    gpu.Buffer.of(nails),
+    :premultiplied,
+    each_nail => each_nail.quad(),
+    (pixel, each_nail) => each_nail.color_at(pixel.position_2d(), pixel_width),
+  )
+  pass.draw_quads(
+    gpu.Buffer.of(nails.flat_map(nail.sparks_of)),
+    :add,
+    spark => spark.quad(pixel_width),
+    (pixel, spark) => spark.color_at(pixel.uv),
   )
 }
 

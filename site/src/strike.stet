@@ -54,7 +54,7 @@ pub fn Strike.ground(edit self, edit slab: Slab, cell: Size) {
 }
 
 // A nail in an edge splits the slab straight inward, and one in the face favors no direction.
-fn inward(grid: Grid, cell: Size) -> Vec2<F64> {
+pub fn inward(grid: Grid, cell: Size) -> Vec2<F64> {
   var sum = Vec2<F64>.zero()
   for step in Step.all {
     if grid.neighbor(cell, step) is none { sum -= direction(step) }
