@@ -104,3 +104,17 @@ test "a nail sticks out of the edge that's tapped, and is pulled out afterward" 
   draw(tab)
   expect is_dark(color(tab, (0.4, 0.965)))
 }
+
+test "lines of equal potential cross the clear slab during a strike, unless they're turned off" {
+  set_time_limit(3m)
+  tab = open_exhibit()
+  stroke(tab, (0.2, 0.5), (0.35, 0.5))
+  tap(tab, (0.25, 0.98))
+  wait(800ms)
+  draw(tab)
+  expect 3 <= scan(tab, 0.4, 0.45, 0.7).count(pixel => pixel.b > 25) <= 20
+
+  tab.click("Field")
+  draw(tab)
+  expect scan(tab, 0.4, 0.45, 0.7).all(pixel => pixel.b < 15)
+}

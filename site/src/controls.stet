@@ -8,6 +8,7 @@ table Control | label: Str | keys: Literal | tip: Str {
   charge      | "Charge"   | "c"           | "Drag to paint charge, or hold still to pour it"
   toughen     | "Toughen"  | "t"           | "Drag to make walls that the lightning has to go round"
   strike      | "Strike"   | "s"           | "Ground the edge that's nearest the charge"
+  field       | "Field"    | "f"           | "Show lines of equal potential during a strike"
   new_slab    | "New slab" | "n"           | "Start again with a clear slab"
 }
 
@@ -28,6 +29,7 @@ fn use(control: Control) {
     :charge => settings.choose(:charge)
     :toughen => settings.choose(:toughness)
     :strike => exhibit.send(:strike)
+    :field => settings.toggle_field()
     :new_slab => exhibit.send(:new_slab)
   }
 }
@@ -64,6 +66,9 @@ pub view Controls() {
       on.input={settings.set_brush_size(value)}
     />
     <Button control={:strike} class="primary"><Icon name={icons.zap}/></Button>
+    <Button control={:field} class="ghost" aria-pressed={settings.shows_field}>
+      <Icon name={icons.target}/>
+    </Button>
     <Button control={:new_slab} class="ghost"><Icon name={icons.rotate_ccw}/></Button>
   </footer>
 }

@@ -84,7 +84,7 @@ fn play(edit world: World, canvas: HTMLCanvasElement) {
       unspent -= step_seconds
     }
 
-    renderer.draw(world, canvas)
+    renderer.draw(world, canvas, settings.shows_field)
     (@ledger, @caption_text) = (world.slab.ledger(), caption.of(world))
   }
 }

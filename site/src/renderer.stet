@@ -1,9 +1,10 @@
 // Draws a World. All that's kept on the GPU is here, and can be made again from the world.
 import browser
 import gpu
-import graphics { Frame, RenderPass, Texture }
+import graphics { Frame, Grid, RenderPass, Texture }
 import shading { black, rgba, transparent }
 import ./bloom
+import ./contours
 import ./figure { Segment }
 import ./frost { Frost }
 import ./glass { Glass }
@@ -16,14 +17,22 @@ const glow_strength: F32 = 0.11
 
 // `paint` shows the world as it was at `revision`. `cold` has the segments of the figures that have
 // stopped changing, which are always the first ones.
-pub type Renderer { paint: Texture, revision: Int? = none, cold: List<gpu.Buffer<Segment>> = [] }
+pub type Renderer {
+  paint: Texture,
+  potential: Grid<F32>,
+  revision: Int? = none,
+  cold: List<gpu.Buffer<Segment>> = [],
+}
 
 pub fn Renderer.new(world: World) -> Renderer {
   grid = world.slab.grid
-  Renderer { paint: graphics.create_writable_texture(grid.columns, grid.rows) }
+  Renderer {
+    paint: graphics.create_writable_texture(grid.columns, grid.rows),
+    potential: Grid.filled(grid.columns, grid.rows, F32(0)),
+  }
 }
 
-pub fn Renderer.draw(edit self, world: World, canvas: HTMLCanvasElement) {
+pub fn Renderer.draw(edit self, world: World, canvas: HTMLCanvasElement, shows_field: Bool) {
   @catch_up(world)
   var frame = Frame.new(canvas)
   camera = layout.camera_for(world.slab.grid, F32(frame.width) / F32(frame.height))
@@ -46,6 +55,7 @@ pub fn Renderer.draw(edit self, world: World, canvas: HTMLCanvasElement) {
   scene = frame.render_to_texture(frame.width, frame.height, transparent, (edit pass) => {
     pass.camera = camera
     pass.fill(pixel => glass.color_at(pixel.position_2d()))
+    if shows_field { contours.draw(edit pass, edit @potential, world, glass.time) }
     draw_nails(edit pass, world, pixel_width)
   })
 
