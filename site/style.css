@@ -56,6 +56,7 @@ main > footer {
 
 footer input[type="range"] { width: 6rem; margin: 0 0.5rem; }
 footer .charge svg { color: var(--charge); }
+footer .trace svg { color: #ffe08a; }
 footer .toughness svg { color: var(--toughness); }
 
 /* On a small screen the slab gets the room, and the lesser buttons keep only their icons. */

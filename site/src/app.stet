@@ -36,6 +36,7 @@ view Stage() {
     on.pointerdown={if event.button == 0 { send(:press(event.id, spot_of(event))) }}
     on.pointermove={send(:move(event.id, spot_of(event)))}
     on.pointerup={send(:release(event.id))}
+    on.pointerleave={if not event.touch { send(:leave) }}
     on.pointercancel={send(:cancel(event.id))}
   ></canvas>
 }

@@ -1,7 +1,7 @@
 import test_tabs { css, open_tab, wait }
 import ./visitor {
-  caption, color, draw, finish_strike, is_amber, is_dark, is_frost, is_teal, is_violet,
-  open_exhibit, scan, stroke, tap, totals,
+  caption, color, draw, finish_strike, is_amber, is_dark, is_frost, is_teal, is_violet, numbers_in,
+  open_exhibit, point, scan, stroke, tap, totals,
 }
 
 with test_tabs
@@ -117,4 +117,34 @@ test "lines of equal potential cross the clear slab during a strike, unless they
   tab.click("Field")
   draw(tab)
   expect scan(tab, 0.4, 0.45, 0.7).all(pixel => pixel.b < 15)
+}
+
+test "tracing a branch lights it in gold, spells out its sum, and paints nothing" {
+  set_time_limit(3m)
+  tab = open_exhibit()
+  stroke(tab, (0.3, 0.6), (0.5, 0.6))
+  tap(tab, (0.4, 0.98))
+  finish_strike(tab)
+  before = totals(tab)
+
+  tab.click("Trace")
+  stroke(tab, (0.7, 0.2), (0.8, 0.2))
+  expect caption(tab) == "Point at a branch to see where its charge came from."
+  tap(tab, (0.4, 0.93))
+  draw(tab)
+  numbers = numbers_in(caption(tab))
+  expect before[1] / 3 < numbers[0] <= before[1] and numbers[0] == numbers[1..].sum()
+  expect scan(tab, 0.6, 0.3, 0.5).count(is_amber) >= 3
+  expect totals(tab) == before
+}
+
+test "the brush's outline follows the mouse" {
+  set_time_limit(3m)
+  tab = open_exhibit()
+  point(tab, (0.3, 0.5))
+  draw(tab)
+  expect is_dark(color(tab, (0.3, 0.5))) and not scan(tab, 0.5, 0.33, 0.38).all(is_dark)
+  point(tab, (0.7, 0.5))
+  draw(tab)
+  expect scan(tab, 0.5, 0.33, 0.38).all(is_dark)
 }

@@ -1,4 +1,5 @@
 // The line under the slab, which says what's happening and what to try next.
+import ./tracing { Branch }
 import ./world { World }
 
 // A strike that burns fewer channels than this has hardly left its nail.
@@ -20,4 +21,16 @@ pub fn of(world: World) -> Text {
 
   "{scar.channels.size.with_commas()} channels drained {scar.drained.with_commas()} nC. "
     + "Another strike can only reach what's left."
+}
+
+// The caption while the visitor is tracing. It spells out the sum.
+pub fn of_branch(traced: Branch?) -> Text {
+  branch = traced else return "Point at a branch to see where its charge came from."
+  (through, pickup) = (branch.through.with_commas(), branch.pickup.with_commas())
+  twigs = branch.twigs.map(twig => twig.with_commas()).join(" + ")
+  match branch.twigs.size {
+    0 => "This tip carried only the {pickup} nC that it picked up."
+    1 => "{through} nC passed here: {pickup} picked up, plus {twigs} from its twig."
+    else => "{through} nC passed here: {pickup} picked up, plus {twigs} from its twigs."
+  }
 }

@@ -34,3 +34,14 @@ test "the caption follows a visitor from painting to striking and back" {
   paint(edit world)
   expect of(world).starts_with("Tap an edge")
 }
+
+fn reading(through: Int, pickup: Int, twigs: List<Int>) -> Text {
+  of_branch(Branch { through, pickup, twigs, crown: [], stem: [] })
+}
+
+expect reading(450, 450, []) == "This tip carried only the 450 nC that it picked up."
+
+expect reading(1450, 450, [1000])
+  == "1,450 nC passed here: 450 picked up, plus 1,000 from its twig."
+
+expect reading(9, 2, [3, 4]) == "9 nC passed here: 2 picked up, plus 3 + 4 from its twigs."

@@ -7,6 +7,7 @@ import ./settings
 table Control | label: Str | keys: Literal | tip: Str {
   charge      | "Charge"   | "c"           | "Drag to paint charge, or hold still to pour it"
   toughen     | "Toughen"  | "t"           | "Drag to make walls that the lightning has to go round"
+  trace       | "Trace"    | "r"           | "Point at a branch to see the charge that it carried"
   strike      | "Strike"   | "s"           | "Ground the edge that's nearest the charge"
   field       | "Field"    | "f"           | "Show lines of equal potential during a strike"
   new_slab    | "New slab" | "n"           | "Start again with a clear slab"
@@ -27,10 +28,11 @@ pub fn press_key(event: KeyEvent) {
 fn use(control: Control) {
   match control {
     :charge => settings.choose(:charge)
-    :toughen => settings.choose(:toughness)
+    :toughen => settings.choose(:toughen)
+    :trace => settings.choose(:trace)
     :strike => exhibit.send(:strike)
     :field => settings.toggle_field()
-    :new_slab => exhibit.send(:new_slab)
+    :new_slab => exhibit.replace_slab()
   }
 }
 
@@ -49,11 +51,14 @@ view Button(control: Control, children: view(), ...button) {
 pub view Controls() {
   <footer>
     <div class="segmented" role="group" aria-label="Tool">
-      <Button control={:charge} class="charge" aria-pressed={settings.paint == :charge}>
+      <Button control={:charge} class="charge" aria-pressed={settings.tool == :charge}>
         <Icon name={icons.paintbrush}/>
       </Button>
-      <Button control={:toughen} class="toughness" aria-pressed={settings.paint == :toughness}>
+      <Button control={:toughen} class="toughness" aria-pressed={settings.tool == :toughen}>
         <Icon name={icons.hexagon}/>
+      </Button>
+      <Button control={:trace} class="trace" aria-pressed={settings.tool == :trace}>
+        <Icon name={icons.git_fork}/>
       </Button>
     </div>
     <input

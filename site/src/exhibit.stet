@@ -3,24 +3,13 @@
 import browser
 import gpu
 import graphics
-import shading { Vec2 }
-import ./aim
-import ./brush { Brush }
 import ./caption
 import ./layout
 import ./renderer { Renderer }
+import ./session { Input, Session }
 import ./settings
 import ./slab { Ledger }
-import ./world { World, step_seconds }
-
-// A `spot` runs from (0, 0) to (1, 1) across the canvas.
-pub type Input =
-  | press(pointer: Int, spot: Vec2)
-  | move(pointer: Int, spot: Vec2)
-  | release(pointer: Int)
-  | cancel(pointer: Int)
-  | strike
-  | new_slab
+import ./world { step_seconds }
 
 // Each GPU that the browser gives the page has a new number.
 pub type GpuState = awaited | missing | ready(Int)
@@ -29,6 +18,9 @@ pub var gpu_state = GpuState.awaited
 pub var ledger = Ledger {}
 pub var caption_text = ""
 var inputs: List<Input> = []
+var wants_new_slab = false
+
+pub fn replace_slab() { (@wants_new_slab, @inputs) = (true, []) }
 
 pub fn send(input: Input) {
   if @gpu_state is :ready(_) { @inputs.push(input) }
@@ -53,58 +45,55 @@ task find_gpu {
 
 pub fn run(canvas: HTMLCanvasElement) {
   await until @gpu_state is :ready(_)
-  var world = world_for(canvas)
+  var session = session_for(canvas)
   loop {
     await until @gpu_state is :ready(_)
-    await play(edit world, canvas)
+    if replace(edit @wants_new_slab, false) { session = session_for(canvas) }
+    await play(edit session, canvas)
   }
 }
 
-fn world_for(canvas: HTMLCanvasElement) -> World {
+fn session_for(canvas: HTMLCanvasElement) -> Session {
   grid = layout.grid_for(F64(canvas.client_width), F64(canvas.client_height))
-  World(grid, Random.below(1_000_000))
+  Session(grid, Random.below(1_000_000))
 }
 
-// Plays for as long as the GPU lasts.
-fn play(edit world: World, canvas: HTMLCanvasElement) {
+// Plays for as long as the slab and the GPU both last.
+fn play(edit session: Session, canvas: HTMLCanvasElement) {
   this_gpu = @gpu_state
-  var renderer = Renderer(world)
+  var renderer = Renderer(session.world)
   var last_frame = await Window.next_frame(), unspent = step_seconds / 4.0
   loop {
     now = await Window.next_frame()
-    if @gpu_state != this_gpu { return }
+    if @gpu_state != this_gpu or @wants_new_slab { return }
 
     // A machine that can't keep up gets a slower flash, and not ever longer frames.
     unspent = min(unspent + (now - last_frame) / 1000.0, 2.25 * step_seconds)
     last_frame = now
     graphics.resize_to_display(canvas)
-    for input in replace(edit @inputs, []) { apply(edit world, edit renderer, input, canvas) }
+    hand_over_inputs(edit session, canvas)
     while unspent >= step_seconds {
-      world.step()
+      session.world.step()
       unspent -= step_seconds
     }
 
-    renderer.draw(world, canvas, settings.shows_field)
-    (@ledger, @caption_text) = (world.slab.ledger(), caption.of(world))
+    show(session, edit renderer, canvas)
   }
 }
 
-fn apply(edit world: World, edit renderer: Renderer, input: Input, canvas: HTMLCanvasElement) {
-  camera = layout.camera_for(world.slab.grid, F32(canvas.width) / F32(max(canvas.height, 1)))
-  brush = Brush {
-    paint: settings.paint,
-    radius: settings.brush_share * layout.shorter_side(world.slab.grid),
-  }
+fn hand_over_inputs(edit session: Session, canvas: HTMLCanvasElement) {
+  brush = settings.brush_for(session.world.slab.grid)
+  aspect = F32(canvas.width) / F32(max(canvas.height, 1))
+  for input in replace(edit @inputs, []) { session.apply(input, brush, aspect) }
+}
 
-  match input {
-    :press(pointer, spot) => world.press(pointer, camera.top_left + spot * camera.size, brush)
-    :move(pointer, spot) => world.drag(pointer, camera.top_left + spot * camera.size)
-    :release(pointer) => world.release(pointer)
-    :cancel(pointer) => world.cancel(pointer)
-    :strike => world.tap(aim.best_edge(world.slab))
-    :new_slab => {
-      world = world_for(canvas)
-      renderer = Renderer(world)
-    }
+fn show(session: Session, edit renderer: Renderer, canvas: HTMLCanvasElement) {
+  overlay = session.overlay(settings.brush_for(session.world.slab.grid), settings.shows_field)
+  renderer.draw(session.world, canvas, overlay)
+  @ledger = session.world.slab.ledger()
+  @caption_text = if settings.tool == :trace {
+    caption.of_branch(overlay.branch)
+  } else {
+    caption.of(session.world)
   }
 }

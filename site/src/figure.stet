@@ -1,6 +1,6 @@
 // How a tree looks: where its channels run, how thick they are, and how much current is in them.
 // The tree itself only knows cells and charges.
-import shading { Vec2, random, vec2 }
+import shading { Quad, Vec2, random, saturate, vec2 }
 import ./grid { Grid }
 import ./layout
 import ./tree { Tree }
@@ -19,6 +19,20 @@ pub data Segment {
   born: F32,
   extended: F32 = -99,
   distance: F32,
+}
+
+// A nail's own segment has no length, so it's given a direction.
+pub fn Segment.quad(self, reach: F32) -> Quad {
+  Quad.stroke(@from, if @to == @from { @to + vec2(0.01, 0) } else { @to }, reach)
+}
+
+// How far along the segment a place is, from 0 beside its start to 1 beside its end.
+pub fn Segment.progress_of(self, at: Vec2) -> F32 {
+  (at - @from).dot(@to - @from) / max((@to - @from).length_squared(), 0.0001)
+}
+
+pub fn Segment.distance_to(self, at: Vec2) -> F32 {
+  (at - @from.mix(@to, saturate(@progress_of(at)))).length()
 }
 
 // A channel that a nail made.

@@ -21,17 +21,11 @@ fn feather_reach(segment: Segment) -> F32 {
   0.45 + segment.radius * 2.2 + segment.radius.sqrt() * 1.2
 }
 
-pub fn Frost.quad(self, segment: Segment) -> Quad {
-  // A nail's own segment has no length, and so no direction.
-  to = if segment.to == segment.from { segment.to + vec2(0.01, 0) } else { segment.to }
-  Quad.stroke(segment.from, to, feather_reach(segment) + @pixel)
-}
+pub fn Frost.quad(self, segment: Segment) -> Quad { segment.quad(feather_reach(segment) + @pixel) }
 
 // The color is the frost's, and the alpha is how brightly the channel is flashing.
 pub fn Frost.mark(self, segment: Segment, at: Vec2) -> Rgba {
-  (span, offset) = (segment.to - segment.from, at - segment.from)
-  along = offset.dot(span) / max(span.length_squared(), 0.0001)
-  away = (offset - span * saturate(along)).length()
+  away = segment.distance_to(at)
 
   // A channel that's thinner than a pixel is drawn a pixel wide, and fainter.
   width = max(segment.radius, @pixel * 0.5)
@@ -39,15 +33,16 @@ pub fn Frost.mark(self, segment: Segment, at: Vec2) -> Rgba {
     smoothstep(width + @pixel * 0.6, width - @pixel * 0.6, away) * (segment.radius / width).pow(0.9)
   grain =
     mix(1, 0.55 + noise(at * 1.7) * noise(at * 0.6) * 2.6, smoothstep(0.2, 0.9, segment.radius))
-  feathers = feathers_at(segment, along, away, span.cross(offset) > 0)
+  feathers = feathers_at(segment, at)
   color = @tint.mix(rgb(1, 1, 1), 0.55 * smoothstep(0, 0.9, segment.radius)) * (core * grain)
   (color.max(@tint * feathers) * @frostiness(segment)).with_alpha(core * @heat(segment))
 }
 
 // Fine cracks lean away from the nail on both sides, as the barbs of a feather do.
-fn feathers_at(segment: Segment, along: F32, away: F32, is_left: Bool) -> F32 {
+fn feathers_at(segment: Segment, at: Vec2) -> F32 {
+  (along, away) = (segment.progress_of(at), segment.distance_to(at))
   barb = segment.distance + along - away * 1.1
-  side: F32 = if is_left { 7 } else { 19 }
+  side: F32 = if (segment.to - segment.from).cross(at - segment.from) > 0 { 7 } else { 19 }
   length = feather_reach(segment) * (0.35 + 0.65 * noise(vec2(barb * 0.9, side)))
   barbs = noise(vec2(barb * 2.6, side + 5)).powi(2) * smoothstep(length, 0, away)
   is_beside = smoothstep(1, 0.6, (along - 0.5).abs())

@@ -10,6 +10,7 @@ import ./frost { Frost }
 import ./glass { Glass }
 import ./layout
 import ./nail
+import ./overlay { Overlay }
 import ./slab { Slab }
 import ./world { World }
 
@@ -32,7 +33,7 @@ pub fn Renderer.new(world: World) -> Renderer {
   }
 }
 
-pub fn Renderer.draw(edit self, world: World, canvas: HTMLCanvasElement, shows_field: Bool) {
+pub fn Renderer.draw(edit self, world: World, canvas: HTMLCanvasElement, overlay: Overlay) {
   @catch_up(world)
   var frame = Frame.new(canvas)
   camera = layout.camera_for(world.slab.grid, F32(frame.width) / F32(frame.height))
@@ -55,7 +56,8 @@ pub fn Renderer.draw(edit self, world: World, canvas: HTMLCanvasElement, shows_f
   scene = frame.render_to_texture(frame.width, frame.height, transparent, (edit pass) => {
     pass.camera = camera
     pass.fill(pixel => glass.color_at(pixel.position_2d()))
-    if shows_field { contours.draw(edit pass, edit @potential, world, glass.time) }
+    if overlay.shows_field { contours.draw(edit pass, edit @potential, world, glass.time) }
+    overlay.draw(edit pass, pixel_width, glass.time)
     draw_nails(edit pass, world, pixel_width)
   })
 

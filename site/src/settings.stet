@@ -1,16 +1,26 @@
 // What the visitor has chosen with the controls.
-import ./brush { Paint }
+import ./brush { Brush }
+import ./grid { Grid }
+import ./layout
 
-pub var paint = Paint.charge
+pub type Tool = charge | toughen | trace
+
+pub var tool = Tool.charge
 pub var brush_size = 6
 pub var shows_field = true
 
-// The brush's radius, as a share of the slab's shorter side. A wall wants a finer brush than a
-// cloud.
-pub live brush_share = F32(@brush_size + 1) * (if @paint == :charge { 0.02 } else { 0.006 })
+pub fn choose(chosen: Tool) { @tool = chosen }
 
-pub fn choose(paint: Paint) { @paint = paint }
+pub fn set_brush_size(size: Int) { @brush_size = size.clamp(1, 10) }
 
 pub fn toggle_field() { @shows_field = not @shows_field }
 
-pub fn set_brush_size(size: Int) { @brush_size = size.clamp(1, 10) }
+// A brush is sized to suit the slab, and a wall wants a finer one than a cloud does.
+pub fn brush_for(grid: Grid) -> Brush? {
+  size = F32(@brush_size + 1) * layout.shorter_side(grid)
+  match @tool {
+    :charge => Brush { paint: :charge, radius: size * 0.02 }
+    :toughen => Brush { paint: :toughness, radius: max(size * 0.006, 2.5) }
+    :trace => none
+  }
+}

@@ -19,7 +19,7 @@ pub fn open_exhibit(width: Int = 560, height: Int = 400) -> BrowserTab {
 
 pub fn draw(tab: BrowserTab) {
   tab.set_gpu_drawing(true)
-  wait(35ms)
+  wait(50ms)
   tab.set_gpu_drawing(false)
 }
 

@@ -1,0 +1,64 @@
+// What's drawn over the slab for the visitor's sake: the outlines of brushes, and a traced branch.
+import gpu
+import graphics { RenderPass }
+import shading { Quad, Rgb, Vec2, abs, rgb, saturate, sin, smoothstep, vec2 }
+import ./brush { Brush }
+import ./figure { Segment }
+import ./pigments
+import ./tracing { Branch }
+
+const crown_color = rgb(2.2, 1.1, 0.12)
+const stem_color = rgb(1.3, 0.3, 0.04)
+
+pub data Overlay { shows_field: Bool, outlines: List<Outline>, branch: Branch? }
+
+pub data Outline { center: Vec2, radius: F32, color: Rgb }
+
+// A brush's paint has faded to nothing at its radius, so its outline is a little inside that.
+pub fn Outline.of(brush: Brush, center: Vec2) -> Outline {
+  color = match brush.paint {
+    :charge => pigments.charge_color
+    :toughness => pigments.toughness_color
+  }
+
+  Outline { center, radius: brush.radius * 0.85, color }
+}
+
+pub fn Overlay.draw(self, edit pass: RenderPass, pixel_width: F32, time: F32) {
+  if @branch is some(branch) {
+    draw_segments(edit pass, branch.stem, stem_color, pixel_width, time)
+    draw_segments(edit pass, branch.crown, crown_color, pixel_width, time)
+  }
+
+  pass.draw_quads(
+    gpu.Buffer.of(@outlines),
+    :add,
+    outline => Quad.square(outline.center, outline.radius + 2 * pixel_width),
+    (pixel, outline) => {
+      away = abs((pixel.position_2d() - outline.center).length() - outline.radius)
+      outline.color.with_alpha(smoothstep(1.5 * pixel_width, 0, away))
+    },
+  )
+}
+
+// Beads of light run along the branch, the way that its charge did.
+fn draw_segments(
+  edit pass: RenderPass,
+  segments: [Segment],
+  color: Rgb,
+  pixel_width: F32,
+  time: F32,
+) {
+  pass.draw_quads(
+    gpu.Buffer.of(segments),
+    :alpha,
+    segment => segment.quad(segment.radius + 1.5 * pixel_width),
+    (pixel, segment) => {
+      away = segment.distance_to(pixel.position_2d()) - segment.radius
+      bead = saturate(sin(segment.distance * 0.3 + time * 6)).powi(4)
+      (color * (0.3 + 0.3 * saturate(segment.radius * 3) + 0.6 * bead)).with_alpha(
+        smoothstep(1.2 * pixel_width, 0.4 * pixel_width, away)
+      )
+    },
+  )
+}

@@ -1,0 +1,32 @@
+import shading { vec2 }
+import ./brush { Brush }
+import ./grid { Grid }
+
+fn struck_world() -> World {
+  var world = World(Grid { columns: 90, rows: 50 }, 1)
+  world.press(1, vec2(5, 20), Brush { paint: :charge, radius: 14 })
+  world.drag(1, vec2(45, 20))
+  world.release(1)
+  world.tap(vec2(25, 50))
+  while world.is_striking() { world.step() }
+  world
+}
+
+test "every branch's total is its pickup and its twigs', and its stem ends at the nail" {
+  world = struck_world()
+  segments = world.figures[0].segments
+  expect branch_of(world, 0, 0).crown == segments
+  for id in 1..segments.size {
+    branch = branch_of(world, 0, id)
+    expect branch.through == branch.pickup + branch.twigs.sum()
+    expect branch.crown[0] == segments[id] and branch.stem.last() == segments[0]
+    expect branch.twigs.is_empty() == (branch.crown.size == 1)
+  }
+}
+
+test "a branch is picked from nearby, and not from across the slab" {
+  world = struck_world()
+  trunk = branch_near(world, vec2(25, 51)) else panic("the nail is there")
+  expect trunk.through > world.slab.scars[0].drained / 2
+  expect branch_near(world, vec2(88, 48)) is none
+}
