@@ -1,7 +1,7 @@
 import test_tabs { css, open_tab, wait }
 import ./visitor {
   caption, color, draw, finish_strike, is_amber, is_dark, is_frost, is_teal, is_violet, numbers_in,
-  open_exhibit, point, scan, stroke, tap, totals,
+  open_exhibit, open_page, point, scan, stroke, tap, totals,
 }
 
 with test_tabs
@@ -82,7 +82,7 @@ test "a visitor's work outlives a lost GPU" {
 
 test "the page fits a phone" {
   set_time_limit(3m)
-  tab = open_exhibit(width: 360, height: 700)
+  tab = open_page(width: 360, height: 700)
   expect not tab.overflows_horizontally(css("html"))
   expect tab.bounding_box(css("canvas")).height > 400.0
 }
@@ -147,4 +147,15 @@ test "the brush's outline follows the mouse" {
   point(tab, (0.7, 0.5))
   draw(tab)
   expect scan(tab, 0.5, 0.33, 0.38).all(is_dark)
+}
+
+test "a design is painted into a new slab, and left for the visitor to strike" {
+  set_time_limit(3m)
+  tab = open_exhibit()
+  tab.click("Designs")
+  tab.click("Orchard")
+  wait(3s)
+  draw(tab)
+  expect is_teal(color(tab, (0.5, 0.45))) and scan(tab, 0.8, 0.36, 0.43).any(is_amber)
+  expect totals(tab)[1] == 0 and caption(tab).starts_with("Tap an edge")
 }

@@ -1,6 +1,8 @@
 // The bar of buttons under the slab, and their keys.
 import icons { Icon }
+import widgets/menus
 import widgets/shortcuts
+import ./designs { Design }
 import ./exhibit
 import ./settings
 
@@ -32,7 +34,7 @@ fn use(control: Control) {
     :trace => settings.choose(:trace)
     :strike => exhibit.send(:strike)
     :field => settings.toggle_field()
-    :new_slab => exhibit.replace_slab()
+    :new_slab => exhibit.replace_slab(:blank)
   }
 }
 
@@ -46,6 +48,19 @@ view Button(control: Control, children: view(), ...button) {
     children()
     <span class="name">{control.label}</span>
   </button>
+}
+
+view Designs() {
+  <menus.Menu class="ghost" data-tip="Start from a ready-made design">
+    view label() {
+      <Icon name={icons.shapes}/> <span class="name">"Designs"</span>
+    }
+    for design in Design.all {
+      <menus.MenuItem on.click={exhibit.replace_slab(:design(design))}>
+        {design.title}
+      </menus.MenuItem>
+    }
+  </menus.Menu>
 }
 
 pub view Controls() {
@@ -74,6 +89,7 @@ pub view Controls() {
     <Button control={:field} class="ghost" aria-pressed={settings.shows_field}>
       <Icon name={icons.target}/>
     </Button>
+    <Designs/>
     <Button control={:new_slab} class="ghost"><Icon name={icons.rotate_ccw}/></Button>
   </footer>
 }

@@ -6,7 +6,7 @@ import graphics
 import ./caption
 import ./layout
 import ./renderer { Renderer }
-import ./session { Input, Session }
+import ./session { Input, Opening, Session }
 import ./settings
 import ./slab { Ledger }
 import ./world { step_seconds }
@@ -18,9 +18,9 @@ pub var gpu_state = GpuState.awaited
 pub var ledger = Ledger {}
 pub var caption_text = ""
 var inputs: List<Input> = []
-var wants_new_slab = false
+var next_opening: Opening? = none
 
-pub fn replace_slab() { (@wants_new_slab, @inputs) = (true, []) }
+pub fn replace_slab(opening: Opening) { (@next_opening, @inputs) = (opening, []) }
 
 pub fn send(input: Input) {
   if @gpu_state is :ready(_) { @inputs.push(input) }
@@ -45,17 +45,17 @@ task find_gpu {
 
 pub fn run(canvas: HTMLCanvasElement) {
   await until @gpu_state is :ready(_)
-  var session = session_for(canvas)
+  var session = session_for(canvas, :blank)
   loop {
     await until @gpu_state is :ready(_)
-    if replace(edit @wants_new_slab, false) { session = session_for(canvas) }
+    if @next_opening.take() is some(opening) { session = session_for(canvas, opening) }
     await play(edit session, canvas)
   }
 }
 
-fn session_for(canvas: HTMLCanvasElement) -> Session {
+fn session_for(canvas: HTMLCanvasElement, opening: Opening) -> Session {
   grid = layout.grid_for(F64(canvas.client_width), F64(canvas.client_height))
-  Session(grid, Random.below(1_000_000))
+  Session(grid, Random.below(1_000_000), opening)
 }
 
 // Plays for as long as the slab and the GPU both last.
@@ -65,7 +65,7 @@ fn play(edit session: Session, canvas: HTMLCanvasElement) {
   var last_frame = await Window.next_frame(), unspent = step_seconds / 4.0
   loop {
     now = await Window.next_frame()
-    if @gpu_state != this_gpu or @wants_new_slab { return }
+    if @gpu_state != this_gpu or @next_opening is not none { return }
 
     // A machine that can't keep up gets a slower flash, and not ever longer frames.
     unspent = min(unspent + (now - last_frame) / 1000.0, 2.25 * step_seconds)
@@ -73,7 +73,7 @@ fn play(edit session: Session, canvas: HTMLCanvasElement) {
     graphics.resize_to_display(canvas)
     hand_over_inputs(edit session, canvas)
     while unspent >= step_seconds {
-      session.world.step()
+      session.step()
       unspent -= step_seconds
     }
 

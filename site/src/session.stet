@@ -3,6 +3,8 @@ import shading { Vec2 }
 import ./aim
 import ./brush { Brush }
 import ./caption
+import ./designs { Design }
+import ./ghost { Ghost }
 import ./grid { Grid }
 import ./layout
 import ./overlay { Outline, Overlay }
@@ -18,9 +20,24 @@ pub type Input =
   | leave
   | strike
 
-pub type Session { pub world: World, pointing_at: Vec2? = none }
+// What a new slab begins with. A design is painted, and then left for the visitor to strike.
+pub type Opening = blank | design(Design)
 
-pub fn Session.new(grid: Grid, seed: Int) -> Session { Session { world: World(grid, seed) } }
+pub type Session { pub readonly world: World, ghost: Ghost, pointing_at: Vec2? = none }
+
+pub fn Session.new(grid: Grid, seed: Int, opening: Opening) -> Session {
+  acts = match opening {
+    :blank => []
+    :design(design) => design.acts(layout.size_of(grid)).filter(act => act is :stroke(_, _))
+  }
+
+  Session { world: World(grid, seed), ghost: Ghost(acts) }
+}
+
+pub fn Session.step(edit self) {
+  @ghost.step(edit @world)
+  @world.step()
+}
 
 // `brush` is none while the visitor is tracing. `aspect` is the canvas's width over its height.
 pub fn Session.apply(edit self, input: Input, brush: Brush?, aspect: F32) {

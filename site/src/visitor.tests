@@ -7,13 +7,23 @@ pub const canvas = css("canvas")
 pub type Spot = (F64, F64)
 
 // The GPU is drawn in software, so it only draws when a test is about to look.
-pub fn open_exhibit(width: Int = 560, height: Int = 400) -> BrowserTab {
+pub fn open_page(width: Int = 560, height: Int = 440) -> BrowserTab {
   tab = open_blank_tab()
   tab.add_gpu()
   tab.resize(width, height)
   tab.set_gpu_drawing(false)
   tab.visit("/")
   wait(100ms)
+  tab
+}
+
+// Opens a clear slab on a canvas of 560 by 240 pixels, however much room the controls take. The
+// slab then runs from about 0.18 to 0.82 across the canvas, and from 0.08 to 0.92 down it.
+pub fn open_exhibit() -> BrowserTab {
+  tab = open_page()
+  tab.resize(560, 440 + 240 - tab.bounding_box(canvas).height.to_int_clamped(0, 440))
+  tab.click("New slab")
+  wait(400ms)
   tab
 }
 
