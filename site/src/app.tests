@@ -1,4 +1,4 @@
-import test_tabs { css, open_tab, wait }
+import test_tabs { becomes_true, css, open_tab, wait }
 import ./visitor {
   caption, color, draw, finish_strike, is_amber, is_dark, is_frost, is_teal, is_violet, numbers_in,
   open_exhibit, open_page, point, scan, stroke, tap, totals,
@@ -158,4 +158,41 @@ test "a design is painted into a new slab, and left for the visitor to strike" {
   draw(tab)
   expect is_teal(color(tab, (0.5, 0.45))) and scan(tab, 0.8, 0.36, 0.43).any(is_amber)
   expect totals(tab)[1] == 0 and caption(tab).starts_with("Tap an edge")
+}
+
+test "the page opens on a strike, and the tour goes on by itself until it's stopped" {
+  set_time_limit(3m)
+  tab = open_page()
+  expect caption(tab).starts_with("One nail drains") and totals(tab)[2] > 500_000
+  expect tab.attribute("Tour", "aria-pressed") == "true"
+  expect becomes_true(30s, () => caption(tab).starts_with("A nail in the middle"))
+
+  wait(200ms)
+  tab.click("Tour")
+  wait(100ms)
+  expect tab.attribute("Tour", "aria-pressed") == "false"
+    and caption(tab).starts_with("Tap an edge")
+}
+
+test "for a visitor who wants less motion, the first slab waits to be struck" {
+  set_time_limit(3m)
+  tab = open_page()
+  tab.set_reduced_motion(true)
+  tab.reload()
+  wait(1s)
+  expect caption(tab).starts_with("Tap an edge") and totals(tab)[1] == 0
+}
+
+test "a brush that's lifted while the GPU is away doesn't go on pouring" {
+  set_time_limit(3m)
+  tab = open_exhibit()
+  point(tab, (0.5, 0.5))
+  tab.pointer_down()
+  wait(550ms)
+  painted = totals(tab)[2]
+  tab.lose_gpu(missing_for: 1s)
+  wait(100ms)
+  tab.pointer_up()
+  wait(4s)
+  expect totals(tab)[2] == painted > 0
 }

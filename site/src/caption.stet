@@ -1,4 +1,5 @@
 // The line under the slab, which says what's happening and what to try next.
+import ./designs { Design }
 import ./tracing { Branch }
 import ./world { World }
 
@@ -22,6 +23,8 @@ pub fn of(world: World) -> Text {
   "{scar.channels.size.with_commas()} channels drained {scar.drained.with_commas()} nC. "
     + "Another strike can only reach what's left."
 }
+
+pub fn of_tour(design: Design) -> Text { "{design.blurb} Touch the slab to take over." }
 
 // The caption while the visitor is tracing. It spells out the sum.
 pub fn of_branch(traced: Branch?) -> Text {

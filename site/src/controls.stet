@@ -12,6 +12,7 @@ table Control | label: Str | keys: Literal | tip: Str {
   trace       | "Trace"    | "r"           | "Point at a branch to see the charge that it carried"
   strike      | "Strike"   | "s"           | "Ground the edge that's nearest the charge"
   field       | "Field"    | "f"           | "Show lines of equal potential during a strike"
+  tour        | "Tour"     | "p"           | "Watch each design being painted and struck"
   new_slab    | "New slab" | "n"           | "Start again with a clear slab"
 }
 
@@ -29,13 +30,21 @@ pub fn press_key(event: KeyEvent) {
 
 fn use(control: Control) {
   match control {
-    :charge => settings.choose(:charge)
-    :toughen => settings.choose(:toughen)
-    :trace => settings.choose(:trace)
+    :charge => choose(:charge)
+    :toughen => choose(:toughen)
+    :trace => choose(:trace)
     :strike => exhibit.send(:strike)
     :field => settings.toggle_field()
+    :tour if exhibit.is_touring => exhibit.send(:stop_tour)
+    :tour => exhibit.replace_slab(:tour(:star))
     :new_slab => exhibit.replace_slab(:blank)
   }
+}
+
+// A visitor who picks up a tool wants this slab to stay.
+fn choose(tool: settings.Tool) {
+  settings.choose(tool)
+  exhibit.send(:stop_tour)
 }
 
 view Button(control: Control, children: view(), ...button) {
@@ -88,6 +97,9 @@ pub view Controls() {
     <Button control={:strike} class="primary"><Icon name={icons.zap}/></Button>
     <Button control={:field} class="ghost" aria-pressed={settings.shows_field}>
       <Icon name={icons.target}/>
+    </Button>
+    <Button control={:tour} class="ghost" aria-pressed={exhibit.is_touring}>
+      <Icon name={icons.play}/>
     </Button>
     <Designs/>
     <Button control={:new_slab} class="ghost"><Icon name={icons.rotate_ccw}/></Button>

@@ -13,6 +13,8 @@ pub table Design | title: Str | blurb: Str {
   islands        | "Islands"  | "Channels cross clear material to reach charge, and thicken when they find it."
 }
 
+pub fn Design.next(self) -> Design { Design.all[(Int(self) + 1) % Design.all.size] }
+
 // `wait` lasts until the strike has ended.
 pub type Act = stroke(brush: Brush, path: List<Vec2>) | tap(Vec2) | wait
 

@@ -17,13 +17,16 @@ pub type GpuState = awaited | missing | ready(Int)
 pub var gpu_state = GpuState.awaited
 pub var ledger = Ledger {}
 pub var caption_text = ""
+pub var is_touring = false
 var inputs: List<Input> = []
 var next_opening: Opening? = none
 
 pub fn replace_slab(opening: Opening) { (@next_opening, @inputs) = (opening, []) }
 
+// Nothing can be done without a GPU, but a brush that's lifted meanwhile mustn't go on pouring
+// later.
 pub fn send(input: Input) {
-  if @gpu_state is :ready(_) { @inputs.push(input) }
+  if @gpu_state is :ready(_) or input is :release(_) | :cancel(_) { @inputs.push(input) }
 }
 
 // A browser may take its GPU away, as after a long sleep, and then have none for a while.
@@ -45,7 +48,11 @@ task find_gpu {
 
 pub fn run(canvas: HTMLCanvasElement) {
   await until @gpu_state is :ready(_)
-  var session = session_for(canvas, :blank)
+
+  // The first thing that a visitor sees is a strike, unless they've asked for less motion.
+  is_calm = window.match_media("(prefers-reduced-motion: reduce)").matches
+  var session = session_for(canvas, if is_calm { :design(:tree) } else { :tour(:tree) })
+  session.skip_painting()
   loop {
     await until @gpu_state is :ready(_)
     if @next_opening.take() is some(opening) { session = session_for(canvas, opening) }
@@ -78,6 +85,7 @@ fn play(edit session: Session, canvas: HTMLCanvasElement) {
     }
 
     show(session, edit renderer, canvas)
+    if session.sequel() is some(opening) { @next_opening = opening }
   }
 }
 
@@ -91,7 +99,10 @@ fn show(session: Session, edit renderer: Renderer, canvas: HTMLCanvasElement) {
   overlay = session.overlay(settings.brush_for(session.world.slab.grid), settings.shows_field)
   renderer.draw(session.world, canvas, overlay)
   @ledger = session.world.slab.ledger()
-  @caption_text = if settings.tool == :trace {
+  @is_touring = session.touring is not none
+  @caption_text = if session.touring is some(design) {
+    caption.of_tour(design)
+  } else if settings.tool == :trace {
     caption.of_branch(overlay.branch)
   } else {
     caption.of(session.world)

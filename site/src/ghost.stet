@@ -37,6 +37,11 @@ pub fn Ghost.step(edit self, edit world: World) {
   }
 }
 
+pub fn Ghost.give_up(edit self, edit world: World) {
+  world.cancel(pointer)
+  @acts.clear()
+}
+
 // Paints one step's share of a stroke, and returns whether that was the last.
 fn paint(edit world: World, brush: Brush, path: [Vec2], step: Int) -> Bool {
   var length: F32 = 0

@@ -10,7 +10,8 @@ import ./tracing { Branch }
 const crown_color = rgb(2.2, 1.1, 0.12)
 const stem_color = rgb(1.3, 0.3, 0.04)
 
-pub data Overlay { shows_field: Bool, outlines: List<Outline>, branch: Branch? }
+// `lighting` dims the whole picture, and is 1 unless the slab is being changed.
+pub data Overlay { shows_field: Bool, lighting: F32, outlines: List<Outline>, branch: Branch? }
 
 pub data Outline { center: Vec2, radius: F32, color: Rgb }
 

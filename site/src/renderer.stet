@@ -61,10 +61,11 @@ pub fn Renderer.draw(edit self, world: World, canvas: HTMLCanvasElement, overlay
     draw_nails(edit pass, world, pixel_width)
   })
 
+  lighting = overlay.lighting
   glow = bloom.glow_of(edit frame, scene)
   frame.render_to_screen(black, (edit pass) => pass.fill(pixel => {
     light = scene.sample(pixel.uv) + glow.sample(pixel.uv) * glow_strength
-    bloom.expose(light.rgb() * bloom.vignette(pixel.uv))
+    bloom.expose(light.rgb() * (bloom.vignette(pixel.uv) * lighting))
   }))
 }
 

@@ -1,15 +1,15 @@
-// One slab's time in the exhibit: its world, and where the visitor is pointing at it.
+// One slab's time in the exhibit: its world, the tour if that's playing, and where the visitor is
+// pointing at it.
 import shading { Vec2 }
 import ./aim
 import ./brush { Brush }
-import ./caption
-import ./designs { Design }
+import ./designs { Act, Design }
 import ./ghost { Ghost }
 import ./grid { Grid }
 import ./layout
 import ./overlay { Outline, Overlay }
 import ./tracing
-import ./world { World }
+import ./world { World, step_seconds }
 
 // A `spot` runs from (0, 0) to (1, 1) across the canvas.
 pub type Input =
@@ -19,29 +19,68 @@ pub type Input =
   | cancel(pointer: Int)
   | leave
   | strike
+  | stop_tour
 
-// What a new slab begins with. A design is painted, and then left for the visitor to strike.
-pub type Opening = blank | design(Design)
+// What a new slab begins with. A design is painted, and then left for the visitor to strike. The
+// tour strikes it too, and then goes on to the next.
+pub type Opening = blank | design(Design) | tour(Design)
 
-pub type Session { pub readonly world: World, ghost: Ghost, pointing_at: Vec2? = none }
+// The tour leaves each finished figure on show for this long, and dims the lights to change the
+// slab.
+const seconds_on_show = 8.0
+const seconds_to_dim = 0.35
+
+// `touring` is the design that the tour is showing, and `on_show` is how long ago it was finished.
+pub type Session {
+  pub readonly world: World,
+  pub readonly touring: Design?,
+  ghost: Ghost,
+  on_show: F64 = 0.0,
+  pointing_at: Vec2? = none,
+}
 
 pub fn Session.new(grid: Grid, seed: Int, opening: Opening) -> Session {
-  acts = match opening {
-    :blank => []
-    :design(design) => design.acts(layout.size_of(grid)).filter(act => act is :stroke(_, _))
+  size = layout.size_of(grid)
+  (acts, touring): (List<Act>, Design?) = match opening {
+    :blank => ([], none)
+    :design(design) => (design.acts(size).filter(act => act is :stroke(_, _)), none)
+    :tour(design) => (design.acts(size), some(design))
   }
 
-  Session { world: World(grid, seed), ghost: Ghost(acts) }
+  Session { world: World(grid, seed), touring, ghost: Ghost(acts) }
 }
 
 pub fn Session.step(edit self) {
   @ghost.step(edit @world)
   @world.step()
+  if @ghost.is_done() { @on_show += step_seconds }
+}
+
+pub fn Session.skip_painting(edit self) {
+  while not (@ghost.is_done() or @world.is_striking()) { @step() }
+}
+
+// What comes after this slab, once the tour has finished with it. A visitor's own is never
+// replaced.
+pub fn Session.sequel(self) -> Opening? {
+  if @on_show < seconds_on_show { return none }
+  :tour((try @touring).next())
+}
+
+fn Session.stop_tour(edit self) {
+  if @touring.take() is not none { @ghost.give_up(edit @world) }
+}
+
+// How far up the lights are, from 0 to 1.
+fn Session.lighting(self) -> F32 {
+  until_change = if @touring is none { seconds_to_dim } else { seconds_on_show - @on_show }
+  F32((min(@world.time, until_change) / seconds_to_dim).clamp(0.0, 1.0))
 }
 
 // `brush` is none while the visitor is tracing. `aspect` is the canvas's width over its height.
 pub fn Session.apply(edit self, input: Input, brush: Brush?, aspect: F32) {
   camera = layout.camera_for(@world.slab.grid, aspect)
+  if input is :press(_, _) | :strike { @stop_tour() }
   match input {
     :press(pointer, spot) => {
       at = camera.top_left + spot * camera.size
@@ -62,12 +101,14 @@ pub fn Session.apply(edit self, input: Input, brush: Brush?, aspect: F32) {
     :cancel(pointer) => @world.cancel(pointer)
     :leave => @pointing_at = none
     :strike => @world.tap(aim.best_edge(@world.slab))
+    :stop_tour => @stop_tour()
   }
 }
 
 pub fn Session.overlay(self, brush: Brush?, shows_field: Bool) -> Overlay {
   var overlay = Overlay {
     shows_field,
+    lighting: @lighting(),
     outlines: @world.touches.map((_, touch) => Outline.of(touch.brush, touch.at)),
     branch: none,
   }

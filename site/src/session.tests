@@ -1,0 +1,34 @@
+import shading { vec2 }
+
+const test_grid = Grid { columns: 72, rows: 40 }
+const test_brush = Brush { paint: :charge, radius: 5 }
+
+fn run(edit session: Session, seconds: Int) {
+  for _ in 0..seconds * 60 { session.step() }
+}
+
+test "the tour shows its figure for a while, and then dims the lights and moves on" {
+  var session = Session(test_grid, 1, :tour(:islands))
+  while session.world.slab.scars.is_empty() { session.step() }
+  run(edit session, 7)
+  expect session.sequel() is none and session.lighting() == 1
+  run(edit session, 2)
+  expect session.sequel() == some(Opening.tour(:tree)) and session.lighting() == 0
+}
+
+test "a visitor who takes over keeps the slab, and the ghost lets go of it" {
+  var session = Session(test_grid, 1, :tour(:tree))
+  for _ in 0..8 { session.step() }
+  session.apply(each(Input.press(1, vec2(0.5, 0.5)), :strike, :stop_tour), test_brush, 1.8)
+  session.apply(:cancel(1), test_brush, 1.8)
+  painted = session.world.slab.painted
+  run(edit session, 20)
+  expect session.world.slab.painted == painted > 0
+  expect session.sequel() is none and session.lighting() == 1
+}
+
+test "only moving the mouse doesn't stop the tour" {
+  var session = Session(test_grid, 1, :tour(:tree))
+  session.apply(:move(1, vec2(0.5, 0.5)), test_brush, 1.8)
+  expect session.touring == some(Design.tree)
+}
