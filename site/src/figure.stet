@@ -6,7 +6,7 @@ import ./layout
 import ./tree { Tree }
 
 // A figure has stopped glowing by this long after its strike has ended.
-const afterglow_seconds: F32 = 6
+pub const afterglow_seconds: F32 = 6
 
 // One channel, from its parent's place to its own. `current` is the charge that has lately passed
 // in each step. `born` is the figure's age when it appeared, and `extended` its age when anything
@@ -56,7 +56,7 @@ pub fn Figure.new() -> Figure { Figure {} }
 pub fn Figure.is_cold(self) -> Bool { @cooling >= afterglow_seconds }
 
 // A channel is thickest where the most charge has passed. One that carried none is a hairline.
-pub fn radius_for(through: Int) -> F32 { 0.0058 * (F32(through) + 40).pow(0.375) }
+fn radius_for(through: Int) -> F32 { 0.0058 * (F32(through) + 40).pow(0.375) }
 
 pub fn Figure.follow(edit self, tree: Tree, grid: Grid, is_live: Bool, seconds: F32) {
   @age += seconds

@@ -1,8 +1,8 @@
 // The shaders for a figure's channels, which flash violet and then cool to frost.
 import shading { Quad, Rgb, Rgba, Vec2, exp, mix, noise, rgb, saturate, sin, smoothstep, vec2 }
-import ./figure { Figure, Segment }
+import ./figure { Figure, Segment, afterglow_seconds }
 
-pub const flash_color = rgb(0.42, 0.13, 1)
+pub const flash_color = rgb(0.33, 0.115, 1)
 
 // Each strike lies at its own depth and catches the light differently, which tells them apart.
 const tints: [Rgb; _] = [
@@ -62,5 +62,5 @@ fn Frost.heat(self, segment: Segment) -> F32 {
   pulse = 1 + 0.35 * sin(segment.distance * 0.22 + @age * 15)
   current = 0.42 * max(segment.current, 0).pow(0.3) * pulse
   ember = (1.3 + segment.radius * 1.5) * exp(-@cooling / (0.6 + segment.radius * 0.5))
-  (spark + max(leading, current) + ember) * smoothstep(6, 3, @cooling)
+  (spark + max(leading, current) + ember) * smoothstep(afterglow_seconds, 3, @cooling)
 }

@@ -27,7 +27,10 @@ pub fn Outline.of(brush: Brush, center: Vec2) -> Outline {
 
 pub fn Overlay.draw(self, edit pass: RenderPass, pixel_width: F32, time: F32) {
   if @branch is some(branch) {
-    draw_segments(edit pass, branch.stem, stem_color, pixel_width, time)
+    // The stem is only a thread, as wide as this branch's own share of the trunk.
+    radius = branch.crown[0].radius
+    stem = branch.stem.map(segment => Segment { ..segment, radius })
+    draw_segments(edit pass, stem, stem_color, pixel_width, time)
     draw_segments(edit pass, branch.crown, crown_color, pixel_width, time)
   }
 

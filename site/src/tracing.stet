@@ -4,7 +4,7 @@ import ./figure { Segment }
 import ./world { World, tree_of }
 
 // A branch can be picked from this many cells away.
-const reach: F32 = 7
+const reach: F32 = 5
 
 // `twigs` has the total through each channel that flows straight into this one. `crown` is the
 // branch with all that it drains, and `stem` is the rest of its way to the nail.
@@ -21,7 +21,7 @@ pub fn branch_near(world: World, at: Vec2) -> Branch? {
   var best: (Size, Size)? = none, least_gap = reach
   for number, figure in world.figures {
     for id, segment in figure.segments {
-      gap = (segment.to - at).length() - segment.radius.sqrt() * 6
+      gap = (segment.to - at).length() - segment.radius.sqrt() * 9
       if gap < least_gap { (best, least_gap) = ((number, id), gap) }
     }
   }
