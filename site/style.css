@@ -60,7 +60,7 @@ footer .trace svg { color: #ffe08a; }
 footer .toughness svg { color: var(--toughness); }
 
 /* On a small screen the slab gets the room, and the lesser buttons keep only their icons. */
-@media (max-width: 60rem) {
+@media (max-width: 72rem) {
   footer .ghost .name { position: absolute; width: 1px; height: 1px; overflow: hidden; clip-path: inset(50%); }
 }
 

@@ -196,3 +196,14 @@ test "a brush that's lifted while the GPU is away doesn't go on pouring" {
   wait(4s)
   expect totals(tab)[2] == painted > 0
 }
+
+test "sound is off until it's asked for" {
+  set_time_limit(3m)
+  tab = open_page()
+  expect tab.attribute("Sound", "aria-pressed") == "false"
+  tab.click("Sound")
+  wait(500ms)
+  expect tab.attribute("Sound", "aria-pressed") == "true" and tab.browser_messages().is_empty()
+  tab.press("m")
+  expect tab.attribute("Sound", "aria-pressed") == "false"
+}

@@ -5,6 +5,7 @@ import widgets/shortcuts
 import ./designs { Design }
 import ./exhibit
 import ./settings
+import ./speaker
 
 table Control | label: Str | keys: Literal | tip: Str {
   charge      | "Charge"   | "c"           | "Drag to paint charge, or hold still to pour it"
@@ -12,6 +13,7 @@ table Control | label: Str | keys: Literal | tip: Str {
   trace       | "Trace"    | "r"           | "Point at a branch to see the charge that it carried"
   strike      | "Strike"   | "s"           | "Ground the edge that's nearest the charge"
   field       | "Field"    | "f"           | "Show lines of equal potential during a strike"
+  sound       | "Sound"    | "m"           | "Hear the strike crackle"
   tour        | "Tour"     | "p"           | "Watch each design being painted and struck"
   new_slab    | "New slab" | "n"           | "Start again with a clear slab"
 }
@@ -35,6 +37,7 @@ fn use(control: Control) {
     :trace => choose(:trace)
     :strike => exhibit.send(:strike)
     :field => settings.toggle_field()
+    :sound => speaker.toggle()
     :tour if exhibit.is_touring => exhibit.send(:stop_tour)
     :tour => exhibit.replace_slab(:tour(:star))
     :new_slab => exhibit.replace_slab(:blank)
@@ -97,6 +100,9 @@ pub view Controls() {
     <Button control={:strike} class="primary"><Icon name={icons.zap}/></Button>
     <Button control={:field} class="ghost" aria-pressed={settings.shows_field}>
       <Icon name={icons.target}/>
+    </Button>
+    <Button control={:sound} class="ghost" aria-pressed={speaker.is_on}>
+      <Icon name={if speaker.is_on { icons.volume_2 } else { icons.volume_x }}/>
     </Button>
     <Button control={:tour} class="ghost" aria-pressed={exhibit.is_touring}>
       <Icon name={icons.play}/>

@@ -18,6 +18,7 @@ pub var gpu_state = GpuState.awaited
 pub var ledger = Ledger {}
 pub var caption_text = ""
 pub var is_touring = false
+pub var power: F32 = 0
 var inputs: List<Input> = []
 var next_opening: Opening? = none
 
@@ -37,7 +38,7 @@ task find_gpu {
       found += 1
       @gpu_state = :ready(found)
       await gpu.lost()
-      @gpu_state = :awaited
+      (@gpu_state, @power) = (:awaited, 0)
     } else {
       @gpu_state = :missing
     }
@@ -99,6 +100,7 @@ fn show(session: Session, edit renderer: Renderer, canvas: HTMLCanvasElement) {
   overlay = session.overlay(settings.brush_for(session.world.slab.grid), settings.shows_field)
   renderer.draw(session.world, canvas, overlay)
   @ledger = session.world.slab.ledger()
+  @power = session.world.power()
   @is_touring = session.touring is not none
   @caption_text = if session.touring is some(design) {
     caption.of_tour(design)

@@ -21,6 +21,9 @@ pub data Segment {
   distance: F32,
 }
 
+// The current on a scale that suits the eye and the ear, where 1 is a large strike at its height.
+pub fn Segment.power(self) -> F32 { (max(@current, 0) / 20_000).pow(0.4) }
+
 // A nail's own segment has no length, so it's given a direction.
 pub fn Segment.quad(self, reach: F32) -> Quad {
   Quad.stroke(@from, if @to == @from { @to + vec2(0.01, 0) } else { @to }, reach)

@@ -26,7 +26,7 @@ pub fn nails_of(figure: Figure, grid: Grid) -> List<Nail> {
       outward: -strike.inward(grid, root.cell).to_f32(),
       age: figure.age - segment.born,
       presence: smoothstep(2.2, 1.4, figure.cooling),
-      power: (max(segment.current, 0) / 20_000).pow(0.4),
+      power: segment.power(),
       scale: layout.shorter_side(grid) * 0.085,
     }
   })

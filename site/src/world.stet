@@ -31,6 +31,13 @@ pub fn World.new(grid: Grid, seed: Int) -> World {
 
 pub fn World.is_striking(self) -> Bool { not @slab.live.channels.is_empty() }
 
+// How fierce the strike is, from 0 to 1. Even one that has found no charge yet has a little power.
+pub fn World.power(self) -> F32 {
+  if not @is_striking() { return 0 }
+  figure = @figures[@figures.size - 1]
+  min(0.15 + (figure.roots.map(root => figure.segments[root.id].power()).max() else 0), 1)
+}
+
 // Whether any charge has been painted since the latest tap.
 pub fn World.has_fresh_charge(self) -> Bool { @slab.painted > @painted_before_tap }
 

@@ -95,3 +95,15 @@ test "whatever several visitors do at once, no charge is lost and no scar change
     expect world.slab.scars[..scars.size] == scars
   }
 }
+
+test "a strike's power rises when it reaches the charge, and is gone when it ends" {
+  var world = charged_world()
+  world.tap(vec2(45, 60))
+  var powers = List<F32>()
+  while world.is_striking() {
+    powers.push(world.power())
+    world.step()
+  }
+
+  expect powers[0] == 0.15 and powers.any(power => power > 0.4) and world.power() == 0
+}
