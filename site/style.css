@@ -59,6 +59,10 @@ footer .charge svg { color: var(--charge); }
 footer .trace svg { color: #ffe08a; }
 footer .toughness svg { color: var(--toughness); }
 
+.placard { width: min(36rem, 100vw - 2rem); user-select: text; }
+.placard p { color: inherit; }
+.placard .shortcuts { display: block; columns: 9rem; column-gap: 2rem; }
+
 /* On a small screen the slab gets the room, and the lesser buttons keep only their icons. */
 @media (max-width: 72rem) {
   footer .ghost .name { position: absolute; width: 1px; height: 1px; overflow: hidden; clip-path: inset(50%); }
@@ -74,4 +78,5 @@ footer .toughness svg { color: var(--toughness); }
 @media (max-width: 44rem) {
   main > header { justify-content: center; }
   .caption { min-height: 3em; }
+  footer input[type="range"] { width: 4.5rem; margin: 0 0 0 0.3rem; }
 }

@@ -207,3 +207,11 @@ test "sound is off until it's asked for" {
   tab.press("m")
   expect tab.attribute("Sound", "aria-pressed") == "false"
 }
+
+test "the placard explains the exhibit and lists its keys" {
+  tab = open_tab("/")
+  tab.click("About")
+  expect tab.is_visible("Lichtenberg figures") and tab.has_text(css(".shortcuts"), "Toughen")
+  tab.click("Close")
+  expect not tab.is_visible("Lichtenberg figures")
+}

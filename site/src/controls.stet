@@ -4,6 +4,7 @@ import widgets/menus
 import widgets/shortcuts
 import ./designs { Design }
 import ./exhibit
+import ./placard { Placard }
 import ./settings
 import ./speaker
 
@@ -16,6 +17,7 @@ table Control | label: Str | keys: Literal | tip: Str {
   sound       | "Sound"    | "m"           | "Hear the strike crackle"
   tour        | "Tour"     | "p"           | "Watch each design being painted and struck"
   new_slab    | "New slab" | "n"           | "Start again with a clear slab"
+  about       | "About"    | "?"           | "What this is, and its keys"
 }
 
 const commands: List<shortcuts.Command<Control>> = Control.all.map(control => shortcuts.Command {
@@ -25,6 +27,7 @@ const commands: List<shortcuts.Command<Control>> = Control.all.map(control => sh
 })
 
 var listener = shortcuts.Listener()
+var shows_placard = false
 
 pub fn press_key(event: KeyEvent) {
   if @listener.press(event, commands) is some(control) { use(control) }
@@ -41,6 +44,7 @@ fn use(control: Control) {
     :tour if exhibit.is_touring => exhibit.send(:stop_tour)
     :tour => exhibit.replace_slab(:tour(:star))
     :new_slab => exhibit.replace_slab(:blank)
+    :about => @shows_placard = true
   }
 }
 
@@ -109,5 +113,9 @@ pub view Controls() {
     </Button>
     <Designs/>
     <Button control={:new_slab} class="ghost"><Icon name={icons.rotate_ccw}/></Button>
+    <Button control={:about} class="ghost"><Icon name={icons.info}/></Button>
   </footer>
+  if @shows_placard {
+    <Placard on.close={@shows_placard = false}><shortcuts.Sheet commands={commands}/></Placard>
+  }
 }

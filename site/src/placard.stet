@@ -1,0 +1,26 @@
+// The exhibit's placard, which explains what a visitor is seeing.
+import widgets/dialog
+
+pub view Placard(on.close, children: view()) {
+  <dialog.Dialog class="placard" aria-label="About this exhibit" on.close={on.close()}>
+    <h2>"Lichtenberg figures"</h2>
+    <p>
+      "A beam of electrons can leave charge trapped in a block of clear plastic. Tap the block with "
+      "a grounded nail, and the charge tears its way out in a fraction of a microsecond. Here that "
+      "takes several seconds."
+    </p>
+    <p>
+      "The electric field is strongest at the tips that reach furthest, so they grow first and "
+      "starve the branches behind them. A channel only extends where the field exceeds the "
+      "material's strength, which is why it goes round the amber walls."
+    </p>
+    <p>
+      "Each channel picks up the charge that it touches and passes it toward the nail, so a branch "
+      "is thickest where the most has passed. None is ever lost. Charge is counted in "
+      "nanocoulombs (nC)."
+    </p>
+    <p>"Drag to paint, hold still to pour, and tap to strike. Tap again for a rival nail."</p>
+    children()
+    <footer><button on.click={on.close()}>"Close"</button></footer>
+  </dialog.Dialog>
+}
