@@ -29,6 +29,10 @@ pub fn center_of(grid: Grid, cell: Size) -> Vec2 {
   vec2(F32(grid.column_of(cell)) + 0.5, F32(grid.row_of(cell)) + 0.5)
 }
 
+pub fn is_inside(grid: Grid, at: Vec2) -> Bool {
+  0 <= at.x < F32(grid.columns) and 0 <= at.y < F32(grid.rows)
+}
+
 // A camera that shows the whole slab in the middle of a picture. `aspect` is the picture's width
 // over its height.
 pub fn camera_for(grid: Grid, aspect: F32) -> Camera2d {

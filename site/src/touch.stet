@@ -2,6 +2,7 @@
 // before that, it was a tap.
 import shading { Vec2 }
 import ./brush { Brush }
+import ./layout
 import ./slab { Slab }
 
 // A tap may wander by this many cells, and last for this many steps.
@@ -28,8 +29,9 @@ pub fn Touch.move_to(edit self, edit slab: Slab, at: Vec2) {
   if dab != @last_dab { (@last_dab, @steps_at_rest) = (dab, 0) }
 }
 
-// A brush that's held still keeps pouring.
+// A brush that's held still keeps pouring. Beside the slab, a press is a tap however long it lasts.
 pub fn Touch.step(edit self, edit slab: Slab) {
+  if not layout.is_inside(slab.grid, @at) { return }
   @steps_at_rest += 1
   if @steps_at_rest > tap_steps and @steps_at_rest % steps_between_pours == 0 {
     @is_painting = true

@@ -58,6 +58,14 @@ test "a tap strikes even if it wobbles, but a stroke or a canceled touch doesn't
   expect world.slab.painted == painted
 }
 
+test "a long press beside the slab is still a tap" {
+  var world = charged_world()
+  world.press(1, vec2(45, 63), charge_brush)
+  run(edit world, 120)
+  world.release(1)
+  expect world.is_striking()
+}
+
 test "each strike gets a figure of its own, with a segment for every channel" {
   var world = charged_world()
   world.tap(vec2(0, 25))
