@@ -36,6 +36,10 @@ pub fn Grid.cell_at(self, column: Int, row: Int) -> Size? {
 
 // This is none past the slab's edge.
 pub fn Grid.neighbor(self, cell: Size, step: Step) -> Size? {
+  claim if result is some(next) {
+    next != cell and next < @size() and @are_touching(next, cell)
+  }
+
   @cell_at(@column_of(cell) + step.across, @row_of(cell) + step.down)
 }
 

@@ -39,6 +39,7 @@ spec fn total_of(charge: [u8]) -> Int { charge.sum(amount => Int(amount)) }
 
 pub fn Slab.new(grid: Grid) -> Slab {
   claim result.painted == 0 and result.live.channels.is_empty() and result.scars.is_empty()
+  claim every cell in 0..grid.size() { result.toughness[cell] == 0 and not result.is_live[cell] }
 
   zeros = List.filled(grid.size(), u8(0))
   Slab { grid, charge: zeros, toughness: zeros, is_live: List.filled(grid.size(), false) }
@@ -74,6 +75,7 @@ pub fn Slab.add_charge(edit self, cell: Size, amount: u8) {
   require cell < @grid.size()
   spec added = min(Int(amount), most_charge - old @charge[cell])
   claim @charge[cell] == old @charge[cell] + added and @painted == old @painted + added
+  claim every other, held in old @charge { other == cell or @charge[other] == held }
   claim identical(self, Slab { ..old self, charge: @charge, painted: @painted })
 
   fitting = min(amount, most_charge - @charge[cell])
@@ -84,6 +86,7 @@ pub fn Slab.add_charge(edit self, cell: Size, amount: u8) {
 pub fn Slab.toughen(edit self, cell: Size, amount: u8) {
   require cell < @grid.size()
   claim @toughness[cell] == min(Int(old @toughness[cell]) + amount, most_toughness)
+  claim every other, held in old @toughness { other == cell or @toughness[other] == held }
   claim identical(self, Slab { ..old self, toughness: @toughness })
 
   @toughness[cell] += min(amount, most_toughness - @toughness[cell])
@@ -128,6 +131,7 @@ spec fn has_burned(after: Slab, before: Slab, cell: Size, parent: Size?) -> Bool
     and added.cell == cell
     and added.parent == parent
     and added.pickup == total_of(before.charge) - total_of(after.charge)
+    and after.is_live == before.is_live.with_item_at(cell, true)
     and has_grown_from(after.live.channels, before.live.channels)
     and is_emptied_around(after.charge, before.charge, before.grid, cell)
     and identical(after, Slab {
