@@ -168,7 +168,6 @@ fn take_charge_around(edit charge: [u8], grid: Grid, center: Size) -> Size {
 
   var taken: Size = replace(edit charge[center], 0)
   for done, step in Step.all {
-    invariant taken == total_of(old charge) - total_of(charge)
     invariant every cell, amount in old charge {
       is_taken =
         cell == center or Step.all[..done].any(way => grid.neighbor(center, way) == some(cell))

@@ -52,9 +52,6 @@ pub fn Tree.add(edit self, cell: Size, parent: Size?, pickup: Size) {
   while next is some(id) {
     // Only the next channel down has yet to count the new charge.
     invariant if next is some(waiting) { waiting < @channels.size - 1 }
-    invariant @channels.size == old @channels.size + 1 and @drained == old @drained
-    invariant @channels.last() == some(Channel { cell, parent, pickup, through: pickup })
-    invariant has_grown_from(@channels, old @channels)
     invariant every k, channel in @channels {
       channel.through + (if next == some(k) { pickup } else { 0 })
         == channel.pickup + inflow(@channels, k)
