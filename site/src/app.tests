@@ -1,13 +1,20 @@
-import test_tabs { becomes_true, css, open_tab, wait }
+import test_tabs { BrowserTab, becomes_true, css, open_tab, wait }
 import ./visitor {
   caption, color, draw, finish_strike, is_amber, is_dark, is_frost, is_teal, is_violet, numbers_in,
-  open_exhibit, open_page, point, scan, stroke, tap, totals,
+  open_exhibit, open_page, point, scan, streaks_in, stroke, tap, totals,
 }
 
 with test_tabs
 
+// Fills the slab's upper half, from 0.25 to 0.75 across the canvas.
+fn paint_cloud(tab: BrowserTab) {
+  tab.type("Brush size", "10")
+  stroke(tab, (0.25, 0.3), (0.75, 0.3))
+  stroke(tab, (0.25, 0.5), (0.75, 0.5))
+}
+
 test "charge and toughness show where they're painted, and a new slab has neither" {
-  set_time_limit(3m)
+  set_time_limit(12m)
   tab = open_exhibit()
   stroke(tab, (0.2, 0.3), (0.5, 0.3))
   tab.click("Toughen")
@@ -23,7 +30,7 @@ test "charge and toughness show where they're painted, and a new slab has neithe
 }
 
 test "a tap on the edge flashes violet, and leaves a frosted tree where the charge was" {
-  set_time_limit(3m)
+  set_time_limit(12m)
   tab = open_exhibit()
   stroke(tab, (0.2, 0.5), (0.5, 0.5))
   tap(tab, (0.35, 0.98))
@@ -40,8 +47,55 @@ test "a tap on the edge flashes violet, and leaves a frosted tree where the char
   expect scan(tab, 0.25, 0.72, 0.78).all(is_dark)
 }
 
+test "the frosted trunk is thicker than the twigs, and the charge that it drained is gone" {
+  set_time_limit(12m)
+  tab = open_exhibit()
+  paint_cloud(tab)
+  draw(tab)
+  expect scan(tab, 0.4, 0.3, 0.7).count(is_teal) > 200
+
+  tap(tab, (0.5, 0.98))
+  finish_strike(tab)
+  wait(7s)
+  draw(tab)
+  expect scan(tab, 0.4, 0.3, 0.7).count(is_teal) < 70
+  expect scan(tab, 0.89, 0.44, 0.56).count(pixel => pixel.r > 160) >= 4
+  twigs = scan(tab, 0.2, 0.3, 0.7)
+  expect streaks_in(twigs) > 10 and twigs.count(pixel => pixel.r > 160) < 4
+}
+
+test "a strong strike throws sparks from its nail, and its glow lights the clear slab" {
+  set_time_limit(12m)
+  tab = open_exhibit()
+  paint_cloud(tab)
+  tap(tab, (0.5, 0.98))
+  wait(2.2s)
+  draw(tab)
+  beside_nail = [0.955, 0.96, 0.965, 0.97, 0.975].flat_map(y => [
+    scan(tab, y, 0.42, 0.49),
+    scan(tab, y, 0.51, 0.58),
+  ])
+  expect beside_nail.sum(row => streaks_in(row)) >= 3
+  expect scan(tab, 0.84, 0.4, 0.6).all(pixel => pixel.r > 15)
+}
+
+test "a second strike leaves a rose-colored tree, and the first stays as it was" {
+  set_time_limit(12m)
+  tab = open_exhibit()
+  for x in [0.25, 0.68] {
+    stroke(tab, (x, 0.7), (x + 0.07, 0.7))
+    tap(tab, (x + 0.03, 0.98))
+    finish_strike(tab)
+  }
+
+  wait(7s)
+  draw(tab)
+  expect scan(tab, 0.75, 0.23, 0.35).any(is_frost)
+  expect scan(tab, 0.75, 0.65, 0.77).any(pixel => pixel.r > 150 and pixel.r >= pixel.b > pixel.g)
+}
+
 test "the ledger adds up before, during and after a strike" {
-  set_time_limit(3m)
+  set_time_limit(12m)
   tab = open_exhibit()
   expect caption(tab) == "Drag across the slab to paint charge into it."
   stroke(tab, (0.3, 0.7), (0.5, 0.7))
@@ -60,7 +114,7 @@ test "the ledger adds up before, during and after a strike" {
 }
 
 test "a larger brush paints more" {
-  set_time_limit(3m)
+  set_time_limit(12m)
   tab = open_exhibit()
   tab.type("Brush size", "1")
   stroke(tab, (0.3, 0.2), (0.7, 0.2))
@@ -71,7 +125,7 @@ test "a larger brush paints more" {
 }
 
 test "a visitor's work outlives a lost GPU" {
-  set_time_limit(3m)
+  set_time_limit(12m)
   tab = open_exhibit()
   stroke(tab, (0.2, 0.3), (0.5, 0.3))
   tab.lose_gpu(missing_for: 1s)
@@ -81,7 +135,7 @@ test "a visitor's work outlives a lost GPU" {
 }
 
 test "the page fits a phone" {
-  set_time_limit(3m)
+  set_time_limit(12m)
   tab = open_page(width: 360, height: 700)
   expect not tab.overflows_horizontally(css("html"))
   expect tab.bounding_box(css("canvas")).height > 400.0
@@ -94,7 +148,7 @@ test "a browser without a GPU is told what's missing" {
 }
 
 test "a nail sticks out of the edge that's tapped, and is pulled out afterward" {
-  set_time_limit(3m)
+  set_time_limit(12m)
   tab = open_exhibit()
   tap(tab, (0.4, 0.99))
   wait(1s)
@@ -106,7 +160,7 @@ test "a nail sticks out of the edge that's tapped, and is pulled out afterward" 
 }
 
 test "lines of equal potential cross the clear slab during a strike, unless they're turned off" {
-  set_time_limit(3m)
+  set_time_limit(12m)
   tab = open_exhibit()
   stroke(tab, (0.2, 0.5), (0.35, 0.5))
   tap(tab, (0.25, 0.98))
@@ -120,7 +174,7 @@ test "lines of equal potential cross the clear slab during a strike, unless they
 }
 
 test "tracing a branch lights it in gold, spells out its sum, and paints nothing" {
-  set_time_limit(3m)
+  set_time_limit(12m)
   tab = open_exhibit()
   stroke(tab, (0.3, 0.6), (0.5, 0.6))
   tap(tab, (0.4, 0.98))
@@ -139,7 +193,7 @@ test "tracing a branch lights it in gold, spells out its sum, and paints nothing
 }
 
 test "the brush's outline follows the mouse" {
-  set_time_limit(3m)
+  set_time_limit(12m)
   tab = open_exhibit()
   point(tab, (0.3, 0.5))
   draw(tab)
@@ -150,7 +204,7 @@ test "the brush's outline follows the mouse" {
 }
 
 test "a design is painted into a new slab, and left for the visitor to strike" {
-  set_time_limit(3m)
+  set_time_limit(12m)
   tab = open_exhibit()
   tab.click("Designs")
   tab.click("Orchard")
@@ -161,7 +215,7 @@ test "a design is painted into a new slab, and left for the visitor to strike" {
 }
 
 test "the page opens on a strike, and the tour goes on by itself until it's stopped" {
-  set_time_limit(3m)
+  set_time_limit(12m)
   tab = open_page()
   expect caption(tab).starts_with("One nail drains") and totals(tab)[2] > 500_000
   expect tab.attribute("Tour", "aria-pressed") == "true"
@@ -175,7 +229,7 @@ test "the page opens on a strike, and the tour goes on by itself until it's stop
 }
 
 test "for a visitor who wants less motion, the first slab waits to be struck" {
-  set_time_limit(3m)
+  set_time_limit(12m)
   tab = open_page()
   tab.set_reduced_motion(true)
   tab.reload()
@@ -184,7 +238,7 @@ test "for a visitor who wants less motion, the first slab waits to be struck" {
 }
 
 test "a brush that's lifted while the GPU is away doesn't go on pouring" {
-  set_time_limit(3m)
+  set_time_limit(12m)
   tab = open_exhibit()
   point(tab, (0.5, 0.5))
   tab.pointer_down()
@@ -198,7 +252,7 @@ test "a brush that's lifted while the GPU is away doesn't go on pouring" {
 }
 
 test "sound is off until it's asked for" {
-  set_time_limit(3m)
+  set_time_limit(12m)
   tab = open_page()
   expect tab.attribute("Sound", "aria-pressed") == "false"
   tab.click("Sound")

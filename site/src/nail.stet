@@ -74,7 +74,7 @@ fn Spark.clock(self) -> F32 { @nail.age * (1.3 + random(@seed)) + random(@seed +
 fn Spark.place(self, progress: F32) -> Vec2 {
   flight = @seed * 2 + floor(@clock()).to_int_clamped(0, 1_000_000) * 1000
   launch =
-    (direction(random(flight) * 6.283) - @nail.outward * 0.45) * mix(0.4, 2, random(flight + 1))
+    (direction(random(flight) * 6.283) + @nail.outward * 0.25) * mix(0.6, 2.8, random(flight + 1))
   @nail.tip
     + (launch * (progress * (1.5 - progress * 0.5)) + vec2(0, 0.6 * progress * progress))
       * @nail.scale

@@ -74,6 +74,16 @@ pub fn scan(tab: BrowserTab, y: F64, from: F64, to: F64) -> List<TestColor> {
   List.filled_by(count, k => tab.color_at(canvas, from * box.width + F64(k), y * box.height))
 }
 
+// How many times the red jumps from one pixel to the next, as it does at a thin bright line.
+pub fn streaks_in(colors: [TestColor]) -> Int {
+  var streaks = 0
+  for k in 1..colors.size {
+    if colors[k].r > colors[k - 1].r + 15 { streaks += 1 }
+  }
+
+  streaks
+}
+
 pub fn is_dark(color: TestColor) -> Bool { max(color.r, max(color.g, color.b)) < 60 }
 
 pub fn is_teal(color: TestColor) -> Bool { min(color.g, color.b) > color.r + 35 and color.b < 150 }
