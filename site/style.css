@@ -68,15 +68,19 @@ footer .toughness svg { color: var(--toughness); }
   footer .ghost .name { position: absolute; width: 1px; height: 1px; overflow: hidden; clip-path: inset(50%); }
 }
 
+@media (max-width: 52rem) {
+  main > footer { gap: 0.3rem; }
+  footer input[type="range"] { width: 4.5rem; margin: 0 0.15rem; }
+}
+
 @media (max-width: 44rem), (max-height: 30rem) {
   main { font-size: 0.8rem; }
   main > header { padding-top: 0.4rem; }
-  main > footer { gap: 0.3rem; padding: 0.3rem 0.3rem 0.5rem; }
+  main > footer { padding: 0.3rem 0.3rem 0.5rem; }
   h1 { font-size: 1.15rem; }
 }
 
 @media (max-width: 44rem) {
   main > header { justify-content: center; }
   .caption { min-height: 3em; }
-  footer input[type="range"] { width: 4.5rem; margin: 0 0 0 0.3rem; }
 }
