@@ -8,7 +8,6 @@ import ./mesh { Mesh }
 pub const reach = 48.0
 
 const face_leak = 1.0 / (reach * reach)
-const channel_leak = 1.0e12
 
 // The coarsest mesh's cells are wider than `reach`, so relaxing is enough to solve it.
 const mesh_count = 7
@@ -25,9 +24,11 @@ export fn for_grid(grid: Grid) -> Solver {
   Solver { meshes }
 }
 
-// This starts from the last answer. Each cycle removes about a third of the error, so a few are
+// This starts from the last answer. Each cycle removes half of the error or more, so a few are
 // enough to follow a growing tree.
 export fn solve(edit solver: Solver, charge: [u8], is_grounded: [Bool], cycles: Size) -> Solution {
+  require charge.size == is_grounded.size == solver.meshes[0].columns * solver.meshes[0].rows
+
   solver.pose(charge, is_grounded)
   for _ in 1..cycles { solver.run_cycle() }
   previous = solver.potentials()
@@ -42,9 +43,11 @@ fn Solver.pose(edit self, charge: [u8], is_grounded: [Bool]) {
     for column in 0..mesh.columns {
       cell = first_cell + column
       mesh.source[start + column] = F64(charge[cell])
-      mesh.leak[start + column] = if is_grounded[cell] { channel_leak } else { face_leak }
+      mesh.share[start + column] = if is_grounded[cell] { 0.0 } else { 1.0 / (4.0 + face_leak) }
     }
   }
+
+  for k in 1..mesh_count { @meshes[k].take_leaks_of(@meshes[k - 1]) }
 }
 
 fn Solver.potentials(self) -> List<F32> {
@@ -60,16 +63,22 @@ fn Solver.potentials(self) -> List<F32> {
   potentials
 }
 
-// The error is handed down to ever coarser meshes, and their corrections are handed back up.
 fn Solver.run_cycle(edit self) {
-  for k in 1..mesh_count {
-    @meshes[k - 1].relax()
-    @meshes[k].take_error_of(@meshes[k - 1])
+  @meshes[0].relax()
+  @correct(0)
+}
+
+// Hands a mesh's error down to the next, and that one's answer back up. A coarse mesh only knows
+// roughly where a channel is, so it may correct too much. Unless each is corrected twice, that
+// builds up from mesh to mesh, and beside a straight channel the error grows without end.
+fn Solver.correct(edit self, k: Size) {
+  decreases max(mesh_count - k, 0)
+
+  if k + 1 < mesh_count {
+    @meshes[k + 1].take_error_of(@meshes[k])
+    for _ in 0..2 { @correct(k + 1) }
+    @meshes[k].correct_by(@meshes[k + 1])
   }
 
-  for _ in 0..4 { @meshes[mesh_count - 1].relax() }
-  for k in reverse 1..mesh_count {
-    @meshes[k - 1].correct_by(@meshes[k])
-    @meshes[k - 1].relax()
-  }
+  @meshes[k].relax()
 }
