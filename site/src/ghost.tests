@@ -2,6 +2,7 @@ import shading { vec2 }
 import ./designs { Design }
 import ./grid { Grid }
 import ./layout
+import ./referee { Referee }
 
 fn act_out(grid: Grid, acts: List<Act>) -> World {
   var world = World(grid, 1), ghost = Ghost(acts)
@@ -30,4 +31,27 @@ test "every design drains most of its charge, on a wide slab or a tall one" {
   expect world.slab.ledger().drained > world.slab.painted * 2 / 3 > 0
   expect world.slab.scars.size == (if design == :orchard { 3 } else { 1 })
   expect world.slab.scars.all(scar => scar.drained > world.slab.painted / 6)
+}
+
+// The true field is slow to work out, so this judges only one round in `rounds_apart`.
+fn judge(design: Design, grid: Grid, rounds_apart: Int) -> Referee {
+  var world = World(grid, 1), ghost = Ghost(design.acts(layout.size_of(grid)))
+  var referee = Referee(grid), round = 0
+  while not ghost.is_done() {
+    ghost.step(edit world)
+    round += 1
+    if round % rounds_apart == 0 { referee.watch_step(edit world) } else { world.step() }
+  }
+
+  referee
+}
+
+test "every design's channels extend only where the true field exceeds the strength" {
+  set_time_limit(5m)
+  expect judge(each(Design.all), Grid { columns: 108, rows: 60 }, 7).channels_judged > 40
+}
+
+test "on the largest slab too, they extend only where the true field exceeds the strength" {
+  set_time_limit(5m)
+  expect judge(:rivals, layout.grid_for(1920.0, 1080.0), 60).channels_judged > 100
 }

@@ -105,7 +105,15 @@ pub fn Slab.ground(edit self, cell: Size) -> Bool {
   true
 }
 
-// Extends a live channel by one step, but only where the field exceeds the material's strength.
+// A live channel can extend by one step, but only where the field exceeds the material's strength.
+pub fn Slab.can_extend(self, id: Size, step: Step, field: Field) -> Bool {
+  require id < @live.channels.size
+
+  start = @live.channels[id].cell
+  end = @grid.neighbor(start, step) else return false
+  not @is_live[end] and field.surely_along(start, step) > F64(@strength(end))
+}
+
 pub fn Slab.extend(edit self, id: Size, step: Step, field: Field) -> Bool {
   require id < @live.channels.size
   spec from = old @live.channels[id].cell
@@ -113,13 +121,12 @@ pub fn Slab.extend(edit self, id: Size, step: Step, field: Field) -> Bool {
   claim result
     == (to is some(cell)
       and not (old @is_live)[cell]
-      and field.along(from, step) > F64((old self).strength(cell)))
+      and field.surely_along(from, step) > F64((old self).strength(cell)))
   claim if result { to is some(cell) and has_burned(self, old self, cell, id) }
   claim if not result { identical(self, old self) }
 
-  start = @live.channels[id].cell
-  end = @grid.neighbor(start, step) else return false
-  if @is_live[end] or not (field.along(start, step) > F64(@strength(end))) { return false }
+  end = @grid.neighbor(@live.channels[id].cell, step) else return false
+  if not @can_extend(id, step, field) { return false }
   @burn(end, id)
   true
 }

@@ -3,7 +3,7 @@
 // starves those behind.
 import random
 import vectors { Vec2, vec2 }
-import ./field { Field }
+import ./field { Field, headroom }
 import ./grid { Grid, Step }
 import ./slab { Slab }
 
@@ -18,10 +18,9 @@ const inertia = 0.85
 // The chance that the most eager channel extends in a round.
 const pace = 0.7
 
-// Two cycles leave the field a little too strong here and there. So a channel waits until it beats
-// the material by more than that error.
+// Two cycles leave the field a little too strong here and there, which `Field.surely_along` allows
+// for.
 const cycles_per_round = 2
-const headroom = 1.2
 
 // A new nail changes the whole field, so nothing grows until the solver has had this long.
 const settling_rounds = 15
@@ -90,6 +89,7 @@ fn Strike.grow(edit self, edit slab: Slab) -> Bool {
     if @sprout_of(slab, id) is some(sprout) { sprouts.push(sprout) }
   }
 
+  if not sprouts.any(sprout => slab.can_extend(sprout.id, sprout.step, @field)) { return false }
   strongest = sprouts.max_by(sprout => sprout.urge) else return false
   for sprout in sprouts {
     is_chosen = @rng.chance(pace * sprout.urge / strongest.urge)
@@ -101,7 +101,8 @@ fn Strike.grow(edit self, edit slab: Slab) -> Bool {
   true
 }
 
-// Picks one of the steps that are open to a channel, each in proportion to its urge.
+// Picks one of the steps that look open to a channel, each in proportion to its urge. The slab has
+// the last word.
 fn Strike.sprout_of(edit self, slab: Slab, id: Size) -> Sprout? {
   start = slab.live.channels[id].cell
   var total = 0.0, chosen = Step.east

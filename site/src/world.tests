@@ -1,4 +1,8 @@
+import random
 import shading { vec2 }
+import ./aim
+import ./brush { Paint }
+import ./referee { Referee }
 
 const test_grid = Grid { columns: 90, rows: 60 }
 const charge_brush = Brush { paint: :charge, radius: 12 }
@@ -114,4 +118,55 @@ test "a strike's power rises when it reaches the charge, and is gone when it end
   }
 
   expect powers[0] == 0.15 and powers.any(power => power > 0.4) and world.power() == 0
+}
+
+// ## Against the true field
+
+// The solver's last cycle happened to leave one cell as it was, though that was a third too high.
+test "a channel doesn't extend where the solver's error only seems to have gone" {
+  set_time_limit(2m)
+  var world = World(Grid { columns: 58, rows: 60 }, 228), referee = Referee(world.slab.grid)
+  world.press(1, vec2(33.3, 36.8), Brush { paint: :charge, radius: 4.7 })
+  world.drag(1, vec2(58.6, 48.1))
+  world.drag(1, vec2(53.1, 61.2))
+  world.release(1)
+  world.tap(aim.best_edge(world.slab))
+  referee.watch_strike(edit world)
+  expect referee.channels_judged > 62
+}
+
+fn any_place(grid: Grid, edit rng: random.Rng) -> Vec2 {
+  (layout.size_of(grid) + vec2(8, 8)) * vec2(F32(rng.float()), F32(rng.float())) - vec2(4, 4)
+}
+
+// Paints a crooked stroke, and leaves the brush down at its end.
+fn scribble(edit world: World, edit rng: random.Rng) {
+  paint: Paint = if rng.chance(0.25) { :toughness } else { :charge }
+  radius = F32(2.0 + rng.float() * (if paint == :charge { 7.0 } else { 2.0 }))
+  world.press(1, any_place(world.slab.grid, edit rng), Brush { paint, radius })
+  for _ in 0..=rng.below(3) { world.drag(1, any_place(world.slab.grid, edit rng)) }
+}
+
+test "in any visit, channels extend only where the true field exceeds the strength, until it's spent" (
+  seed: u32,
+) {
+  set_time_limit(5m)
+  var rng = random.new(seed)
+  grid = Grid { columns: 16 + rng.below(32), rows: 16 + rng.below(32) }
+  var world = World(grid, seed), referee = Referee(grid)
+  for _ in 0..2 {
+    for _ in 0..=rng.below(3) { scribble(edit world, edit rng) }
+    world.cancel(1)
+    world.tap(if rng.chance(0.5) { aim.best_edge(world.slab) } else { any_place(grid, edit rng) })
+
+    // For a while, the visitor may add rival nails, or paint and pour in the strike's way.
+    for _ in 0..rng.below(80) {
+      if rng.chance(0.02) { world.tap(any_place(grid, edit rng)) }
+      if rng.chance(0.02) { scribble(edit world, edit rng) }
+      referee.watch_step(edit world)
+    }
+
+    world.cancel(1)
+    referee.watch_strike(edit world)
+  }
 }
