@@ -37,16 +37,29 @@ pub fn Mesh.relax(edit self) {
   for color in 0..2 {
     @mirror_edges()
     for row in 0..@rows {
-      start = @index(0, row)
-      for i in start + (row + color) % 2..start + @columns by 2 {
-        around =
-          @potential[i - 1] + @potential[i + 1] + @potential[i - stride] + @potential[i + stride]
-        @potential[i] = (@source[i] + around) * @share[i]
-      }
+      (start, end) = (@index(-1, row), @index(-1, row + 1))
+      relax_row(
+        edit @potential[start - stride..end + stride],
+        @source[start..end],
+        @share[start..end],
+        (row + color) % 2,
+      )
     }
   }
 
   @mirror_edges()
+}
+
+// `potential` has the rows above and below too.
+fn relax_row(edit potential: [F64], source: [F64], share: [F64], first: Size) {
+  require share.size == source.size >= 2, potential.size == 3 * source.size, first < 2
+
+  stride = source.size
+  for k in 1 + first..stride - 1 by 2 {
+    i = stride + k
+    around = potential[i - 1] + potential[i + 1] + potential[i - stride] + potential[i + stride]
+    potential[i] = (source[k] + around) * share[k]
+  }
 }
 
 // The slab's edges insulate, so the potential is the same just outside one as just inside.
@@ -67,16 +80,15 @@ fn Mesh.mirror_edges(edit self) {
 // correct too little near the tree, and the solver would lag far behind a strike.
 pub fn Mesh.take_leaks_of(edit self, finer: Mesh) {
   for row in 0..@rows {
-    for column in 0..@columns {
-      var leak = 0.0
-      for fine_row in 2 * row..min(2 * row + 2, finer.rows) {
-        for fine_column in 2 * column..min(2 * column + 2, finer.columns) {
-          leak += leak_from_afar(finer.share[finer.index(fine_column, fine_row)])
-        }
-      }
-
-      @share[@index(column, row)] = 1.0 / (4.0 + leak)
+    start = @index(0, row)
+    edit cells = @share[start..start + @columns]
+    cells.fill(0.0)
+    for fine_row in 2 * row..min(2 * row + 2, finer.rows) {
+      shares = finer.row_of(finer.share, fine_row)
+      for k in 0..finer.columns { cells[k / 2] += leak_from_afar(shares[k + 1]) }
     }
+
+    for edit cell in cells { cell = 1.0 / (4.0 + cell) }
   }
 }
 

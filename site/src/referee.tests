@@ -99,7 +99,9 @@ fn Referee.solve(edit self, slab: Slab) {
     }
 
     last_error = replace(edit error, dot(imbalance, imbalance))
-    for cell in 0..size { heading[cell] = imbalance[cell] + heading[cell] * (error / last_error) }
+    for cell in 0..size {
+      heading[cell] = imbalance[cell] + heading[cell] * (error / last_error)
+    }
   }
 }
 
