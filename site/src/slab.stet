@@ -64,8 +64,18 @@ pub fn Slab.strength(self, cell: Size) -> Int {
   require cell < @grid.size()
   claim result >= clear_strength
   claim (result == clear_strength) == (@toughness[cell] == 0)
+  claim result == clear_strength + Int(@toughness[cell]) * @toughness[cell]
 
   clear_strength + Int(@toughness[cell]) * @toughness[cell]
+}
+
+// A wall's strength comes by degrees, so a field that a full wall would stand can break a faint
+// one.
+pub proof fn walls_differ(slab: Slab, a: Size, b: Size) {
+  require a < slab.grid.size(), b < slab.grid.size()
+  claim (slab.strength(a) < slab.strength(b)) == (slab.toughness[a] < slab.toughness[b])
+  claim if slab.toughness[a] <= most_toughness / 10 { slab.strength(a) < 10 * clear_strength }
+  claim if slab.toughness[a] == most_toughness { slab.strength(a) > 500 * clear_strength }
 }
 
 // ## Painting

@@ -55,6 +55,26 @@ test "a tough wall keeps a strike from the charge behind it, and a later strike 
   expect half * 3 / 4 < slab.scars[1].drained <= half
 }
 
+// Whether a strike from the left gets through a wall to the right, with charge on both sides of it.
+fn breaks_wall(toughness: u8, charge: u8) -> Bool {
+  var slab = charged_where((column, _) => column < 32 or column >= 40, amount: charge)
+  for cell in 0..test_grid.size() {
+    if 33 <= test_grid.column_of(cell) < 39 { slab.toughen(cell, toughness) }
+  }
+
+  discharge(edit slab, [24 * 72])
+  columns = slab.scars[0].channels.map(channel => test_grid.column_of(channel.cell))
+  expect columns.has(32)
+  columns.has(39)
+}
+
+// The charge beyond the wall makes a field there of about 26 times what each cell holds.
+test "enough charge breaks a faint wall, and a tougher wall takes more" {
+  expect breaks_wall(0, 10) and not breaks_wall(40, 10)
+  expect breaks_wall(40, 100) and not breaks_wall(65, 100)
+  expect breaks_wall(65, 255) and not breaks_wall(255, 255)
+}
+
 test "two nails at once share the charge between them" {
   var slab = charged_where((_, _) => true)
   discharge(edit slab, [24 * 72, 24 * 72 + 71])
