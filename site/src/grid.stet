@@ -40,6 +40,11 @@ pub fn Grid.neighbor(self, cell: Size, step: Step) -> Size? {
     next != cell and next < @size() and @are_touching(next, cell)
   }
 
+  claim if result is some(next) {
+    @column_of(next) - @column_of(cell) == step.across
+      and @row_of(next) - @row_of(cell) == step.down
+  }
+
   @cell_at(@column_of(cell) + step.across, @row_of(cell) + step.down)
 }
 

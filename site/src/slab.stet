@@ -24,20 +24,52 @@ pub type Slab {
     and @is_live.size == @grid.size()
   // Charge left in the slab plus charge drained always equals charge painted.
   claim total_of(@charge) + @live.drained + @scars.sum(scar => scar.drained) == @painted
-  // A strike never burns a cell twice, and never jumps a gap.
+  // The cells that are grounded are just those of the live tree.
   claim every channel in @live.channels { channel.cell < @grid.size() and @is_live[channel.cell] }
-  claim every later, channel in @live.channels {
-    every earlier in 0..later { @live.channels[earlier].cell != channel.cell }
-  }
-  claim every channel in @live.channels {
-    if channel.parent is some(parent) {
-      @grid.are_touching(channel.cell, @live.channels[parent].cell)
+  claim every cell, is_marked in @is_live {
+    if is_marked {
+      any channel in @live.channels { channel.cell == cell }
     }
   }
+  claim is_well_laid(@live, @grid)
+  claim every scar in @scars { is_well_laid(scar, @grid) }
+  // These two also bind any method that's added later.
+  claim every method { keeps_trees(self, old self) }
+  claim every method except [add_charge] { gains_no_charge(self, old self) }
+
+// A strike never burns a cell twice, and never jumps a gap.
+spec fn is_well_laid(tree: Tree, grid: Grid) -> Bool {
+  every id, channel in tree.channels {
+    channel.cell < grid.size()
+      and (every earlier in 0..id { tree.channels[earlier].cell != channel.cell })
+      and (if channel.parent is some(parent) {
+        grid.are_touching(channel.cell, tree.channels[parent].cell)
+      })
+  }
+}
+
+// Whether every scar is as it was, and the live tree has at most grown, or become the next scar.
+pub spec fn keeps_trees(after: Slab, before: Slab) -> Bool {
+  count = before.scars.size
+  after.grid == before.grid
+    and after.scars.size >= count
+    and (every k in 0..count { after.scars[k] == before.scars[k] })
+    and has_grown_from(
+      if after.scars.size > count { after.scars[count].channels } else { after.live.channels },
+      before.live.channels,
+    )
+}
+
+pub spec fn gains_no_charge(after: Slab, before: Slab) -> Bool {
+  after.painted == before.painted
+    and after.charge.size == before.charge.size
+    and every cell, amount in before.charge { after.charge[cell] <= amount }
+}
 
 spec fn total_of(charge: [u8]) -> Int { charge.sum(amount => Int(amount)) }
 
 pub fn Slab.new(grid: Grid) -> Slab {
+  claim result.grid == grid
   claim result.painted == 0 and result.live.channels.is_empty() and result.scars.is_empty()
   claim every cell in 0..grid.size() { result.toughness[cell] == 0 and not result.is_live[cell] }
 

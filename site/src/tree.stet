@@ -21,6 +21,8 @@ pub type Tree { pub readonly channels: List<Channel> = [], pub readonly drained:
   // What has drained is what reached the ground, and is also all that was picked up.
   claim @drained == inflow(@channels, none)
   claim @drained == @channels.sum(channel => channel.pickup)
+  // No method, even one that's added later, moves a channel, removes it or makes it thinner.
+  claim every method { has_grown_from(@channels, old @channels) }
 
 pub fn Tree.new() -> Tree {
   claim result.channels.is_empty() and result.drained == 0
@@ -45,7 +47,6 @@ pub fn Tree.add(edit self, cell: Size, parent: Size?, pickup: Size) {
   claim @channels.size == old @channels.size + 1
   claim @channels.last() == some(Channel { cell, parent, pickup, through: pickup })
   claim @drained == old @drained + pickup
-  claim has_grown_from(@channels, old @channels)
 
   @channels.push(Channel { cell, parent, pickup, through: pickup })
   var next = parent
