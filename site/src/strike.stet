@@ -5,7 +5,8 @@ import random
 import vectors { Vec2, vec2 }
 import ./field { Field, headroom }
 import ./grid { Grid, Step }
-import ./slab { Slab }
+import ./slab { Slab, gains_no_charge, keeps_trees }
+import ./tree { has_grown_from }
 
 // The higher this is, the more the strongest tips win, and the barer the tree.
 const greed = 1.25
@@ -47,6 +48,10 @@ pub fn Strike.new(grid: Grid, seed: Int) -> Strike {
 
 // Starts a strike at a cell, or gives the one that's under way another root.
 pub fn Strike.ground(edit self, edit slab: Slab, cell: Size) {
+  claim keeps_trees(slab, old slab) and slab.scars.size == old slab.scars.size
+  claim gains_no_charge(slab, old slab)
+  claim not slab.live.channels.is_empty()
+
   if not slab.ground(cell) { return }
   @headings.push(inward(slab.grid, cell))
   (@rounds_to_settle, @quiet_rounds) = (settling_rounds, 0)
@@ -66,8 +71,40 @@ fn direction(step: Step) -> Vec2<F64> {
   vec2(F64(step.across), F64(step.down)) * (if step.is_diagonal() { 0.5.sqrt() } else { 1.0 })
 }
 
-// Plays one round. When the field is too weak everywhere, the strike is over and its tree cools.
+// Whether each new channel has grown from one that was there before, where this field exceeds the
+// strength. So none is a new root, and none has grown on the field of a tip that it never saw.
+pub spec fn has_followed(field: Field, after: Slab, before: Slab) -> Bool {
+  every id in before.live.channels.size..after.live.channels.size {
+    channel = after.live.channels[id]
+    channel.parent is some(parent) and parent < before.live.channels.size and any step in Step.all {
+      start = after.live.channels[parent].cell
+      after.grid.neighbor(start, step) == some(channel.cell)
+        and field.surely_along(start, step) > F64(after.strength(channel.cell))
+    }
+  }
+}
+
+// Plays one round, whose channels all grow at once. When the field is too weak everywhere, the
+// strike is over and its tree cools.
 pub fn Strike.advance(edit self, edit slab: Slab) {
+  claim has_followed(@field, slab, old slab)
+
+  // That field is solved afresh, for the slab as it was when the round began.
+  claim before Slab.extend { Field.solve returned _ }
+  claim before Field.solve(_, charge, is_grounded, _) {
+    charge == old slab.charge and is_grounded == old slab.is_live
+  }
+
+  claim keeps_trees(slab, old slab) and gains_no_charge(slab, old slab)
+  claim slab.toughness == old slab.toughness
+  claim if slab.scars.size > old slab.scars.size {
+    slab.scars == old slab.scars + [old slab.live]
+      and slab.live.channels.is_empty()
+      and not old slab.live.channels.is_empty()
+  } else {
+    slab.live.channels.is_empty() == old slab.live.channels.is_empty()
+  }
+
   if slab.live.channels.is_empty() { return }
   @field.solve(slab.charge, slab.is_live, cycles_per_round)
   if @rounds_to_settle > 0 {
@@ -84,14 +121,25 @@ pub fn Strike.advance(edit self, edit slab: Slab) {
 
 // Returns false if no channel can extend.
 fn Strike.grow(edit self, edit slab: Slab) -> Bool {
+  claim has_followed(@field, slab, old slab)
+  claim has_grown_from(slab.live.channels, old slab.live.channels)
+  claim gains_no_charge(slab, old slab)
+  claim slab.grid == old slab.grid and slab.toughness == old slab.toughness
+  claim identical(slab.scars, old slab.scars)
+  claim result or identical(slab, old slab)
+
   var sprouts = List<Sprout>()
   for id in 0..slab.live.channels.size {
+    invariant every sprout in sprouts { sprout.id < id }
+
     if @sprout_of(slab, id) is some(sprout) { sprouts.push(sprout) }
   }
 
   if not sprouts.any(sprout => slab.can_extend(sprout.id, sprout.step, @field)) { return false }
   strongest = sprouts.max_by(sprout => sprout.urge) else return false
   for sprout in sprouts {
+    invariant has_followed(@field, slab, old slab)
+
     is_chosen = @rng.chance(pace * sprout.urge / strongest.urge)
     if is_chosen and slab.extend(sprout.id, sprout.step, @field) {
       @headings.push(@headings[sprout.id] * inertia + direction(sprout.step) * (1.0 - inertia))
