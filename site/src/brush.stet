@@ -1,7 +1,7 @@
 // The soft round brushes that put charge and toughness into the slab.
 import shading { Vec2, smoothstep }
 import ./layout
-import ./slab { Slab }
+import ./slab { Slab, is_painted_over }
 
 // One pass of the brush leaves about six dabs on each cell. That's well over half of the charge
 // that a cell can hold, and all of its toughness.
@@ -13,6 +13,10 @@ pub table Paint | per_dab: F32 {
 pub data Brush { paint: Paint, radius: F32 }
 
 pub fn Brush.dab(self, edit slab: Slab, center: Vec2) {
+  claim is_painted_over(slab, old slab)
+  claim @paint == :charge or slab.charge == old slab.charge
+  claim @paint == :toughness or slab.toughness == old slab.toughness
+
   span = @radius.to_int_clamped(0, 1024) + 1
   (middle_column, middle_row) = (center.x.to_int_clamped(), center.y.to_int_clamped())
   for row in middle_row - span..=middle_row + span {
@@ -32,6 +36,8 @@ pub fn Brush.dab(self, edit slab: Slab, center: Vec2) {
 // Dabs at even spaces on the way from the last dab to `goal`, so that a stroke is the same however
 // fast it's made. Returns where the last dab now is.
 pub fn Brush.drag(self, edit slab: Slab, last_dab: Vec2, goal: Vec2) -> Vec2 {
+  claim is_painted_over(slab, old slab)
+
   spacing = max(@radius / 4, 0.5)
   var at = last_dab
   while (goal - at).length() >= spacing {

@@ -112,6 +112,18 @@ pub proof fn walls_differ(slab: Slab, a: Size, b: Size) {
 
 // ## Painting
 
+// Whether the only change is more charge or more toughness.
+pub spec fn is_painted_over(after: Slab, before: Slab) -> Bool {
+  identical(after, Slab {
+    ..before,
+    charge: after.charge,
+    toughness: after.toughness,
+    painted: after.painted,
+  })
+    and (every cell, amount in before.charge { after.charge[cell] >= amount })
+    and every cell, amount in before.toughness { after.toughness[cell] >= amount }
+}
+
 // A cell can only hold so much, and what doesn't fit isn't counted as painted.
 pub fn Slab.add_charge(edit self, cell: Size, amount: u8) {
   require cell < @grid.size()

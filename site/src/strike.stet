@@ -46,11 +46,18 @@ pub fn Strike.new(grid: Grid, seed: Int) -> Strike {
   Strike { field: Field(grid), rng: random.new(seed) }
 }
 
+pub spec fn has_at_most_a_nail_more(after: Slab, before: Slab) -> Bool {
+  count = before.live.channels.size
+  after.scars.size == before.scars.size
+    and after.toughness == before.toughness
+    and (after.live.channels.size == count
+      or (after.live.channels.size == count + 1 and after.live.channels[count].parent is none))
+}
+
 // Starts a strike at a cell, or gives the one that's under way another root.
 pub fn Strike.ground(edit self, edit slab: Slab, cell: Size) {
-  claim keeps_trees(slab, old slab) and slab.scars.size == old slab.scars.size
-  claim gains_no_charge(slab, old slab)
-  claim not slab.live.channels.is_empty()
+  claim keeps_trees(slab, old slab) and gains_no_charge(slab, old slab)
+  claim has_at_most_a_nail_more(slab, old slab) and not slab.live.channels.is_empty()
 
   if not slab.ground(cell) { return }
   @headings.push(inward(slab.grid, cell))

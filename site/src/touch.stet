@@ -3,7 +3,7 @@
 import shading { Vec2 }
 import ./brush { Brush }
 import ./layout
-import ./slab { Slab }
+import ./slab { Slab, is_painted_over }
 
 // A tap may wander by this many cells, and last for this many steps.
 const tap_wobble: F32 = 3.5
@@ -22,6 +22,8 @@ pub type Touch {
 pub fn Touch.new(brush: Brush, at: Vec2) -> Touch { Touch { brush, at, last_dab: at } }
 
 pub fn Touch.move_to(edit self, edit slab: Slab, at: Vec2) {
+  claim is_painted_over(slab, old slab)
+
   @at = at
   if not @is_painting and (at - @last_dab).length() <= tap_wobble { return }
   @is_painting = true
@@ -31,6 +33,8 @@ pub fn Touch.move_to(edit self, edit slab: Slab, at: Vec2) {
 
 // A brush that's held still keeps pouring. Beside the slab, a press is a tap however long it lasts.
 pub fn Touch.step(edit self, edit slab: Slab) {
+  claim is_painted_over(slab, old slab)
+
   if not layout.is_inside(slab.grid, @at) { return }
   @steps_at_rest += 1
   if @steps_at_rest > tap_steps and @steps_at_rest % steps_between_pours == 0 {

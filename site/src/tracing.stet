@@ -18,6 +18,8 @@ pub data Branch {
 
 // A thick branch wins over a twig that's a little nearer, or the trunk could hardly be picked.
 pub fn branch_near(world: World, at: Vec2) -> Branch? {
+  claim if result is some(branch) { branch.through == branch.pickup + branch.twigs.sum() }
+
   var best: (Size, Size)? = none, least_gap = reach
   for number, figure in world.figures {
     for id, segment in figure.segments {
@@ -31,6 +33,11 @@ pub fn branch_near(world: World, at: Vec2) -> Branch? {
 }
 
 fn branch_of(world: World, number: Size, id: Size) -> Branch {
+  // The sum that a visitor reads comes out right, and is that of the branch itself.
+  claim result.through == result.pickup + result.twigs.sum()
+  claim result.through == tree_of(world.slab, number).channels[id].through
+  claim result.pickup == tree_of(world.slab, number).channels[id].pickup
+
   (channels, segments) =
     (tree_of(world.slab, number).channels[..], world.figures[number].segments[..])
 

@@ -5,8 +5,8 @@ import ./brush { Brush }
 import ./figure { Figure }
 import ./grid { Grid }
 import ./layout
-import ./slab { Slab }
-import ./strike { Strike }
+import ./slab { Slab, gains_no_charge, keeps_trees }
+import ./strike { Strike, has_at_most_a_nail_more, has_followed }
 import ./tree { Tree }
 import ./touch { Touch }
 
@@ -24,6 +24,16 @@ pub type World {
   pub readonly revision: Int = 0,
   painted_before_tap: Int = 0,
 }
+  claim @figures.size == @slab.scars.size + (if @slab.live.channels.is_empty() { 0 } else { 1 })
+  // Nothing that a visitor does harms a tree, and only a brush adds charge or toughness.
+  claim every method { keeps_trees(@slab, old @slab) }
+  claim every method {
+    if old @touches.is_empty() {
+      gains_no_charge(@slab, old @slab) and @slab.toughness == old @slab.toughness
+    }
+  }
+  // Apart from a tap's nail, every channel grows where the strike's field exceeds the strength.
+  claim every method except [tap, release] { has_followed(@strike.field, @slab, old @slab) }
 
 pub fn World.new(grid: Grid, seed: Int) -> World {
   World { slab: Slab(grid), strike: Strike(grid, seed) }
@@ -53,6 +63,8 @@ pub fn World.drag(edit self, pointer: Int, at: Vec2) {
 }
 
 pub fn World.release(edit self, pointer: Int) {
+  claim has_at_most_a_nail_more(@slab, old @slab)
+
   touch = @touches.swap_remove(pointer) else return
   if not touch.is_painting { @tap(touch.at) }
 }
@@ -61,6 +73,8 @@ pub fn World.release(edit self, pointer: Int) {
 pub fn World.cancel(edit self, pointer: Int) { _ = @touches.swap_remove(pointer) }
 
 pub fn World.tap(edit self, at: Vec2) {
+  claim @is_striking() and has_at_most_a_nail_more(@slab, old @slab)
+
   if not @is_striking() { @figures.push(Figure()) }
   @painted_before_tap = @slab.painted
   @strike.ground(edit @slab, layout.cell_to_ground(@slab.grid, at))
