@@ -38,15 +38,30 @@ pub fn Field.along(self, cell: Size, step: Step) -> F64 {
 // The part of that pull which can be counted on. The solver lags behind a growing tree, and a
 // channel mustn't break through on what isn't really there.
 pub fn Field.surely_along(self, cell: Size, step: Step) -> F64 {
+  spec pull = @along(cell, step)
+  claim if result >= 1.0 and pull.abs() <= 1e50 { pull >= 1.19 * result }
+
   neighbor = @grid.neighbor(cell, step) else return 0.0
-  trust = 1.0 - changes_to_come * @unrest_around(neighbor)
-  if trust > 0.0 { @along(cell, step) * trust / headroom } else { 0.0 }
+  discounted(@along(cell, step), @unrest_around(neighbor))
+}
+
+// The claim leaves a little room for rounding.
+fn discounted(pull: F64, unrest: F64) -> F64 {
+  claim if result >= 1.0 and pull.abs() <= 1e50 and not (unrest < 0.0) { pull >= 1.19 * result }
+
+  if unrest < 1.0 / changes_to_come {
+    pull * (1.0 - changes_to_come * unrest) / headroom
+  } else {
+    0.0
+  }
 }
 
 // The largest share by which the last cycle changed a potential near this cell. The cell's own
 // change isn't enough to go by, since two errors can cancel there for a cycle. A change in a lower
 // potential counts as a share of this cell's, so a spent pocket doesn't hold up its neighbors.
 fn Field.unrest_around(self, cell: Size) -> F64 {
+  claim not (result < 0.0)
+
   (column, row) = (@grid.column_of(cell), @grid.row_of(cell))
   here = max(@potential.latest[cell], 1)
   var unrest = 0.0

@@ -66,3 +66,32 @@ test "the field is far stronger at a channel's tip than beside its foot" {
   expect is_close(field.along(tip, :south_east), field.potential_at(31, 31) / 1.41421, 0.001)
   expect is_close(field.along(tip, :south_east), field.along(tip, :south_west), 0.001)
 }
+
+// A field of 9 by 9 cells that's grounded in the middle, and was 1,200 everywhere else until the
+// solver's last cycle changed one cell to `latest`.
+fn field_with_change(column: Int, row: Int, latest: F32) -> Field {
+  var field = Field(Grid { columns: 9, rows: 9 })
+  field.potential.previous = List.filled_by(81, cell => if cell == 40 { 0 } else { 1200 })
+  field.potential.latest = field.potential.previous
+  field.potential.latest[row * 9 + column] = latest
+  field
+}
+
+test "a settled field counts for five sixths of itself" {
+  field = field_with_change(0, 0, 1200)
+  expect field.along(40, :east) == 1200.0 and is_close(field.surely_along(40, :east), 1000.0, 1e-9)
+  expect is_close(field.surely_along(40, :north_west), 707.1, 0.001)
+}
+
+test "it counts for less while any potential within two cells is changing, up or down" {
+  (column, row) = (each(3, 7), each(2, 6))
+  expect is_close(field_with_change(column, row, 1080).surely_along(40, :east), 700.0, 1e-6)
+  expect is_close(field_with_change(column, row, 1500).surely_along(40, :east), 400.0, 1e-6)
+  expect field_with_change(column, row, 600).surely_along(40, :east) == 0.0
+  expect is_close(field_with_change(8, row, 600).surely_along(40, :east), 1000.0, 1e-9)
+}
+
+test "a solver that has gone wrong extends nothing" {
+  wrong = each(F32(0) / 0, F32(1) / 0)
+  expect not (field_with_change(each(5, 6), 4, wrong).surely_along(40, :east) > 0.0)
+}
