@@ -44,3 +44,12 @@ test "a new twig lights its way back to the nail, and no other branch" {
   expect is_lit == [true, true, true, true, true, true, false, false]
   expect figure.roots == [Root { id: 0, cell: 19 * 20 + 10 }]
 }
+
+test "more charge never makes a thinner channel, up to all that the largest slab can hold" {
+  var through = 0
+  while through < 1024 * 1024 * 255 {
+    more = through + 1 + through / 1000
+    expect radius_for(more) > radius_for(through) > 0
+    through = more
+  }
+}

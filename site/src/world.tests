@@ -83,6 +83,42 @@ test "each strike gets a figure of its own, with a segment for every channel" {
   expect sizes == world.slab.scars.map(scar => scar.channels.size)
 }
 
+test "all through a strike, the channels that have carried more charge are the thicker ones" {
+  var world = charged_world()
+  world.tap(vec2(45, 60))
+  world.tap(vec2(0, 25))
+  while world.is_striking() {
+    world.step()
+    (channels, segments) = (tree_of(world.slab, 0).channels[..], world.figures[0].segments[..])
+    sizes = List
+      .filled_by(channels.size, id => (channels[id].through, segments[id].radius))
+      .sorted_by(size => size.0)
+    for k in 1..sizes.size {
+      expect sizes[k].1 >= sizes[k - 1].1
+        and (sizes[k].1 > sizes[k - 1].1) == (sizes[k].0 > sizes[k - 1].0)
+    }
+  }
+
+  expect world.figures[0].segments.size > 200
+}
+
+test "a finished figure keeps its shape and its thickness while a later strike crosses it" {
+  var world = charged_world()
+  world.tap(vec2(45, 60))
+  finish_strike(edit world)
+  run(edit world, 6 * 60 + 10)
+  first = copy world.figures[0].segments
+
+  world.press(1, vec2(10, 25), charge_brush)
+  world.drag(1, vec2(80, 25))
+  world.release(1)
+  world.tap(vec2(45, 0))
+  finish_strike(edit world)
+  (earlier, later) = (world.slab.scars[0].channels[..], world.slab.scars[1].channels[..])
+  expect later.count(channel => earlier.any(other => other.cell == channel.cell)) > 20
+  expect world.figures[0].segments == first
+}
+
 // The claims cover the slab's own methods. This plays with the whole world, and adds up the totals
 // afresh.
 test "whatever several visitors do at once, no charge is lost and no scar changes" (
