@@ -126,7 +126,8 @@ pub fn Strike.advance(edit self, edit slab: Slab) {
   }
 }
 
-// Returns false if no channel can extend.
+// Returns false if no step even looks open. One that the slab still refuses keeps the strike going,
+// since the field there has yet to settle.
 fn Strike.grow(edit self, edit slab: Slab) -> Bool {
   claim has_followed(@field, slab, old slab)
   claim has_grown_from(slab.live.channels, old slab.live.channels)
@@ -142,7 +143,6 @@ fn Strike.grow(edit self, edit slab: Slab) -> Bool {
     if @sprout_of(slab, id) is some(sprout) { sprouts.push(sprout) }
   }
 
-  if not sprouts.any(sprout => slab.can_extend(sprout.id, sprout.step, @field)) { return false }
   strongest = sprouts.max_by(sprout => sprout.urge) else return false
   for sprout in sprouts {
     invariant has_followed(@field, slab, old slab)

@@ -39,6 +39,15 @@ test "a tap on an empty slab leaves only the nail's mark" {
   expect slab.scars.map(scar => scar.channels.size) == [1]
 }
 
+test "charge that's painted in a strike's very last round keeps it going" {
+  var slab = Slab(test_grid), strike = Strike(test_grid, 1)
+  strike.ground(edit slab, bottom_middle)
+  while strike.quiet_rounds < quiet_rounds_to_end - 1 { strike.advance(edit slab) }
+  for cell in 0..72 { slab.add_charge(cell, 50) }
+  while not slab.live.channels.is_empty() { strike.advance(edit slab) }
+  expect slab.scars[0].channels.any(channel => test_grid.row_of(channel.cell) <= 1)
+}
+
 test "a tough wall keeps a strike from the charge behind it, and a later strike finds that" {
   var slab = charged_where((column, _) => column < 32 or column >= 40)
   for cell in 0..test_grid.size() {
