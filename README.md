@@ -15,17 +15,29 @@ To run it:
     stet test     # runs the tests, of which the page's need Chromium
 
 ## The rules
-These are proved, of the whole numbers in slab.stet and tree.stet. No other module can write those.
+### Proved
+The charge and the trees are whole numbers in slab.stet and tree.stet, and no other module can write them.
 - **Charge left in the slab plus charge drained always equals charge painted,** and the ledger's three numbers add up in the same way. What's drained is exactly what the channels picked up.
-- **The total through any branch equals its own pickup plus that of its twigs.**
-- **A channel extends only where the field exceeds the material's strength,** and into a cell that touches its own. That's proved of the field that the slab is given. Working out that field is only tested. A nail is put in by hand, and needs no field.
-- A new channel takes all of the charge in the cells that it touches, and no other. Only painting puts charge back, so a later strike can reach only what the earlier ones missed, or what's been painted since.
+- **The total through any branch equals its own pickup plus that of its twigs,** and so do the numbers that Trace is given to show.
+- **A channel extends only where the field exceeds the material's strength,** and into a cell that touches its own. That's proved of the solver's field, which is solved afresh for the slab as each round finds it. No more than about five sixths of that field is counted. How near it is to the true field is only tested, as below. A tap adds at most one nail, which needs no field.
+- **The channels of one round count as growing at once.** A round is a sixtieth of a second. Its channels all go by the field from before any of them grew, and each grows from a channel that was there then. If the field were solved again after each one, about 1 in 300 would be below the strength.
+- A cell's strength is 120 plus the square of its toughness, which runs from 0 to 255. So a tougher cell is always stronger, and a faint wall is far weaker than a full one.
+- A new channel takes all of the charge in the cells that it touches, and no other. Only a brush puts charge back, so a later strike can reach only what the earlier ones missed, or what's been painted since. A brush never takes any away, and the tough one adds none.
 - A tree is permanent. No channel is moved or removed, its total never falls, and a finished tree never changes. One strike never burns a cell twice.
 
-These are only tested.
-- The solver agrees with a slow, plain one, and with a textbook case. It's approximate, and lags a little behind a growing tree, so a channel waits for a field a fifth stronger than it needs. A test follows whole strikes, and checks each new channel against a fully solved field.
-- Leading branches starve those behind them, a strike ends when the field is spent, and a wall keeps it from the charge beyond.
+The claims that trees last, and that only painting adds charge, also bind any method that's later added to the slab or the world. So does the world's claim on the field. The proofs are about calls that return, and they stop at the world. New slab, Designs and the tour replace it whole, and what the page does with its numbers is only tested.
+
+### Only tested
+- **The true field exceeds the strength too.** The solver is approximate, and lags behind a growing tree. So the field at a cell counts for less while any potential near it is still changing. That allowance is an estimate and not a bound.
+  - A referee with a solver of its own judges every round of 200 drawn visits on small slabs, with walls, rival nails, later strikes and painting during a strike. It also judges some of the rounds of each design, and of one on the largest slab. Each new channel has to beat the strength, and each step that the slab would have allowed has to beat it by a tenth. `stet test site/src/world.tests --for 10m` tries more visits.
+  - One longer search ran the solver to the end before every round, in 15,000 drawn visits and the seven designs at full size. Of its 5.7 million channels, none went through a field of less than 1.19 of the strength.
+- The solver agrees with a slow, plain one, and with a textbook case. Each cycle about halves its error, around nails, straight and slanted channels, lattices and scattered cells.
+- Leading branches starve those behind them, and a strike ends when the field is spent, which is when it's nowhere much over 1.2 of the strength.
+- On a small slab, a full wall keeps a strike from the charge beyond, enough charge breaks a faint one, and a tougher one takes more.
+- A channel that has carried more charge is thicker, all through a strike.
 - The page's tests look in the picture for the charge, the walls, the flash and its glow, the frost and its thickness, the nail and its sparks, the field's lines, the brush and a traced branch. They also read the ledger and the captions.
+
+Indexes, sums and `require` lines that aren't proved are checked as the page runs, and panic if they fail.
 
 It has only been run on Chromium's software GPU. The crackle's samples are tested, but nobody has listened to them.
 
@@ -45,5 +57,7 @@ It's all in site/src.
 | The world and its hands | world, figure, brush, touch, aim, tracing, layout, designs, ghost, session |
 | The picture | renderer, glass, pigments, frost, nail, contours, overlay, bloom |
 | The page | app, exhibit, controls, settings, caption, placard, speaker, crackle |
+
+referee.tests works out the true field for the tests. It's meant to share no code with the solver.
 
 The page uses Stet's look, icons, menus, tooltips, shortcuts and dialog. It leaves extra/gestures, which merges fingers into one pinch and has no long press, where here each finger is a brush that can be held still.
