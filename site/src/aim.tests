@@ -1,7 +1,9 @@
+import random
 import ./brush { Brush }
 import ./designs { Design }
 import ./grid { Grid }
 import ./session { Session }
+import ./strike { Strike }
 
 test "it aims at the edge that's nearest the charge, or at the bottom if there's none" {
   var slab = Slab(Grid { columns: 160, rows: 80 })
@@ -36,4 +38,79 @@ test "a thin upright stroke is found, even where a slab's width is a multiple of
   var slab = Slab(Grid { columns: 176, rows: 98 })
   _ = Brush { paint: :charge, radius: 3.9 }.drag(edit slab, vec2(171, 30), vec2(171, 68))
   expect best_edge(slab) == vec2(176, 49)
+}
+
+test "wherever walls divide a slab, one strike for each bay drains them all" (seed: u32) {
+  set_time_limit(5m)
+  var rng = random.new(seed), bays = List<Int>()
+  (is_upright, bay_count) = (rng.chance(0.5), 2 + rng.below(2))
+
+  // Each line of cells is in a numbered bay, or else is -1 and part of a wall.
+  for bay in 0..bay_count {
+    if bay > 0 { bays.grow_by(3 + rng.below(4), -1) }
+    bays.grow_by(10 + rng.below(10), bay)
+  }
+
+  grid = if is_upright {
+    Grid { columns: bays.size, rows: 20 }
+  } else {
+    Grid { columns: 20, rows: bays.size }
+  }
+
+  var slab = Slab(grid), strike = Strike(grid, seed)
+  bay_of = List.filled_by(grid.size(), cell => {
+    bays[if is_upright { grid.column_of(cell) } else { grid.row_of(cell) }]
+  })
+
+  for cell, bay in bay_of {
+    if bay < 0 { slab.toughen(cell, 255) } else { slab.add_charge(cell, 200) }
+  }
+
+  for _ in 0..bay_count {
+    strike.ground(edit slab, layout.cell_to_ground(grid, best_edge(slab)))
+    while not slab.live.channels.is_empty() { strike.advance(edit slab) }
+  }
+
+  var left = List.filled(bay_count, 0)
+  for cell, bay in bay_of {
+    if bay >= 0 { left[bay] += slab.charge[cell] }
+  }
+
+  for bay in 0..bay_count {
+    expect left[bay] < bay_of.count(other => other == bay) * 200 / 2
+  }
+}
+
+test "even one charged cell, anywhere in any slab, is aimed at from an edge that's near it" (
+  width: u8,
+  height: u8,
+  place: u16,
+) {
+  grid = Grid { columns: 16 + Int(width) / 2, rows: 16 + Int(height) / 2 }
+  var slab = Slab(grid)
+  cell = Int(place) % grid.size()
+  slab.add_charge(cell, 255)
+
+  (at, size) = (layout.center_of(grid, cell), layout.size_of(grid))
+  to_nearest_edge = min(min(at.x, size.x - at.x), min(at.y, size.y - at.y))
+  expect (best_edge(slab) - at).length() <= to_nearest_edge + max(size.x, size.y) / 8
+}
+
+test "a gap in a wall that lines the edges is found, wherever it is" (place: u8) {
+  grid = Grid { columns: 64, rows: 40 }
+  var slab = Slab(grid), rim = List<Size>()
+  for cell in 0..grid.size() {
+    (column, row) = (grid.column_of(cell), grid.row_of(cell))
+    if 0 < column < 63 and 0 < row < 39 {
+      slab.add_charge(cell, 100)
+    } else if 0 < column < 63 or 0 < row < 39 {
+      rim.push(cell)
+    } else {
+      slab.toughen(cell, 255)
+    }
+  }
+
+  gap = rim.remove(Int(place) % rim.size)
+  for cell in rim { slab.toughen(cell, 255) }
+  expect layout.cell_to_ground(grid, best_edge(slab)) == gap
 }
