@@ -1,31 +1,106 @@
-// Chooses where to strike, for a visitor who presses the button or has only a keyboard.
+// Chooses where to strike, for a visitor who presses the button.
 import shading { Vec2, exp, vec2 }
+import ./grid { Step }
 import ./layout
 import ./slab { Slab }
 import ./solver
 
-// A sample of the cells is enough to tell where the charge is.
-const sample_stride = 11
+// The charge of up to this many cells in a row is weighed as one clump.
+const clump_width = 8
 
-// The place on an edge that has the most charge within reach. The bottom wins a tie, since a tree
+// Walls divide the slab into bays, and a strike usually stays in its own. `bay` is none in a wall.
+data Clump { at: Vec2, charge: F32, bay: Size? }
+
+// The place on an edge that has the most charge within reach, in its own bay. If all the charge is
+// walled in, it's the one that has the most beyond the wall. The bottom wins a tie, since a tree
 // looks best standing up.
 pub fn best_edge(slab: Slab) -> Vec2 {
-  size = layout.size_of(slab.grid)
+  bays = bays_of(slab)
+  clumps = clumps_of(slab, bays)
+  best = places_to_try(slab).min_by(place => {
+    (in_bay, in_all) = pulls_at(place, bays[layout.cell_to_ground(slab.grid, place)], clumps)
+    (-in_bay, -in_all)
+  })
+
+  best else panic("every slab has places to try")
+}
+
+// Places that are evenly spaced, and then the middle of each stretch of edge between two walls.
+fn places_to_try(slab: Slab) -> List<Vec2> {
+  (grid, size) = (slab.grid, layout.size_of(slab.grid))
   var places = List<Vec2>()
   for k in [4, 3, 5, 2, 6, 1, 7] {
     share = F32(k) / 8
-    places.extend([vec2(share, 1), vec2(0, share), vec2(1, share), vec2(share, 0)])
+    for place in [vec2(share, 1), vec2(0, share), vec2(1, share), vec2(share, 0)] {
+      places.push(place * size)
+    }
   }
 
-  (places.min_by(place => -pull_at(slab, place * size)) else vec2(0.5, 1)) * size
+  for (row, y) in [(grid.rows - 1, size.y), (0, F32(0))] {
+    edge = slab.toughness[row * grid.columns..][..grid.columns]
+    for x in middles_of_gaps(edge) { places.push(vec2(x, y)) }
+  }
+
+  for (column, x) in [(0, F32(0)), (grid.columns - 1, size.x)] {
+    edge = List.filled_by(grid.rows, row => slab.toughness[row * grid.columns + column])
+    for y in middles_of_gaps(edge) { places.push(vec2(x, y)) }
+  }
+
+  places
 }
 
-fn pull_at(slab: Slab, place: Vec2) -> F32 {
-  var pull: F32 = 0
-  for cell in 0..slab.grid.size() by sample_stride {
-    distance = (layout.center_of(slab.grid, cell) - place).length()
-    pull += F32(slab.charge[cell]) * exp(-distance / F32(solver.reach))
+fn middles_of_gaps(toughness: [u8]) -> List<F32> {
+  var middles = List<F32>(), start = 0
+  for end in 0..=toughness.size {
+    if end < toughness.size and toughness[end] == 0 { continue }
+    if end > start { middles.push(F32(start + end) / 2) }
+    start = end + 1
   }
 
-  pull
+  middles
+}
+
+// The bay that each cell is in, which is named by its first cell.
+fn bays_of(slab: Slab) -> List<Size?> {
+  var bays = List<Size?>.filled(slab.grid.size(), none), waiting = List<Size>()
+  for first in 0..bays.size {
+    waiting.push(first)
+    while waiting.pop() is some(cell) {
+      if slab.toughness[cell] > 0 or bays[cell] is not none { continue }
+      bays[cell] = first
+      for step in [Step.east, Step.south, Step.west, Step.north] {
+        waiting.push(slab.grid.neighbor(cell, step) else continue)
+      }
+    }
+  }
+
+  bays
+}
+
+fn clumps_of(slab: Slab, bays: [Size?]) -> List<Clump> {
+  var clumps = List<Clump>(), charge: F32 = 0, moment = Vec2.zero()
+  for cell, amount in slab.charge {
+    charge += F32(amount)
+    moment += layout.center_of(slab.grid, cell) * F32(amount)
+    next_column = slab.grid.column_of(cell + 1)
+    is_last = next_column % clump_width == 0 or bays[cell + 1] != bays[cell]
+    if is_last and charge > 0 {
+      clumps.push(Clump { at: moment / charge, charge, bay: bays[cell] })
+      (charge, moment) = (0, Vec2.zero())
+    }
+  }
+
+  clumps
+}
+
+// How hard a place is pulled by the charge in its own bay, and by all of it.
+fn pulls_at(place: Vec2, bay: Size?, clumps: [Clump]) -> (F32, F32) {
+  var in_bay: F32 = 0, in_all: F32 = 0
+  for clump in clumps {
+    pull = clump.charge * exp(-(clump.at - place).length() / F32(solver.reach))
+    if bay is not none and clump.bay == bay { in_bay += pull }
+    in_all += pull
+  }
+
+  (in_bay, in_all)
 }
