@@ -62,6 +62,14 @@ test "a tap strikes even if it wobbles, but a stroke or a canceled touch doesn't
   expect world.slab.painted == painted
 }
 
+test "a short flick of a wide brush paints" {
+  var world = World(test_grid, 1)
+  world.press(1, vec2(40, 30), Brush { paint: :charge, radius: 24 })
+  world.drag(1, vec2(45, 30))
+  world.release(1)
+  expect world.slab.charge[30 * 90 + 42] > 0 and not world.is_striking()
+}
+
 test "a long press beside the slab is still a tap" {
   var world = charged_world()
   world.press(1, vec2(45, 63), charge_brush)
