@@ -70,6 +70,24 @@ test "a short flick of a wide brush paints" {
   expect world.slab.charge[30 * 90 + 42] > 0 and not world.is_striking()
 }
 
+test "any touch on the slab either strikes or paints, and never both" (
+  paint: Paint,
+  radius: u8,
+  moves: List<(u8, u8, u8)>,
+) {
+  var world = World(test_grid, 1), at = vec2(45.5, 30.5)
+  world.press(1, at, Brush { paint, radius: 2.5 + F32(radius) / 5 })
+  for (across, down, steps) in moves[..min(moves.size, 4)] {
+    run(edit world, Int(steps % 16))
+    at += vec2(F32(across % 9) - 4, F32(down % 9) - 4)
+    world.drag(1, at)
+  }
+
+  world.release(1)
+  has_painted = world.slab.painted > 0 or world.slab.toughness.any(amount => amount > 0)
+  expect has_painted != world.is_striking()
+}
+
 test "a long press beside the slab is still a tap" {
   var world = charged_world()
   world.press(1, vec2(45, 63), charge_brush)
