@@ -25,8 +25,14 @@ pub fn Touch.move_to(edit self, edit slab: Slab, at: Vec2) {
   claim is_painted_over(slab, old slab)
 
   @at = at
-  if not @is_painting and (at - @last_dab).length() <= tap_wobble { return }
-  @is_painting = true
+  if not @is_painting {
+    if (at - @last_dab).length() <= tap_wobble { return }
+
+    // A stroke begins with a dab, since a short one may not get as far as the next.
+    @is_painting = true
+    @brush.dab(edit slab, @last_dab)
+  }
+
   dab = @brush.drag(edit slab, @last_dab, at)
   if dab != @last_dab { (@last_dab, @steps_at_rest) = (dab, 0) }
 }

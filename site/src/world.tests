@@ -188,10 +188,9 @@ test "a strike's power rises when it reaches the charge, and is gone when it end
 test "a channel doesn't extend where the solver's error only seems to have gone" {
   set_time_limit(2m)
   var world = World(Grid { columns: 58, rows: 60 }, 228), referee = Referee(world.slab.grid)
-  world.press(1, vec2(33.3, 36.8), Brush { paint: :charge, radius: 4.7 })
-  world.drag(1, vec2(58.6, 48.1))
-  world.drag(1, vec2(53.1, 61.2))
-  world.release(1)
+  brush = Brush { paint: :charge, radius: 4.7 }
+  corner = brush.drag(edit world.slab, vec2(33.3, 36.8), vec2(58.6, 48.1))
+  _ = brush.drag(edit world.slab, corner, vec2(53.1, 61.2))
   world.tap(aim.best_edge(world.slab))
   referee.watch_strike(edit world)
   expect referee.channels_judged > 62
