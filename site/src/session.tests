@@ -32,3 +32,11 @@ test "only moving the mouse doesn't stop the tour" {
   session.apply(:move(1, vec2(0.5, 0.5)), test_brush, 1.8)
   expect session.touring == some(Design.tree)
 }
+
+test "a touch that the browser takes away leaves no outline behind" {
+  var session = Session(test_grid, 1, :blank)
+  session.apply(:press(1, vec2(0.5, 0.5)), test_brush, 1.8)
+  expect session.overlay(test_brush, false).outlines.size == 1
+  session.apply(:cancel(1), test_brush, 1.8)
+  expect session.overlay(test_brush, false).outlines.is_empty()
+}
