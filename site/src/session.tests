@@ -40,3 +40,17 @@ test "a touch that the browser takes away leaves no outline behind" {
   session.apply(:cancel(1), test_brush, 1.8)
   expect session.overlay(test_brush, false).outlines.is_empty()
 }
+
+test "however a touch ends, and whichever tool it had, no brush is outlined afterward" {
+  var session = Session(test_grid, 1, :blank)
+  session.apply(:strike, none, 1.8)
+  run(edit session, 1)
+  (tool, nail) = (each(some(test_brush), none), vec2(0.5, 0.92))
+  session.apply(:press(1, nail), tool, 1.8)
+  session.apply(each(Input.release(1), :cancel(1)), tool, 1.8)
+  expect session.overlay(test_brush, false).outlines.is_empty()
+  if tool is none { expect session.overlay(none, false).branch is not none }
+
+  session.apply(:move(2, nail), test_brush, 1.8)
+  expect session.overlay(test_brush, false).outlines.size == 1
+}
