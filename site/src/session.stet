@@ -31,12 +31,14 @@ const seconds_on_show = 8.0
 const seconds_to_dim = 0.35
 
 // `touring` is the design that the tour is showing, and `on_show` is how long ago it was finished.
+// `is_lifted` says that the pointer has gone from `pointing_at`.
 pub type Session {
   pub readonly world: World,
   pub readonly touring: Design?,
   ghost: Ghost,
   on_show: F64 = 0.0,
   pointing_at: Vec2? = none,
+  is_lifted: Bool = false,
 }
 
 pub fn Session.new(grid: Grid, seed: Int, opening: Opening) -> Session {
@@ -84,21 +86,22 @@ pub fn Session.apply(edit self, input: Input, brush: Brush?, aspect: F32) {
   match input {
     :press(pointer, spot) => {
       at = camera.top_left + spot * camera.size
-      @pointing_at = at
+      (@pointing_at, @is_lifted) = (at, false)
       if brush is some(held) { @world.press(pointer, at, held) }
     }
     :move(pointer, spot) => {
       at = camera.top_left + spot * camera.size
-      @pointing_at = at
+      (@pointing_at, @is_lifted) = (at, false)
       @world.drag(pointer, at)
     }
     :release(pointer) => {
       @world.release(pointer)
-
-      // A finger that's lifted leaves no outline behind, but the branch that it traced stays lit.
-      if brush is not none { @pointing_at = none }
+      @is_lifted = true
     }
-    :cancel(pointer) => @world.cancel(pointer)
+    :cancel(pointer) => {
+      @world.cancel(pointer)
+      @is_lifted = true
+    }
     :leave => @pointing_at = none
     :strike => @world.tap(aim.best_edge(@world.slab))
     :stop_tour => @stop_tour()
@@ -113,10 +116,13 @@ pub fn Session.overlay(self, brush: Brush?, shows_field: Bool) -> Overlay {
     branch: none,
   }
 
+  // A finger that's lifted leaves no outline behind, but the branch that it traced stays lit.
   at = @pointing_at else return overlay
   match brush {
     none => overlay.branch = tracing.branch_near(@world, at)
-    some(held) => if overlay.outlines.is_empty() { overlay.outlines.push(Outline.of(held, at)) }
+    some(held) => if overlay.outlines.is_empty() and not @is_lifted {
+      overlay.outlines.push(Outline.of(held, at))
+    }
   }
 
   overlay
