@@ -269,3 +269,10 @@ test "the placard explains the exhibit and lists its keys" {
   tab.click("Close")
   expect not tab.is_visible("Lichtenberg figures")
 }
+
+test "a key that's held down switches its control only once" {
+  tab = open_tab("/")
+  tab.key_down("f")
+  tab.key_repeat("f")
+  expect tab.attribute("Field", "aria-pressed") == "false"
+}
