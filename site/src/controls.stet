@@ -30,7 +30,7 @@ var listener = shortcuts.Listener()
 var shows_placard = false
 
 pub fn press_key(event: KeyEvent) {
-  if @listener.press(event, commands) is some(control) { use(control) }
+  if @listener.press(event, commands) is some(control) and not event.repeat { use(control) }
 }
 
 fn use(control: Control) {
