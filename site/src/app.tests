@@ -276,3 +276,26 @@ test "a key that's held down switches its control only once" {
   tab.key_repeat("f")
   expect tab.attribute("Field", "aria-pressed") == "false"
 }
+
+fn strike_a_figure(tab: BrowserTab) {
+  stroke(tab, (0.3, 0.7), (0.4, 0.7))
+  tap(tab, (0.35, 0.98))
+  finish_strike(tab)
+}
+
+test "a visitor who presses Tour can get their figure back" {
+  set_time_limit(12m)
+  tab = open_exhibit()
+  strike_a_figure(tab)
+  (ledger, summary) = (totals(tab), caption(tab))
+  wait(7s)
+  tab.click("Tour")
+  wait(1s)
+  expect totals(tab) != ledger
+
+  tab.click("Undo")
+  wait(100ms)
+  draw(tab)
+  expect totals(tab) == ledger and caption(tab) == summary
+  expect scan(tab, 0.75, 0.28, 0.42).any(is_frost)
+}
