@@ -299,3 +299,24 @@ test "a visitor who presses Tour can get their figure back" {
   expect totals(tab) == ledger and caption(tab) == summary
   expect scan(tab, 0.75, 0.28, 0.42).any(is_frost)
 }
+
+test "whatever replaces a visitor's slab, and however often, Undo brings it back" {
+  set_time_limit(12m)
+  tab = open_exhibit()
+  stroke(tab, (0.3, 0.7), (0.4, 0.7))
+  ledger = totals(tab)
+  ways: List<List<Text>> = [["New slab"], ["Tour"], ["Designs", "Star"]]
+  for first in ways {
+    for second in ways {
+      for label in first + second {
+        tab.click(label)
+        wait(50ms)
+      }
+
+      expect totals(tab) != ledger
+      tab.click("Undo")
+      wait(50ms)
+      expect totals(tab) == ledger
+    }
+  }
+}
