@@ -71,6 +71,7 @@ footer .toughness svg { color: var(--toughness); }
 @media (max-width: 52rem) {
   main > footer { gap: 0.3rem; }
   footer input[type="range"] { width: 4.5rem; margin: 0 0.15rem; }
+  footer .ghost { padding-inline: 0.45rem; }
 }
 
 @media (max-width: 44rem), (max-height: 30rem) {

@@ -17,6 +17,7 @@ table Control | label: Str | keys: Literal | tip: Str {
   sound       | "Sound"    | "m"           | "Hear the strike crackle"
   tour        | "Tour"     | "p"           | "Watch each design being painted and struck"
   new_slab    | "New slab" | "n"           | "Start again with a clear slab"
+  undo        | "Undo"     | "u"           | "Bring back your last slab"
   about       | "About"    | "?"           | "What this is, and its keys"
 }
 
@@ -44,6 +45,7 @@ fn use(control: Control) {
     :tour if exhibit.is_touring => exhibit.send(:stop_tour)
     :tour => exhibit.replace_slab(:tour(:star))
     :new_slab => exhibit.replace_slab(:blank)
+    :undo => exhibit.undo()
     :about => @shows_placard = true
   }
 }
@@ -112,7 +114,10 @@ pub view Controls() {
       <Icon name={icons.play}/>
     </Button>
     <Designs/>
-    <Button control={:new_slab} class="ghost"><Icon name={icons.rotate_ccw}/></Button>
+    <Button control={:new_slab} class="ghost"><Icon name={icons.file_plus}/></Button>
+    <Button control={:undo} class="ghost" disabled={not exhibit.can_undo}>
+      <Icon name={icons.undo_2}/>
+    </Button>
     <Button control={:about} class="ghost"><Icon name={icons.info}/></Button>
   </footer>
   if @shows_placard {

@@ -3,6 +3,7 @@
 import browser
 import gpu
 import graphics
+import ./bench { Bench }
 import ./caption
 import ./layout
 import ./renderer { Renderer }
@@ -14,15 +15,22 @@ import ./world { step_seconds }
 // Each GPU that the browser gives the page has a new number.
 pub type GpuState = awaited | missing | ready(Int)
 
+type Change = open(Opening) | undo
+
 pub var gpu_state = GpuState.awaited
 pub var ledger = Ledger {}
 pub var caption_text = ""
 pub var is_touring = false
+pub var can_undo = false
 pub var power: F32 = 0
 var inputs: List<Input> = []
-var next_opening: Opening? = none
+var next_change: Change? = none
 
-pub fn replace_slab(opening: Opening) { (@next_opening, @inputs) = (opening, []) }
+pub fn replace_slab(opening: Opening) { (@next_change, @inputs) = (:open(opening), []) }
+
+pub fn undo() {
+  if @can_undo { (@next_change, @inputs) = (:undo, []) }
+}
 
 // Nothing can be done without a GPU, but a brush that's lifted meanwhile mustn't go on pouring
 // later.
@@ -52,12 +60,18 @@ pub fn run(canvas: HTMLCanvasElement) {
 
   // The first thing that a visitor sees is a strike, unless they've asked for less motion.
   is_calm = window.match_media("(prefers-reduced-motion: reduce)").matches
-  var session = session_for(canvas, if is_calm { :design(:tree) } else { :tour(:tree) })
-  session.skip_painting()
+  var bench = Bench(session_for(canvas, if is_calm { :design(:tree) } else { :tour(:tree) }))
+  bench.current.skip_painting()
   loop {
     await until @gpu_state is :ready(_)
-    if @next_opening.take() is some(opening) { session = session_for(canvas, opening) }
-    await play(edit session, canvas)
+    match @next_change.take() {
+      some(:open(opening)) => bench.show(session_for(canvas, opening))
+      some(:undo) => bench.undo()
+      none => {}
+    }
+
+    @can_undo = bench.kept is not none
+    await play(edit bench.current, canvas)
   }
 }
 
@@ -73,7 +87,7 @@ fn play(edit session: Session, canvas: HTMLCanvasElement) {
   var last_frame = await Window.next_frame(), unspent = step_seconds / 4.0
   loop {
     now = await Window.next_frame()
-    if @gpu_state != this_gpu or @next_opening is not none { return }
+    if @gpu_state != this_gpu or @next_change is not none { return }
 
     // A machine that can't keep up gets a slower flash, and not ever longer frames.
     unspent = min(unspent + (now - last_frame) / 1000.0, 2.25 * step_seconds)
@@ -86,7 +100,7 @@ fn play(edit session: Session, canvas: HTMLCanvasElement) {
     }
 
     show(session, edit renderer, canvas)
-    if session.sequel() is some(opening) { @next_opening = opening }
+    if session.sequel() is some(opening) { @next_change = :open(opening) }
   }
 }
 

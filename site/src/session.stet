@@ -31,10 +31,12 @@ const seconds_on_show = 8.0
 const seconds_to_dim = 0.35
 
 // `touring` is the design that the tour is showing, and `on_show` is how long ago it was finished.
-// `is_lifted` says that the pointer has gone from `pointing_at`.
+// `is_visitors` says that the visitor has painted or struck this slab, and `is_lifted` that the
+// pointer has gone from `pointing_at`.
 pub type Session {
   pub readonly world: World,
   pub readonly touring: Design?,
+  pub readonly is_visitors: Bool = false,
   ghost: Ghost,
   on_show: F64 = 0.0,
   pointing_at: Vec2? = none,
@@ -73,6 +75,14 @@ fn Session.stop_tour(edit self) {
   if @touring.take() is not none { @ghost.give_up(edit @world) }
 }
 
+// Takes every hand off a slab that's being put away, since it won't hear them lift.
+pub fn Session.let_go(edit self) {
+  claim identical(@world.slab, old @world.slab)
+
+  @world.cancel_all()
+  (@ghost, @pointing_at) = (Ghost([]), none)
+}
+
 // How far up the lights are, from 0 to 1.
 fn Session.lighting(self) -> F32 {
   until_change = if @touring is none { seconds_to_dim } else { seconds_on_show - @on_show }
@@ -87,7 +97,10 @@ pub fn Session.apply(edit self, input: Input, brush: Brush?, aspect: F32) {
     :press(pointer, spot) => {
       at = camera.top_left + spot * camera.size
       (@pointing_at, @is_lifted) = (at, false)
-      if brush is some(held) { @world.press(pointer, at, held) }
+      if brush is some(held) {
+        @world.press(pointer, at, held)
+        @is_visitors = true
+      }
     }
     :move(pointer, spot) => {
       at = camera.top_left + spot * camera.size
@@ -103,7 +116,10 @@ pub fn Session.apply(edit self, input: Input, brush: Brush?, aspect: F32) {
       @is_lifted = true
     }
     :leave => @pointing_at = none
-    :strike => @world.tap(aim.best_edge(@world.slab))
+    :strike => {
+      @world.tap(aim.best_edge(@world.slab))
+      @is_visitors = true
+    }
     :stop_tour => @stop_tour()
   }
 }

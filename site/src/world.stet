@@ -72,6 +72,12 @@ pub fn World.release(edit self, pointer: Int) {
 // The browser has taken the pointer away, which isn't a tap.
 pub fn World.cancel(edit self, pointer: Int) { _ = @touches.swap_remove(pointer) }
 
+pub fn World.cancel_all(edit self) {
+  claim identical(@slab, old @slab)
+
+  @touches.clear()
+}
+
 pub fn World.tap(edit self, at: Vec2) {
   claim @is_striking() and has_at_most_a_nail_more(@slab, old @slab)
 

@@ -1,0 +1,57 @@
+import shading { vec2 }
+import ./brush { Brush }
+import ./grid { Grid }
+import ./session { Input, Opening }
+
+const test_brush = Brush { paint: :charge, radius: 5 }
+
+fn opened(opening: Opening) -> Session { Session(Grid { columns: 72, rows: 40 }, 1, opening) }
+
+fn run(edit bench: Bench, steps: Int) {
+  for _ in 0..steps { bench.current.step() }
+}
+
+// Leaves the brush down, and returns how much has been painted.
+fn pour(edit bench: Bench, steps: Int) -> Int {
+  bench.current.apply(:press(1, vec2(0.5, 0.5)), test_brush, 1.8)
+  run(edit bench, steps)
+  bench.current.world.slab.painted
+}
+
+test "a slab becomes the visitor's when they paint or strike it, but not when they only look" {
+  var bench = Bench(opened(:tour(:tree)))
+  (input, brush, is_kept): (Input, Brush?, Bool) = each(
+    (Input.press(1, vec2(0.5, 0.5)), some(test_brush), true),
+    (:strike, none, true),
+    (:press(1, vec2(0.5, 0.5)), none, false),
+    (:move(1, vec2(0.5, 0.5)), test_brush, false),
+    (:stop_tour, test_brush, false),
+  )
+
+  bench.current.apply(input, brush, 1.8)
+  bench.show(opened(:blank))
+  expect (bench.kept is not none) == is_kept
+}
+
+test "no brush is still pouring on a slab that's brought back" {
+  var bench = Bench(opened(each(Opening.blank, :design(:tree))))
+  _ = pour(edit bench, 8)
+  bench.current.apply(:move(1, vec2(0.7, 0.5)), test_brush, 1.8)
+  painted = bench.current.world.slab.painted
+  bench.show(opened(:blank))
+  bench.undo()
+  run(edit bench, 100)
+  expect bench.current.world.slab.painted == painted > 0 and not bench.current.world.is_striking()
+  expect bench.current.overlay(test_brush, false).outlines.is_empty()
+}
+
+test "Undo doesn't lose the slab that it replaces either" {
+  var bench = Bench(opened(:blank))
+  first = pour(edit bench, 30)
+  bench.show(opened(:blank))
+  second = pour(edit bench, 40)
+  bench.undo()
+  expect bench.current.world.slab.painted == first < second
+  bench.undo()
+  expect bench.current.world.slab.painted == second
+}
