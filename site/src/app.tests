@@ -1,7 +1,7 @@
 import test_tabs { BrowserTab, becomes_true, css, open_tab, wait }
 import ./visitor {
-  caption, color, draw, finish_strike, is_amber, is_dark, is_frost, is_teal, is_violet, numbers_in,
-  open_exhibit, open_page, point, scan, streaks_in, stroke, tap, totals,
+  canvas, caption, color, draw, finish_strike, is_amber, is_dark, is_frost, is_teal, is_violet,
+  numbers_in, open_exhibit, open_page, point, scan, streaks_in, stroke, tap, totals,
 }
 
 with test_tabs
@@ -319,4 +319,20 @@ test "whatever replaces a visitor's slab, and however often, Undo brings it back
       expect totals(tab) == ledger
     }
   }
+}
+
+fn press_keys(tab: BrowserTab, key: Str, times: Int) {
+  for _ in 0..times { tab.press(key) }
+  wait(35ms)
+}
+
+test "a keyboard alone can paint charge" {
+  set_time_limit(12m)
+  tab = open_exhibit()
+  tab.focus(canvas)
+  tab.key_down("space")
+  press_keys(tab, "left", 10)
+  tab.key_up("space")
+  wait(35ms)
+  expect totals(tab)[2] > 10_000 and caption(tab).starts_with("Tap an edge")
 }
