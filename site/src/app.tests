@@ -336,3 +336,50 @@ test "a keyboard alone can paint charge" {
   wait(35ms)
   expect totals(tab)[2] > 10_000 and caption(tab).starts_with("Tap an edge")
 }
+
+test "a keyboard can do all that a mouse can on the slab, wherever its cursor is" {
+  set_time_limit(12m)
+  tab = open_exhibit()
+  tab.focus(canvas)
+
+  // Pour charge on the left, and draw a wall on the right.
+  press_keys(tab, "left", 12)
+  tab.key_down("space")
+  wait(1s)
+  tab.key_up("space")
+  press_keys(tab, "right", 24)
+  tab.press("t")
+  tab.key_down("enter")
+  press_keys(tab, "up", 6)
+  tab.key_up("enter")
+  draw(tab)
+  expect is_teal(color(tab, (0.3, 0.5))) and is_amber(color(tab, (0.71, 0.4)))
+
+  // The cursor stops at the canvas's border, where a tap grounds the bottom edge.
+  press_keys(tab, "left", 24)
+  press_keys(tab, "down", 40)
+  press_keys(tab, "space", 1)
+  finish_strike(tab)
+  wait(7s)
+  draw(tab)
+  drained = totals(tab)[1]
+  expect drained > 0 and scan(tab, 0.89, 0.27, 0.31).any(is_frost)
+
+  tab.press("r")
+  press_keys(tab, "up", 2)
+  numbers = numbers_in(caption(tab))
+  expect drained / 3 < numbers[0] <= drained and numbers[0] == numbers[1..].sum()
+}
+
+test "a key that's let go elsewhere doesn't go on pouring, or strike" {
+  set_time_limit(12m)
+  tab = open_exhibit()
+  tab.focus(canvas)
+  tab.key_down("space")
+  wait(550ms)
+  tab.press(each("tab", "?"))
+  wait(35ms)
+  painted = totals(tab)[2]
+  wait(1s)
+  expect painted > 0 and totals(tab) == [painted, 0, painted]
+}
