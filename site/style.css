@@ -14,7 +14,15 @@ main {
   user-select: none;
 }
 
-canvas { width: 100%; height: 100%; touch-action: none; cursor: crosshair; }
+.stage { position: relative; overflow: hidden; }
+canvas { display: block; width: 100%; height: 100%; touch-action: none; cursor: crosshair; }
+
+/* The keyboard's cursor shows that the slab has the focus. */
+canvas:focus-visible { outline: none; }
+canvas:not(:focus-visible) ~ * { display: none; }
+.stage > :not(canvas) { position: absolute; pointer-events: none; }
+.cursor { width: 14px; height: 14px; translate: -50% -50%; border: 2px solid white; border-radius: 50%; box-shadow: 0 0 0 2px black; }
+#keys-hint { inset: 0 1rem auto; max-width: none; margin: 0; text-align: center; font-size: 0.8rem; color: var(--dim); }
 
 main > header {
   display: flex;

@@ -1,11 +1,10 @@
 // The page: the slab, with its ledger above it and its controls below.
-import browser
-import shading { Vec2, vec2 }
 import site
 import widgets/tooltips
 import ./controls { Controls }
-import ./exhibit { send }
+import ./exhibit
 import ./slab { Ledger }
+import ./stage { Stage }
 
 const config = site.Config { wasm: ["site/src/solver"] }
 
@@ -22,23 +21,6 @@ view Page() {
     <Controls/>
     <tooltips.Tooltips/>
   </main>
-}
-
-fn spot_of(event: PointerEvent) -> Vec2 {
-  vec2(F32(event.x / max(event.width, 1.0)), F32(event.y / max(event.height, 1.0)))
-}
-
-view Stage() {
-  <canvas
-    role="img"
-    aria-label="A clear slab. Drag to paint charge into it, and tap to ground it."
-    on.mount={await exhibit.run(element)}
-    on.pointerdown={if event.button == 0 { send(:press(event.id, spot_of(event))) }}
-    on.pointermove={send(:move(event.id, spot_of(event)))}
-    on.pointerup={send(:release(event.id))}
-    on.pointerleave={if not event.touch { send(:leave) }}
-    on.pointercancel={send(:cancel(event.id))}
-  ></canvas>
 }
 
 // The figures are exact, so a visitor can add them up.

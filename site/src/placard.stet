@@ -19,7 +19,10 @@ pub view Placard(on.close, children: view()) {
       "is thickest where the most has passed. None is ever lost. Charge is counted in "
       "nanocoulombs (nC)."
     </p>
-    <p>"Drag to paint, hold still to pour, and tap to strike. Tap again for a rival nail."</p>
+    <p>
+      "Drag to paint, hold still to pour, and tap to strike. Tap again for a rival nail. With a "
+      "keyboard, Tab to the slab, move with the arrows, and tap or hold Space."
+    </p>
     children()
     <footer><button on.click={on.close()}>"Close"</button></footer>
   </dialog.Dialog>
