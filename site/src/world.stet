@@ -34,6 +34,10 @@ pub type World {
   }
   // Apart from a tap's nail, every channel grows where the strike's field exceeds the strength.
   claim every method except [tap, release] { has_followed(@strike.field, @slab, old @slab) }
+  // That's about the live tree, so a scar may only be the live tree as the call found it.
+  claim every method {
+    @slab.scars == old @slab.scars or @slab.scars == old @slab.scars + [old @slab.live]
+  }
 
 pub fn World.new(grid: Grid, seed: Int) -> World {
   World { slab: Slab(grid), strike: Strike(grid, seed) }
