@@ -3,10 +3,12 @@
 A science exhibit in the browser, drawn by WebGPU. Paint charge into a clear slab and tap its edge. A slow violet discharge branches through it, and leaves a frosted tree that's thickest where the most charge passed.
 
 - **Drag** to paint charge or tough amber walls, and hold still to pour. Several fingers can paint at once.
-- **Tap** an edge, or anywhere on the face, to drive in a grounded nail. Another tap during the strike adds a rival.
+- **Tap** an edge, or anywhere on the face, to drive in a grounded nail. Another tap during the strike adds a rival. **Strike** picks the edge for you, by the charge on its side of the walls.
 - **Trace** lights up a branch, and spells out where its charge came from.
 - **Field** shows the lines of equal potential that the tips are following, and **Sound** lets the strike crackle.
 - The page opens on a **Tour** of seven designs, which a touch takes over. **Designs** paints one for you to strike, and **About** lists the keys.
+- **Undo** brings back the last slab that you painted or struck, after New slab, Designs or Tour has replaced it. If the one on show is yours too, they change places.
+- With a **keyboard**, Tab to the slab and move the cursor with the arrows, or more finely with Shift. Space or Enter is its button: tap it to strike, and hold it to paint.
 
 To run it:
 
@@ -14,18 +16,25 @@ To run it:
     stet prove    # proves the claims
     stet test     # runs the tests, of which the page's need Chromium
 
+## Questions for the owner
+1. **May the channels of one round grow at once?** They do, going by one field. If it were solved again after each, about 1 in 300 would be below the strength, and the odd one would have no field left at all. Growing one at a time would keep the rule to the letter, but a large strike would take minutes and not seconds.
+2. **Should a finished tree still conduct?** It doesn't, so a second strike from the same place grows across the first, with about half as many channels for a ninth of the charge. If it did, a later strike would join the old tree and thicken it.
+3. **Should a live channel drain charge that's painted onto it?** A channel picks up charge only as it opens, so that paint stays in the slab for a later strike. The ledger still adds up.
+4. **Should a visitor's work be saved?** A reload loses it, and Undo keeps only one earlier slab.
+
 ## The rules
 ### Proved
 The charge and the trees are whole numbers in slab.stet and tree.stet, and no other module can write them.
 - **Charge left in the slab plus charge drained always equals charge painted,** and the ledger's three numbers add up in the same way. What's drained is exactly what the channels picked up.
 - **The total through any branch equals its own pickup plus that of its twigs,** and so do the numbers that Trace is given to show.
 - **A channel extends only where the field exceeds the material's strength,** and into a cell that touches its own. That's proved of the solver's field, which is solved afresh for the slab as each round finds it. No more than about five sixths of that field is counted. How near it is to the true field is only tested, as below. A tap adds at most one nail, which needs no field.
-- **The channels of one round count as growing at once.** A round is a sixtieth of a second. Its channels all go by the field from before any of them grew, and each grows from a channel that was there then. If the field were solved again after each one, about 1 in 300 would be below the strength.
+- **The channels of one round count as growing at once.** A round is a sixtieth of a second. Its channels all go by the field from before any of them grew, and each grows from a channel that was there then. Question 1 says what that leaves out.
 - A cell's strength is 120 plus the square of its toughness, which runs from 0 to 255. So a tougher cell is always stronger, and a faint wall is far weaker than a full one.
 - A new channel takes all of the charge in the cells that it touches, and no other. Only a brush puts charge back, so a later strike can reach only what the earlier ones missed, or what's been painted since. A brush never takes any away, and the tough one adds none.
 - A tree is permanent. No channel is moved or removed, its total never falls, and a finished tree never changes. One strike never burns a cell twice.
+- A visitor's slab that's replaced is kept just as it was, and one that they only watched doesn't push it out. Telling which slabs are theirs is only tested.
 
-The claims that trees last, and that only painting adds charge, also bind any method that's later added to the slab or the world. So does the world's claim on the field. The proofs are about calls that return, and they stop at the world. New slab, Designs and the tour replace it whole, and what the page does with its numbers is only tested.
+Any method that's later added to the slab or the world has to keep the trees too. One of the world's also has to follow the field, and can add no charge unless a brush is down. The proofs are about calls that return. What the page does with the world and its numbers is only tested.
 
 ### Only tested
 - **The true field exceeds the strength too.** The solver is approximate, and lags behind a growing tree. So the field at a cell counts for less while any potential near it is still changing. That allowance is an estimate and not a bound.
@@ -34,18 +43,19 @@ The claims that trees last, and that only painting adds charge, also bind any me
 - The solver agrees with a slow, plain one, and with a textbook case. Each cycle about halves its error, around nails, straight and slanted channels, lattices and scattered cells.
 - Leading branches starve those behind them, and a strike ends when the field is spent, which is when it's nowhere much over 1.2 of the strength.
 - On a small slab, a full wall keeps a strike from the charge beyond, enough charge breaks a faint one, and a tougher one takes more.
+- Strike drains each walled bay in turn, finds any gap in a walled edge, and overlooks no charge. Any touch on the slab either strikes or paints.
 - A channel that has carried more charge is thicker, all through a strike.
-- The page's tests look in the picture for the charge, the walls, the flash and its glow, the frost and its thickness, the nail and its sparks, the field's lines, the brush and a traced branch. They also read the ledger and the captions.
+- The page's tests look in the picture for the charge, the walls, the flash and its glow, the frost and its thickness, the nail and its sparks, the field's lines, the brush and a traced branch. They also read the ledger and the captions, undo each way of replacing a slab, and work the slab by keyboard.
 
 Indexes, sums and `require` lines that aren't proved are checked as the page runs, and panic if they fail.
 
 It has only been run on Chromium's software GPU. The crackle's samples are tested, but nobody has listened to them.
 
 ## Choices that the brief left open
-- A finished tree no longer conducts. A later strike can cross it, as if at another depth, and has a tint of its own.
+- A later strike can cross a finished tree, as if at another depth, and has a tint of its own.
 - The slab is thin, so a charge's pull fades over about 48 cells. A tap that's too far from any charge leaves only the nail's mark.
 - A cell holds up to 255 nC, and paint that doesn't fit isn't counted. Toughness is large but finite, so enough charge can break a faint wall.
-- A new slab takes its shape and its number of cells from the window. Nothing is saved.
+- A new slab takes its shape and its number of cells from the window.
 
 ## The code
 It's all in site/src.
@@ -54,10 +64,10 @@ It's all in site/src.
 |-|-|
 | The rules | slab, tree, grid |
 | The field and the discharge | field, solver and mesh (multigrid, run as Wasm), strike |
-| The world and its hands | world, figure, brush, touch, aim, tracing, layout, designs, ghost, session |
+| The world and its hands | world, figure, brush, touch, aim, tracing, layout, designs, ghost, session, bench |
 | The picture | renderer, glass, pigments, frost, nail, contours, overlay, bloom |
-| The page | app, exhibit, controls, settings, caption, placard, speaker, crackle |
+| The page | app, stage, exhibit, controls, settings, caption, placard, speaker, crackle |
 
 referee.tests works out the true field for the tests. It's meant to share no code with the solver.
 
-The page uses Stet's look, icons, menus, tooltips, shortcuts and dialog. It leaves extra/gestures, which merges fingers into one pinch and has no long press, where here each finger is a brush that can be held still.
+The page uses Stet's look, icons, menus, tooltips, shortcuts and dialog. It leaves extra/gestures, which merges fingers into one pinch and has no long press, where here each finger is a brush that can be held still. It also leaves extra/undo, which keeps copies, since a world owns its solver and can't be copied, and toasts, since Undo has to last for longer than one does.
