@@ -16,19 +16,21 @@ To run it:
     stet prove    # proves the claims
     stet test     # runs the tests, of which the page's need Chromium
 
-## Questions for the owner
-1. **May the channels of one round grow at once?** They do, going by one field. If it were solved again after each, about 1 in 300 would be below the strength, and the odd one would have no field left at all. Growing one at a time would keep the rule to the letter, but a large strike would take minutes and not seconds.
-2. **Should a finished tree still conduct?** It doesn't, so a second strike from the same place grows across the first, with about half as many channels for a ninth of the charge. If it did, a later strike would join the old tree and thicken it.
-3. **Should a live channel drain charge that's painted onto it?** A channel picks up charge only as it opens, so that paint stays in the slab for a later strike. The ledger still adds up.
-4. **Should a visitor's work be saved?** A reload loses it, and Undo keeps only one earlier slab.
-
 ## The rules
+- **A round's channels grow at once,** going by one field. If it were solved again after each, about 1 in 300 would be below the strength, and the odd one would have no field left at all.
+- **A finished tree doesn't conduct,** so a second strike from the same place grows across the first.
+- **Charge painted onto a live channel stays in the slab,** since a channel picks up charge only as it opens.
+- **Nothing is saved over a reload, and Undo keeps one slab.**
+- **A replayed moment is exactly what the slab held then,** however you got to it, so its ledger and every branch add up. Round 0 is just before a strike's first nail, and the time between strikes is skipped.
+- **Replaying never changes the slab,** and nothing done after Try again changes the original.
+- **The field that Trace gives for a channel always exceeds the strength beside it,** and neither ever changes.
+
 ### Proved
 The charge and the trees are whole numbers in slab.stet and tree.stet, and no other module can write them.
 - **Charge left in the slab plus charge drained always equals charge painted,** and the ledger's three numbers add up in the same way. What's drained is exactly what the channels picked up.
 - **The total through any branch equals its own pickup plus that of its twigs,** and so do the numbers that Trace is given to show.
 - **A channel extends only where the field exceeds the material's strength,** and into a cell that touches its own. That's proved of the solver's field, which is solved afresh for the slab as each round finds it. No more than about five sixths of that field is counted. How near it is to the true field is only tested, as below. A tap adds at most one nail, which needs no field.
-- **The channels of one round count as growing at once.** A round is a sixtieth of a second. Its channels all go by the field from before any of them grew, and each grows from a channel that was there then. Question 1 says what that leaves out.
+- **The channels of one round count as growing at once.** A round is a sixtieth of a second. Its channels all go by the field from before any of them grew, and each grows from a channel that was there then.
 - A cell's strength is 120 plus the square of its toughness, which runs from 0 to 255. So a tougher cell is always stronger, and a faint wall is far weaker than a full one.
 - A new channel takes all of the charge in the cells that it touches, and no other. Only a brush puts charge back, so a later strike can reach only what the earlier ones missed, or what's been painted since. A brush never takes any away, and the tough one adds none.
 - A tree is permanent. No channel is moved or removed, its total never falls, and a finished tree never changes. One strike never burns a cell twice.
