@@ -51,7 +51,21 @@ h1 { margin: 0; font: 400 1.65rem/1.2 Georgia, "Times New Roman", serif; color: 
 .bar { display: flex; height: 3px; overflow: hidden; border-radius: 2px; background: #171b29; }
 .bar > span { background: currentColor; }
 
-.caption { display: grid; place-items: center; min-height: 1.5em; max-width: none; margin: 0 1rem; text-align: center; color: #c3c9df; }
+/* A long caption rises into the room under the slab, so the slab never shifts while it's traced. */
+.caption {
+  position: relative;
+  display: grid;
+  grid-template-rows: minmax(min-content, 100%);
+  align-content: end;
+  place-items: center;
+  height: 1.5em;
+  max-width: none;
+  margin: 0 1rem;
+  text-align: center;
+  color: #c3c9df;
+  text-shadow: 0 0 4px black;
+  pointer-events: none;
+}
 
 main > footer {
   display: flex;
@@ -91,5 +105,5 @@ footer .toughness svg { color: var(--toughness); }
 
 @media (max-width: 44rem) {
   main > header { justify-content: center; }
-  .caption { min-height: 3em; }
+  .caption { height: 3em; }
 }

@@ -1,7 +1,7 @@
 import test_tabs { BrowserTab, becomes_true, css, open_tab, wait }
 import ./visitor {
   canvas, caption, color, draw, finish_strike, is_amber, is_dark, is_frost, is_teal, is_violet,
-  numbers_in, open_exhibit, open_page, point, scan, streaks_in, stroke, tap, totals,
+  open_exhibit, open_page, point, scan, streaks_in, stroke, tap, totals, traced_sum,
 }
 
 with test_tabs
@@ -186,7 +186,7 @@ test "tracing a branch lights it in gold, spells out its sum, and paints nothing
   expect caption(tab) == "Point at a branch to see where its charge came from."
   tap(tab, (0.4, 0.93))
   draw(tab)
-  numbers = numbers_in(caption(tab))
+  numbers = traced_sum(tab)
   expect before[1] / 3 < numbers[0] <= before[1] and numbers[0] == numbers[1..].sum()
   expect scan(tab, 0.6, 0.3, 0.5).count(is_amber) >= 3
   expect totals(tab) == before
@@ -367,7 +367,7 @@ test "a keyboard can do all that a mouse can on the slab, wherever its cursor is
 
   tab.press("r")
   press_keys(tab, "up", 2)
-  numbers = numbers_in(caption(tab))
+  numbers = traced_sum(tab)
   expect drained / 3 < numbers[0] <= drained and numbers[0] == numbers[1..].sum()
 }
 

@@ -26,9 +26,15 @@ pub fn of(world: World) -> Text {
 
 pub fn of_tour(design: Design) -> Text { "{design.blurb} Touch the slab to take over." }
 
-// The caption while the visitor is tracing. It spells out the sum.
+// The caption while the visitor is tracing. It spells out the sum, and why the channel opened.
 pub fn of_branch(traced: Branch?) -> Text {
   branch = traced else return "Point at a branch to see where its charge came from."
+  breach = branch.breach else return "{sum_of(branch)} This is a nail, so no field was needed."
+  "{sum_of(branch)} Opened by a field of {breach.field.with_commas()} "
+    + "against a strength of {breach.strength.with_commas()}."
+}
+
+fn sum_of(branch: Branch) -> Text {
   (through, pickup) = (branch.through.with_commas(), branch.pickup.with_commas())
   twigs = branch.twigs.map(twig => twig.with_commas()).join(" + ")
   match branch.twigs.size {

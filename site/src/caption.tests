@@ -1,6 +1,7 @@
 import shading { vec2 }
 import ./brush { Brush }
 import ./grid { Grid }
+import ./tree { Breach }
 
 fn paint(edit world: World) {
   world.press(1, vec2(10, 10), Brush { paint: :charge, radius: 8 })
@@ -36,7 +37,7 @@ test "the caption follows a visitor from painting to striking and back" {
 }
 
 fn reading(through: Int, pickup: Int, twigs: List<Int>) -> Text {
-  of_branch(Branch { through, pickup, twigs, crown: [], stem: [] })
+  sum_of(Branch { through, pickup, twigs, breach: none, crown: [], stem: [] })
 }
 
 expect reading(450, 450, []) == "This tip carried only the 450 nC that it picked up."
@@ -45,3 +46,12 @@ expect reading(1450, 450, [1000])
   == "1,450 nC passed here: 450 picked up, plus 1,000 from its twig."
 
 expect reading(9, 2, [3, 4]) == "9 nC passed here: 2 picked up, plus 3 + 4 from its twigs."
+
+fn tip_reading(breach: Breach?) -> Text {
+  of_branch(Branch { through: 9, pickup: 9, twigs: [], breach, crown: [], stem: [] })
+}
+
+expect tip_reading(Breach { field: 1412, strength: 120 })
+  == "{reading(9, 9, [])} Opened by a field of 1,412 against a strength of 120."
+
+expect tip_reading(none) == "{reading(9, 9, [])} This is a nail, so no field was needed."

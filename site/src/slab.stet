@@ -2,7 +2,7 @@
 // change a Slab through these methods, so its rules hold however they paint it or strike it.
 import ./field { Field }
 import ./grid { Grid, Step }
-import ./tree { Tree, has_grown_from }
+import ./tree { Breach, Tree, has_grown_from }
 
 pub const most_charge = 255
 pub const most_toughness = 255
@@ -33,6 +33,8 @@ pub type Slab {
   }
   claim is_well_laid(@live, @grid)
   claim every scar in @scars { is_well_laid(scar, @grid) }
+  claim is_explained(@live)
+  claim every scar in @scars { is_explained(scar) }
   // These two also bind any method that's added later.
   claim every method { keeps_trees(self, old self) }
   claim every method except [add_charge] { gains_no_charge(self, old self) }
@@ -45,6 +47,14 @@ spec fn is_well_laid(tree: Tree, grid: Grid) -> Bool {
       and (if channel.parent is some(parent) {
         grid.are_touching(channel.cell, tree.channels[parent].cell)
       })
+  }
+}
+
+// Every channel but a nail has a field to its name, which exceeds the strength that it beat.
+spec fn is_explained(tree: Tree) -> Bool {
+  every channel in tree.channels {
+    (channel.breach is none) == (channel.parent is none)
+      and (if channel.breach is some(breach) { breach.field > breach.strength })
   }
 }
 
@@ -155,7 +165,7 @@ pub fn Slab.ground(edit self, cell: Size) -> Bool {
   claim if result { has_burned(self, old self, cell, none) } else { identical(self, old self) }
 
   if @is_live[cell] { return false }
-  @burn(cell, none)
+  @burn(cell, none, none)
   true
 }
 
@@ -178,11 +188,21 @@ pub fn Slab.extend(edit self, id: Size, step: Step, field: Field) -> Bool {
       and field.surely_along(from, step) > F64((old self).strength(cell)))
   claim if result { to is some(cell) and has_burned(self, old self, cell, id) }
   claim if not result { identical(self, old self) }
+  claim if result and to is some(cell) {
+    @live.channels[@live.channels.size - 1].breach
+      == breach_of(field.surely_along(from, step), (old self).strength(cell))
+  }
 
-  end = @grid.neighbor(@live.channels[id].cell, step) else return false
+  start = @live.channels[id].cell
+  end = @grid.neighbor(start, step) else return false
   if not @can_extend(id, step, field) { return false }
-  @burn(end, id)
+  @burn(end, id, breach_of(field.surely_along(start, step), @strength(end)))
   true
+}
+
+// The field is rounded up, so that one which only just won still reads as the greater.
+fn breach_of(field: F64, strength: Int) -> Breach {
+  Breach { field: field.ceil().to_int() else panic("a slab's field is finite"), strength }
 }
 
 // Whether the only change is one new channel, which has taken all the charge that it touches.
@@ -209,16 +229,19 @@ spec fn is_emptied_around(after: [u8], before: [u8], grid: Grid, center: Size) -
   }
 }
 
-fn Slab.burn(edit self, cell: Size, parent: Size?) {
+fn Slab.burn(edit self, cell: Size, parent: Size?, breach: Breach?) {
   proved require cell < @grid.size() and not @is_live[cell]
+  proved require (breach is none) == (parent is none)
+  proved require if breach is some(won) { won.field > won.strength }
   proved require if parent is some(id) {
     id < @live.channels.size and @grid.are_touching(cell, @live.channels[id].cell)
   }
 
   claim has_burned(self, old self, cell, parent)
+  claim @live.channels[@live.channels.size - 1].breach == breach
 
   pickup = take_charge_around(edit @charge, @grid, cell)
-  @live.add(cell, parent, pickup)
+  @live.add(cell, parent, pickup, breach: breach)
   @is_live[cell] = true
 }
 

@@ -54,3 +54,20 @@ test "a later strike in the same place finds the charge gone" {
   slab.cool()
   expect slab.scars.map(scar => scar.drained) == [90, 30]
 }
+
+test "a channel keeps the counted field that opened it, and the strength that its cell had then" {
+  var slab = evenly_charged(100)
+  slab.toughen(13, 5)
+  expect slab.ground(12)
+  field = field_of(slab)
+  expect slab.extend(0, :east, field)
+  slab.toughen(13, 255)
+  slab.cool()
+
+  [nail, channel] = slab.scars[0].channels else panic("two were burned")
+  breach = channel.breach else panic("it isn't a nail")
+  expect nail.breach is none and breach.strength == 145
+  expect F64(breach.field - 1) < field.along(12, :east) / 1.2 <= F64(breach.field)
+}
+
+expect breach_of(120.001, 120).field == 121 and breach_of(121.0, 120).field == 121

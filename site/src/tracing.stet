@@ -1,6 +1,7 @@
 // Picks out one branch of a figure, so that a visitor can see where its charge came from.
 import shading { Vec2 }
 import ./figure { Segment }
+import ./tree { Breach, Channel }
 import ./world { World, tree_of }
 
 // A branch can be picked from this many cells away.
@@ -12,6 +13,7 @@ pub data Branch {
   through: Int,
   pickup: Int,
   twigs: List<Int>,
+  breach: Breach?,
   crown: List<Segment>,
   stem: List<Segment>,
 }
@@ -19,6 +21,9 @@ pub data Branch {
 // A thick branch wins over a twig that's a little nearer, or the trunk could hardly be picked.
 pub fn branch_near(world: World, at: Vec2) -> Branch? {
   claim if result is some(branch) { branch.through == branch.pickup + branch.twigs.sum() }
+  claim if result is some(branch) and branch.breach is some(breach) {
+    breach.field > breach.strength
+  }
 
   var best: (Size, Size)? = none, least_gap = reach
   for number, figure in world.figures {
@@ -37,6 +42,7 @@ fn branch_of(world: World, number: Size, id: Size) -> Branch {
   claim result.through == result.pickup + result.twigs.sum()
   claim result.through == tree_of(world.slab, number).channels[id].through
   claim result.pickup == tree_of(world.slab, number).channels[id].pickup
+  claim result.breach == tree_of(world.slab, number).channels[id].breach
 
   (channels, segments) =
     (tree_of(world.slab, number).channels[..], world.figures[number].segments[..])
@@ -55,5 +61,6 @@ fn branch_of(world: World, number: Size, id: Size) -> Branch {
   }
 
   twigs = channels.filter(channel => channel.parent == some(id)).map(twig => Int(twig.through))
-  Branch { through: channels[id].through, pickup: channels[id].pickup, twigs, crown, stem }
+  Channel { through, pickup, breach, .. } = channels[id]
+  Branch { through, pickup, twigs, breach, crown, stem }
 }

@@ -1,10 +1,13 @@
 // The channels that one strike has burned, and the charge that has passed through each of them.
 // Other modules can only change a Tree through `add`, so its rules hold whatever they do.
 
+// The field that opened a channel, rounded up, and the strength that it beat in that round.
+pub data Breach { field: Int, strength: Int }
+
 // A channel is one cell long. Its charge flows on into `parent`, which is the number of an earlier
 // channel, or else straight into the ground. `pickup` is the charge that it took from the slab
-// itself, and `through` is all that has passed through it.
-pub data Channel { cell: Size, parent: Size?, pickup: Size, through: Size }
+// itself, and `through` is all that has passed through it. A nail has no `breach`.
+pub data Channel { cell: Size, parent: Size?, pickup: Size, through: Size, breach: Breach? }
 
 // The charge that flows into a channel from its twigs, or into the ground if `parent` is none.
 spec fn inflow(channels: [Channel], parent: Size?) -> Int {
@@ -37,18 +40,19 @@ pub spec fn has_grown_from(after: [Channel], before: [Channel]) -> Bool {
     now.cell == was.cell
       and now.parent == was.parent
       and now.pickup == was.pickup
+      and now.breach == was.breach
       and now.through >= was.through
   }
 }
 
 // Adds a channel, and sends the charge that it picked up all the way down to the ground.
-pub fn Tree.add(edit self, cell: Size, parent: Size?, pickup: Size) {
+pub fn Tree.add(edit self, cell: Size, parent: Size?, pickup: Size, breach: Breach? = none) {
   require parent is none or (parent else 0) < @channels.size
   claim @channels.size == old @channels.size + 1
-  claim @channels.last() == some(Channel { cell, parent, pickup, through: pickup })
+  claim @channels.last() == some(Channel { cell, parent, pickup, through: pickup, breach })
   claim @drained == old @drained + pickup
 
-  @channels.push(Channel { cell, parent, pickup, through: pickup })
+  @channels.push(Channel { cell, parent, pickup, through: pickup, breach })
   var next = parent
   while next is some(id) {
     // Only the next channel down has yet to count the new charge.

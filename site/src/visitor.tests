@@ -59,6 +59,9 @@ pub fn numbers_in(text: Str) -> List<Int> {
   text.replace(",", "").split(' ').list().filter_map(word => word.to_int())
 }
 
+// The total that Trace gives, and then its parts.
+pub fn traced_sum(tab: BrowserTab) -> List<Int> { numbers_in(caption(tab).cut('.').0) }
+
 // The charge in the slab, the charge drained and the charge painted.
 pub fn totals(tab: BrowserTab) -> List<Int> { numbers_in(tab.texts(css(".ledger dd")).join(" ")) }
 
