@@ -5,18 +5,18 @@ import gpu
 import graphics { Grid, RenderPass }
 import shading { Quad, abs, fract, mix, rgb, smoothstep }
 import ./layout
-import ./world { World }
+import ./scene { Scene }
 
 const line_color = rgb(0.25, 0.3, 1)
 
 // `potential` is scratch space that has a cell for each of the slab's.
-pub fn draw(edit pass: RenderPass, edit potential: Grid<F32>, world: World, time: F32) {
-  figure = world.figures.last() else return
+pub fn draw(edit pass: RenderPass, edit potential: Grid<F32>, scene: Scene, time: F32) {
+  figure = scene.figures.last() else return
   opacity = smoothstep(0.1, 0.7, figure.age) * smoothstep(0.5, 0, figure.cooling)
   if opacity == 0 { return }
 
-  potential.cells = gpu.Buffer.of(world.strike.field.potential.latest)
-  size = layout.size_of(world.slab.grid)
+  potential.cells = gpu.Buffer.of(scene.potential)
+  size = layout.size_of(scene.slab.grid)
   pass.draw_quads(
     gpu.Buffer.of([Quad.rectangle(size / 2, size, 0)]),
     :add,

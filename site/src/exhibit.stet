@@ -83,7 +83,7 @@ fn session_for(canvas: HTMLCanvasElement, opening: Opening) -> Session {
 // Plays for as long as the slab and the GPU both last.
 fn play(edit session: Session, canvas: HTMLCanvasElement) {
   this_gpu = @gpu_state
-  var renderer = Renderer(session.world)
+  var renderer = Renderer(session.world.scene())
   var last_frame = await Window.next_frame(), unspent = step_seconds / 4.0
   loop {
     now = await Window.next_frame()
@@ -112,9 +112,9 @@ fn hand_over_inputs(edit session: Session, canvas: HTMLCanvasElement) {
 
 fn show(session: Session, edit renderer: Renderer, canvas: HTMLCanvasElement) {
   overlay = session.overlay(settings.brush_for(session.world.slab.grid), settings.shows_field)
-  renderer.draw(session.world, canvas, overlay)
+  renderer.draw(session.world.scene(), canvas, overlay)
   @ledger = session.world.slab.ledger()
-  @power = session.world.power()
+  @power = session.world.scene().power()
   @is_touring = session.touring is not none
   @caption_text = if session.touring is some(design) {
     caption.of_tour(design)

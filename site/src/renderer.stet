@@ -1,4 +1,4 @@
-// Draws a World. All that's kept on the GPU is here, and can be made again from the world.
+// Draws a Scene. All that's kept on the GPU is here, and can be made again from the scene.
 import browser
 import gpu
 import graphics { Frame, Grid, RenderPass, Texture }
@@ -11,12 +11,12 @@ import ./glass { Glass }
 import ./layout
 import ./nail
 import ./overlay { Overlay }
+import ./scene { Scene }
 import ./slab { Slab }
-import ./world { World }
 
 const glow_strength: F32 = 0.11
 
-// `paint` shows the world as it was at `revision`. `cold` has the segments of the figures that have
+// `paint` shows the scene as it was at `revision`. `cold` has the segments of the figures that have
 // stopped changing, which are always the first ones.
 pub type Renderer {
   paint: Texture,
@@ -25,59 +25,59 @@ pub type Renderer {
   cold: List<gpu.Buffer<Segment>> = [],
 }
 
-pub fn Renderer.new(world: World) -> Renderer {
-  grid = world.slab.grid
+pub fn Renderer.new(scene: Scene) -> Renderer {
+  grid = scene.slab.grid
   Renderer {
     paint: graphics.create_writable_texture(grid.columns, grid.rows),
     potential: Grid.filled(grid.columns, grid.rows, F32(0)),
   }
 }
 
-pub fn Renderer.draw(edit self, world: World, canvas: HTMLCanvasElement, overlay: Overlay) {
-  @catch_up(world)
+pub fn Renderer.draw(edit self, scene: Scene, canvas: HTMLCanvasElement, overlay: Overlay) {
+  @catch_up(scene)
   var frame = Frame.new(canvas)
-  camera = layout.camera_for(world.slab.grid, F32(frame.width) / F32(frame.height))
+  camera = layout.camera_for(scene.slab.grid, F32(frame.width) / F32(frame.height))
   pixel_width = camera.size.y / F32(frame.height)
 
   marks = frame.render_to_texture(frame.width, frame.height, transparent, (edit pass) => {
     pass.camera = camera
-    @draw_figures(edit pass, world, pixel_width)
+    @draw_figures(edit pass, scene, pixel_width)
   })
 
   glass = Glass {
-    size: layout.size_of(world.slab.grid),
+    size: layout.size_of(scene.slab.grid),
     camera,
     pixel: pixel_width,
-    time: F32(world.time % 3600.0),
+    time: F32(scene.time % 3600.0),
     paint: @paint,
     marks,
   }
 
-  scene = frame.render_to_texture(frame.width, frame.height, transparent, (edit pass) => {
+  picture = frame.render_to_texture(frame.width, frame.height, transparent, (edit pass) => {
     pass.camera = camera
     pass.fill(pixel => glass.color_at(pixel.position_2d()))
-    if overlay.shows_field { contours.draw(edit pass, edit @potential, world, glass.time) }
+    if overlay.shows_field { contours.draw(edit pass, edit @potential, scene, glass.time) }
     overlay.draw(edit pass, pixel_width, glass.time)
-    draw_nails(edit pass, world, pixel_width)
+    draw_nails(edit pass, scene, pixel_width)
   })
 
   lighting = overlay.lighting
-  glow = bloom.glow_of(edit frame, scene)
+  glow = bloom.glow_of(edit frame, picture)
   frame.render_to_screen(black, (edit pass) => pass.fill(pixel => {
-    light = scene.sample(pixel.uv) + glow.sample(pixel.uv) * glow_strength
+    light = picture.sample(pixel.uv) + glow.sample(pixel.uv) * glow_strength
     bloom.expose(light.rgb() * (bloom.vignette(pixel.uv) * lighting))
   }))
 }
 
-fn Renderer.catch_up(edit self, world: World) {
-  if replace(edit @revision, world.revision) != world.revision { @upload_paint(world.slab) }
-  while world.figures.get(@cold.size) is some(figure) and figure.is_cold() {
+fn Renderer.catch_up(edit self, scene: Scene) {
+  if replace(edit @revision, scene.revision) != scene.revision { @upload_paint(scene.slab) }
+  while scene.figures.get(@cold.size) is some(figure) and figure.is_cold() {
     @cold.push(gpu.Buffer.of(figure.segments))
   }
 }
 
-fn Renderer.draw_figures(self, edit pass: RenderPass, world: World, pixel_width: F32) {
-  for number, figure in world.figures {
+fn Renderer.draw_figures(self, edit pass: RenderPass, scene: Scene, pixel_width: F32) {
+  for number, figure in scene.figures {
     frost = Frost.of(figure, number, pixel_width)
     if number < @cold.size {
       draw_segments(edit pass, @cold[number], frost)
@@ -97,8 +97,8 @@ fn draw_segments(edit pass: RenderPass, segments: gpu.Buffer<Segment>, frost: Fr
   )
 }
 
-fn draw_nails(edit pass: RenderPass, world: World, pixel_width: F32) {
-  nails = world.figures.flat_map(figure => nail.nails_of(figure, world.slab.grid))
+fn draw_nails(edit pass: RenderPass, scene: Scene, pixel_width: F32) {
+  nails = scene.figures.flat_map(figure => nail.nails_of(figure, scene.slab.grid))
   pass.draw_quads(
     gpu.Buffer.of(nails),
     :premultiplied,

@@ -135,7 +135,7 @@ pub fn Session.overlay(self, brush: Brush?, shows_field: Bool) -> Overlay {
   // A finger that's lifted leaves no outline behind, but the branch that it traced stays lit.
   at = @pointing_at else return overlay
   match brush {
-    none => overlay.branch = tracing.branch_near(@world, at)
+    none => overlay.branch = tracing.branch_near(@world.scene(), at)
     some(held) => if overlay.outlines.is_empty() and not @is_lifted {
       overlay.outlines.push(Outline.of(held, at))
     }

@@ -16,7 +16,7 @@ pub type Slab {
   pub readonly toughness: List<u8>,
   pub readonly is_live: List<Bool>,
   pub readonly live: Tree = Tree(),
-  pub readonly scars: List<Tree> = [],
+  pub readonly scars: List<Frozen<Tree>> = [],
   pub readonly painted: Size = 0,
 }
   claim @charge.size == @grid.size()
@@ -266,10 +266,10 @@ fn take_charge_around(edit charge: [u8], grid: Grid, center: Size) -> Size {
 
 // Ends the strike. Its tree stays for good, and the charge that it missed stays where it is.
 pub fn Slab.cool(edit self) {
-  claim @scars == old @scars + [old @live] and @live.channels.is_empty()
+  claim @scars == old @scars + [Frozen.of(old @live)] and @live.channels.is_empty()
   claim every is_live in @is_live { not is_live }
   claim identical(self, Slab { ..old self, scars: @scars, live: @live, is_live: @is_live })
 
-  @scars.push(replace(edit @live, Tree()))
+  @scars.push(Frozen.of(replace(edit @live, Tree())))
   @is_live.fill(false)
 }

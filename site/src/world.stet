@@ -5,6 +5,7 @@ import ./brush { Brush }
 import ./figure { Figure }
 import ./grid { Grid }
 import ./layout
+import ./scene { Scene }
 import ./slab { Slab, gains_no_charge, keeps_trees }
 import ./strike { Strike, has_at_most_a_nail_more, has_followed }
 import ./tree { Tree }
@@ -18,7 +19,7 @@ pub const step_seconds = 1.0 / 60.0
 pub type World {
   pub readonly slab: Slab,
   pub readonly strike: Strike,
-  pub readonly figures: List<Figure> = [],
+  pub readonly figures: List<Frozen<Figure>> = [],
   pub readonly touches: Map<Int, Touch> = Map(),
   pub readonly time: F64 = 0.0,
   pub readonly revision: Int = 0,
@@ -36,7 +37,7 @@ pub type World {
   claim every method except [tap, release] { has_followed(@strike.field, @slab, old @slab) }
   // That's about the live tree, so a scar may only be the live tree as the call found it.
   claim every method {
-    @slab.scars == old @slab.scars or @slab.scars == old @slab.scars + [old @slab.live]
+    @slab.scars == old @slab.scars or @slab.scars == old @slab.scars + [Frozen.of(old @slab.live)]
   }
 
 pub fn World.new(grid: Grid, seed: Int) -> World {
@@ -45,11 +46,14 @@ pub fn World.new(grid: Grid, seed: Int) -> World {
 
 pub fn World.is_striking(self) -> Bool { not @slab.live.channels.is_empty() }
 
-// How fierce the strike is, from 0 to 1. Even one that has found no charge yet has a little power.
-pub fn World.power(self) -> F32 {
-  if not @is_striking() { return 0 }
-  figure = @figures[@figures.size - 1]
-  min(0.15 + (figure.roots.map(root => figure.segments[root.id].power()).max() else 0), 1)
+pub fn World.scene(self) -> Scene {
+  Scene {
+    slab: @slab,
+    figures: @figures,
+    potential: @strike.field.potential.latest,
+    time: @time,
+    revision: @revision,
+  }
 }
 
 // Whether any charge has been painted since the latest tap.
@@ -85,7 +89,7 @@ pub fn World.cancel_all(edit self) {
 pub fn World.tap(edit self, at: Vec2) {
   claim @is_striking() and has_at_most_a_nail_more(@slab, old @slab)
 
-  if not @is_striking() { @figures.push(Figure()) }
+  if not @is_striking() { @figures.push(Frozen.of(Figure())) }
   @painted_before_tap = @slab.painted
   @strike.ground(edit @slab, layout.cell_to_ground(@slab.grid, at))
 }
@@ -98,7 +102,8 @@ pub fn World.step(edit self) {
   for number, edit figure in @figures {
     if figure.is_cold() { continue }
     is_live = number == @slab.scars.size
-    figure.follow(tree_of(@slab, number), @slab.grid, is_live, F32(step_seconds))
+    tree = tree_of(@slab, number)
+    figure.edit_value((edit it) => it.follow(tree, @slab.grid, is_live, F32(step_seconds)))
   }
 }
 

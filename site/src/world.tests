@@ -163,7 +163,7 @@ test "whatever several visitors do at once, no charge is lost and no scar change
       else => run(edit world, Int(x) / 4)
     }
 
-    trees = world.slab.scars + [world.slab.live]
+    trees = world.slab.scars + [Frozen.of(world.slab.live)]
     picked_up = trees.sum(tree => tree.channels.sum(channel => channel.pickup))
     expect world.slab.charge.sum(amount => Int(amount)) + picked_up == world.slab.painted
     expect world.slab.scars[..scars.size] == scars
@@ -175,11 +175,11 @@ test "a strike's power rises when it reaches the charge, and is gone when it end
   world.tap(vec2(45, 60))
   var powers = List<F32>()
   while world.is_striking() {
-    powers.push(world.power())
+    powers.push(world.scene().power())
     world.step()
   }
 
-  expect powers[0] == 0.15 and powers.any(power => power > 0.4) and world.power() == 0
+  expect powers[0] == 0.15 and powers.any(power => power > 0.4) and world.scene().power() == 0
 }
 
 // ## Against the true field
