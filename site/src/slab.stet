@@ -87,6 +87,26 @@ pub fn Slab.new(grid: Grid) -> Slab {
   Slab { grid, charge: zeros, toughness: zeros, is_live: List.filled(grid.size(), false) }
 }
 
+// Puts a slab back together. The caller has to prove that these are the parts of one that `was`,
+// so this is no way round the rules.
+pub fn Slab.restore(
+  was: ProofOnly<Slab>,
+  grid: Grid,
+  take charge: List<u8>,
+  take toughness: List<u8>,
+  take live: Tree,
+  take scars: List<Frozen<Tree>>,
+  painted: Size,
+) -> Slab {
+  proved require grid == was.grid and charge == was.charge and toughness == was.toughness
+  proved require live == was.live and scars == was.scars and painted == was.painted
+  claim result == was
+
+  var is_live = List.filled(grid.size(), false)
+  for channel in live.channels { is_live[channel.cell] = true }
+  Slab { grid, charge, toughness, is_live, live, scars, painted }
+}
+
 // The three figures that the exhibit shows.
 pub data Ledger { painted: Int = 0, left: Int = 0, drained: Int = 0 }
 

@@ -71,3 +71,22 @@ pub fn Tree.add(edit self, cell: Size, parent: Size?, pickup: Size, breach: Brea
 
   @drained += pickup
 }
+
+// The tree as it was when it had this many channels.
+pub fn Tree.first(self, count: Size) -> Tree {
+  require count <= @channels.size
+
+  var channels = @channels[..count].map(channel => Channel { ..channel, through: channel.pickup })
+  var drained: Size = 0
+
+  // A twig comes after its parent, so each total is complete by the time that it's passed on.
+  for id in reverse 0..count {
+    through = channels[id].through
+    match channels[id].parent {
+      some(parent) => channels[parent].through += through
+      none => drained += through
+    }
+  }
+
+  Tree { channels, drained }
+}

@@ -8,3 +8,14 @@ test "a twig's pickup passes through every channel between it and the ground, an
   expect tree.channels.map(channel => channel.through) == [4321, 4320, 300, 4000, 50_000]
   expect tree.drained == 54_321
 }
+
+test "a tree's first channels make the tree that it was" (twigs: List<(u8, u16)>) {
+  var tree = Tree(), stages: List<Tree> = [tree]
+  for id, (choice, pickup) in twigs {
+    parent = Int(choice) % (id + 1)
+    tree.add(id, if parent < id { parent } else { none }, pickup)
+    stages.push(tree)
+  }
+
+  for count, stage in stages { expect tree.first(count) == stage }
+}

@@ -4,6 +4,7 @@ import shading { Vec2 }
 import ./brush { Brush }
 import ./figure { Figure }
 import ./grid { Grid }
+import ./history { History }
 import ./layout
 import ./scene { Scene }
 import ./slab { Slab, gains_no_charge, keeps_trees }
@@ -19,6 +20,7 @@ pub const step_seconds = 1.0 / 60.0
 pub type World {
   pub readonly slab: Slab,
   pub readonly strike: Strike,
+  pub readonly history: History,
   pub readonly figures: List<Frozen<Figure>> = [],
   pub readonly touches: Map<Int, Touch> = Map(),
   pub readonly time: F64 = 0.0,
@@ -41,7 +43,7 @@ pub type World {
   }
 
 pub fn World.new(grid: Grid, seed: Int) -> World {
-  World { slab: Slab(grid), strike: Strike(grid, seed) }
+  World { slab: Slab(grid), strike: Strike(grid, seed), history: History(grid) }
 }
 
 pub fn World.is_striking(self) -> Bool { not @slab.live.channels.is_empty() }
@@ -89,16 +91,22 @@ pub fn World.cancel_all(edit self) {
 pub fn World.tap(edit self, at: Vec2) {
   claim @is_striking() and has_at_most_a_nail_more(@slab, old @slab)
 
-  if not @is_striking() { @figures.push(Frozen.of(Figure())) }
+  if not @is_striking() {
+    @history.begin_strike(@slab)
+    @figures.push(Frozen.of(Figure()))
+  }
+
   @painted_before_tap = @slab.painted
   @strike.ground(edit @slab, layout.cell_to_ground(@slab.grid, at))
 }
 
 pub fn World.step(edit self) {
   @time += step_seconds
-  if @is_striking() or not @touches.is_empty() { @revision += 1 }
+  is_round = @is_striking()
+  if is_round or not @touches.is_empty() { @revision += 1 }
   for _, edit touch in @touches { touch.step(edit @slab) }
   @strike.advance(edit @slab)
+  if is_round { @history.note(@slab) }
   for number, edit figure in @figures {
     if figure.is_cold() { continue }
     is_live = number == @slab.scars.size

@@ -1,0 +1,88 @@
+// What a slab held in every round of every strike. Those are its moments, which are numbered
+// straight through. A tree is permanent, so a moment only has to say how much of it had grown.
+import ./grid { Grid }
+import ./reel { Reel }
+import ./slab { Slab }
+import ./tree { Tree }
+
+// How many scars and live channels a moment had, and how much charge had been painted.
+data Tally { scars: Size, channels: Size, painted: Size }
+
+// `starts` has each strike's round 0, and `scars` are those of the last moment. `slabs` is only
+// there for the claims, and takes no memory.
+pub type History {
+  grid: Grid,
+  charge: Reel = Reel(),
+  toughness: Reel = Reel(),
+  tallies: List<Tally> = [],
+  scars: List<Frozen<Tree>> = [],
+  pub readonly starts: List<Size> = [],
+  pub readonly slabs: ProofOnly<List<Slab>> = proof_only([]),
+}
+
+pub fn History.new(grid: Grid) -> History { History { grid } }
+
+pub fn History.size(self) -> Size { @tallies.size }
+
+// Notes round 0, which is just before a strike's first nail.
+pub fn History.begin_strike(edit self, slab: Slab) {
+  claim @slabs == old @slabs + [slab]
+
+  @note(slab)
+  @starts.push(@size() - 1)
+}
+
+pub fn History.note(edit self, slab: Slab) {
+  claim @slabs == old @slabs + [slab]
+
+  @charge.record(slab.charge)
+  @toughness.record(slab.toughness)
+  @tallies.push(Tally {
+    scars: slab.scars.size,
+    channels: slab.live.channels.size,
+    painted: slab.painted,
+  })
+
+  @scars = slab.scars
+  @slabs = proof_only(@slabs + [slab])
+}
+
+// A moment can be had once its strike has ended.
+pub fn History.slab_at(self, moment: Size) -> Slab {
+  claim result == @slabs[moment]
+
+  tally = @tallies[moment]
+  live = if tally.channels == 0 { Tree() } else { @scars[tally.scars].first(tally.channels) }
+  Slab.restore(
+    proof_only(@slabs[moment]),
+    @grid,
+    @charge.at(moment),
+    @toughness.at(moment),
+    live,
+    @scars[..tally.scars],
+    tally.painted,
+  )
+}
+
+// Where a moment is in the timeline. `strike` counts from 0, and `rounds` is its last round.
+pub data Place {
+  moment: Size,
+  moments: Size,
+  strike: Size,
+  strikes: Size,
+  round: Size,
+  rounds: Size,
+}
+
+pub fn History.place_of(self, moment: Size) -> Place {
+  strike = @starts.partition_point(start => start <= moment) - 1
+  (first, end) = (@starts[strike], @starts.get(strike + 1) else @size())
+  Place {
+    moment,
+    moments: @size(),
+    strike,
+    strikes: @starts.size,
+    round: moment - first,
+    rounds: end - 1 - first,
+  }
+}

@@ -1,0 +1,44 @@
+import shading { vec2 }
+import ./brush { Brush }
+import ./witness { Witness, eventful_strike }
+
+test "a rival, a stroke and a wall are absent from the rounds before they came" {
+  history = eventful_strike().world.history
+  for round in 0..history.size() {
+    then = history.slab_at(round)
+    nails = then.live.channels.count(channel => channel.parent is none)
+    if then.scars.is_empty() { expect nails == [0, 20].count(came => round > came) }
+    expect (then.painted > history.slab_at(0).painted) == (round > 40)
+    expect then.toughness.any(amount => amount > 0) == (round > 45)
+  }
+}
+
+test "whatever several visitors do at once, each moment is what the slab held then" (
+  acts: List<(u8, u8, u8)>,
+) {
+  set_time_limit(2m)
+  var seen = Witness(1, grid: Grid { columns: 20, rows: 14 })
+  for (kind, x, y) in acts {
+    (pointer, at) = (Int(kind) / 8 % 3, vec2(F32(x % 28) - 4, F32(y % 22) - 4))
+    match kind % 8 {
+      0 => seen.tap(at)
+      1 => seen.stroke(:charge, at, vec2(10, 7))
+      2 => seen.world.press(pointer, at, Brush { paint: :charge, radius: 6 })
+      3 => seen.world.press(pointer, at, Brush { paint: :toughness, radius: 2 })
+      4 => seen.world.drag(pointer, at)
+      5 => seen.world.cancel(pointer)
+      else => seen.run(Int(x) / 3)
+    }
+  }
+
+  seen.finish_strike()
+  history = seen.world.history
+  expect history.size() == seen.notes.size
+  for moment, note in seen.notes {
+    place = history.place_of(moment)
+    expect history.slab_at(moment) == note.slab
+    expect (place.strike, place.round) == (note.strike, note.round)
+    expect place.strikes == seen.world.slab.scars.size
+    expect place.rounds == seen.notes.count(other => other.strike == note.strike) - 1
+  }
+}
