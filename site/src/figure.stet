@@ -8,6 +8,9 @@ import ./tree { Tree }
 // A figure has stopped glowing by this long after its strike has ended.
 pub const afterglow_seconds: F32 = 6
 
+// In each step, a channel's current moves this far toward the charge that has just passed.
+const current_gain: F32 = 0.08
+
 // One channel, from its parent's place to its own. `current` is the charge that has lately passed
 // in each step. `born` is the figure's age when it appeared, and `extended` its age when anything
 // last grew beyond it. `distance` is how far it is from the nail, along the branches.
@@ -96,7 +99,7 @@ fn Figure.measure(edit self, tree: Tree, id: Size) {
   channel = tree.channels[id]
   passed = channel.through - @joints[id].through
   edit segment = @segments[id]
-  segment.current += (F32(passed) - segment.current) * 0.08
+  segment.current += (F32(passed) - segment.current) * current_gain
   if passed == 0 and segment.radius > 0 { return }
 
   @joints[id].through = channel.through
@@ -114,4 +117,33 @@ fn Figure.smooth(edit self, id: Size, parent: Size) {
   }
 
   @segments[id].from = from
+}
+
+// ## Looking back
+
+pub fn Figure.frosted(self) -> Figure { Figure { ..self, cooling: afterglow_seconds } }
+
+// A still of this figure after its first `steps`, when it had only grown into `tree`. Its channels
+// lie where they came to rest, so they don't quiver from one still to the next.
+pub fn Figure.still(self, tree: Tree, steps: Size, seconds: F32) -> Figure {
+  // This rounds as `follow` did, so that no channel is born after it.
+  var age: F32 = 0
+  for _ in 0..steps { age += seconds }
+
+  count = tree.channels.size
+  var segments = List.filled_by(count, id => {
+    Segment { from, to, born, distance, .. } = @segments[id]
+    channel = tree.channels[id]
+    current = F32(channel.pickup) * current_gain * (1 - current_gain).pow((age - born) / seconds)
+    Segment { from, to, radius: radius_for(channel.through), current, born, distance }
+  })
+
+  for id in reverse 0..count {
+    Segment { current, born, extended, .. } = segments[id]
+    edit parent = segments[tree.channels[id].parent else continue]
+    parent.current += current
+    parent.extended = max(parent.extended, max(born, extended))
+  }
+
+  Figure { segments, roots: @roots.filter(root => root.id < count), age }
 }

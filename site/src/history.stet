@@ -86,3 +86,5 @@ pub fn History.place_of(self, moment: Size) -> Place {
     rounds: end - 1 - first,
   }
 }
+
+pub fn Place.is_last(self) -> Bool { @moment == @moments - 1 }

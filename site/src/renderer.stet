@@ -11,7 +11,7 @@ import ./glass { Glass }
 import ./layout
 import ./nail
 import ./overlay { Overlay }
-import ./scene { Scene }
+import ./scene { Revision, Scene }
 import ./slab { Slab }
 
 const glow_strength: F32 = 0.11
@@ -21,7 +21,7 @@ const glow_strength: F32 = 0.11
 pub type Renderer {
   paint: Texture,
   potential: Grid<F32>,
-  revision: Int? = none,
+  revision: Revision? = none,
   cold: List<gpu.Buffer<Segment>> = [],
 }
 

@@ -2,6 +2,8 @@
 import ./figure { Figure }
 import ./slab { Slab }
 
+pub type Revision = present(Int) | past(moment: Size)
+
 // There's a figure for each of the slab's trees. Two scenes of one slab that have the same
 // `revision` have the same paint.
 pub data Scene {
@@ -9,7 +11,7 @@ pub data Scene {
   figures: [Frozen<Figure>],
   potential: [F32],
   time: F64,
-  revision: Int,
+  revision: Revision,
 }
 
 // How fierce the strike is, from 0 to 1. Even one that has found no charge yet has a little power.

@@ -61,3 +61,20 @@ pub fn eventful_strike() -> Witness {
   witness.finish_strike()
   witness
 }
+
+pub const second_nail = vec2(40, 8)
+
+// A wall divides the charge, so that the second strike finds plenty. More is painted after the third.
+pub fn three_strikes() -> Witness {
+  var witness = Witness(1)
+  witness.stroke(:toughness, vec2(20, -2), vec2(20, 30))
+  witness.stroke(:charge, vec2(2, 12), vec2(38, 12))
+  for nail in [vec2(8, 28), second_nail, vec2(8, 0)] {
+    witness.tap(nail)
+    witness.finish_strike()
+    witness.run(10)
+  }
+
+  witness.stroke(:charge, vec2(2, 20), vec2(38, 20))
+  witness
+}

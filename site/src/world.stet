@@ -54,7 +54,7 @@ pub fn World.scene(self) -> Scene {
     figures: @figures,
     potential: @strike.field.potential.latest,
     time: @time,
-    revision: @revision,
+    revision: :present(@revision),
   }
 }
 
@@ -113,6 +113,11 @@ pub fn World.step(edit self) {
     tree = tree_of(@slab, number)
     figure.edit_value((edit it) => it.follow(tree, @slab.grid, is_live, F32(step_seconds)))
   }
+}
+
+// The figures of the strikes before this one, with no afterglow left.
+pub fn World.figures_before(self, strike: Size) -> List<Frozen<Figure>> {
+  @figures[..strike].map(figure => if figure.is_cold() { figure } else { Frozen.of(figure.frosted()) })
 }
 
 // The tree that a figure shows.
