@@ -55,3 +55,38 @@ test "Undo doesn't lose the slab that it replaces either" {
   bench.undo()
   expect bench.current.world.slab.painted == second
 }
+
+fn send(edit bench: Bench, inputs: [Input]) {
+  for input in inputs { bench.current.apply(input, test_brush, 1.8) }
+}
+
+fn replay_halfway(edit bench: Bench) {
+  while not bench.current.can_replay() { bench.current.step() }
+  send(edit bench, [:replay, :cue(:seek(bench.current.world.history.size() / 2))])
+}
+
+test "a slab that's replaced during a replay comes back whole, and can be replayed again" {
+  var bench = Bench(opened(:blank))
+  _ = pour(edit bench, 60)
+  send(edit bench, [:cancel(1), :strike])
+  replay_halfway(edit bench)
+  whole = copy bench.current.world.slab
+  expect bench.current.scene().slab != whole
+
+  bench.show(opened(:blank))
+  bench.undo()
+  expect bench.current.scene().slab == whole
+  replay_halfway(edit bench)
+  expect bench.current.scene().slab.scars.is_empty()
+}
+
+test "replaying a slab, and touching it meanwhile, doesn't make it the visitor's" {
+  var bench = Bench(opened(:blank))
+  painted = pour(edit bench, 60)
+  bench.show(opened(:tour(:star)))
+  replay_halfway(edit bench)
+  send(edit bench, [:press(1, vec2(0.5, 0.5)), :release(1), :strike, :end_replay])
+  bench.show(opened(:blank))
+  bench.undo()
+  expect bench.current.world.slab.painted == painted
+}

@@ -1,4 +1,4 @@
-// One slab's time in the exhibit: its world, the tour if that's playing, and where the visitor is
+// One slab's time in the exhibit: its world, any tour or replay that's on, and where the visitor is
 // pointing at it.
 import shading { Vec2 }
 import ./aim
@@ -8,6 +8,8 @@ import ./ghost { Ghost }
 import ./grid { Grid }
 import ./layout
 import ./overlay { Outline, Overlay }
+import ./replay { Cue, Replay }
+import ./scene { Scene }
 import ./tracing
 import ./world { World, step_seconds }
 
@@ -20,6 +22,9 @@ pub type Input =
   | leave
   | strike
   | stop_tour
+  | replay
+  | cue(Cue)
+  | end_replay
 
 // What a new slab begins with. A design is painted, and then left for the visitor to strike. The
 // tour strikes it too, and then goes on to the next.
@@ -37,6 +42,7 @@ pub type Session {
   pub readonly world: World,
   pub readonly touring: Design?,
   pub readonly is_visitors: Bool = false,
+  pub readonly replay: Replay? = none,
   ghost: Ghost,
   on_show: F64 = 0.0,
   pointing_at: Vec2? = none,
@@ -58,6 +64,20 @@ pub fn Session.step(edit self) {
   @ghost.step(edit @world)
   @world.step()
   if @ghost.is_done() { @on_show += step_seconds }
+  if edit @replay is some(shown) { shown.step(@world) }
+}
+
+pub fn Session.can_replay(self) -> Bool {
+  not (@world.slab.scars.is_empty() or @world.is_striking())
+}
+
+pub fn Session.scene(self) -> Scene {
+  if @replay is some(shown) { shown.scene(@world.time) } else { @world.scene() }
+}
+
+// How loud the crackle is. A paused replay is silent.
+pub fn Session.power(self) -> F32 {
+  if @replay is some(shown) and not shown.playhead.is_playing { 0 } else { @scene().power() }
 }
 
 pub fn Session.skip_painting(edit self) {
@@ -75,12 +95,13 @@ fn Session.stop_tour(edit self) {
   if @touring.take() is not none { @ghost.give_up(edit @world) }
 }
 
-// Takes every hand off a slab that's being put away, since it won't hear them lift.
+// Takes every hand off a slab that's being put away or replayed, since it won't hear them lift, and
+// leaves it in the present.
 pub fn Session.let_go(edit self) {
   claim identical(@world.slab, old @world.slab)
 
   @world.cancel_all()
-  (@ghost, @pointing_at) = (Ghost([]), none)
+  (@ghost, @pointing_at, @replay) = (Ghost([]), none, none)
 }
 
 // How far up the lights are, from 0 to 1.
@@ -97,7 +118,7 @@ pub fn Session.apply(edit self, input: Input, brush: Brush?, aspect: F32) {
     :press(pointer, spot) => {
       at = camera.top_left + spot * camera.size
       (@pointing_at, @is_lifted) = (at, false)
-      if brush is some(held) {
+      if brush is some(held) and @replay is none {
         @world.press(pointer, at, held)
         @is_visitors = true
       }
@@ -116,11 +137,18 @@ pub fn Session.apply(edit self, input: Input, brush: Brush?, aspect: F32) {
       @is_lifted = true
     }
     :leave => @pointing_at = none
-    :strike => {
+    :strike => if @replay is none {
       @world.tap(aim.best_edge(@world.slab))
       @is_visitors = true
     }
     :stop_tour => @stop_tour()
+    :replay => if @can_replay() {
+      @stop_tour()
+      @let_go()
+      @replay = Replay(@world)
+    }
+    :cue(cue) => if edit @replay is some(shown) { shown.obey(@world, cue) }
+    :end_replay => @replay = none
   }
 }
 
@@ -135,10 +163,10 @@ pub fn Session.overlay(self, brush: Brush?, shows_field: Bool) -> Overlay {
   // A finger that's lifted leaves no outline behind, but the branch that it traced stays lit.
   at = @pointing_at else return overlay
   match brush {
-    none => overlay.branch = tracing.branch_near(@world.scene(), at)
-    some(held) => if overlay.outlines.is_empty() and not @is_lifted {
+    some(held) if @replay is none => if overlay.outlines.is_empty() and not @is_lifted {
       overlay.outlines.push(Outline.of(held, at))
     }
+    else => overlay.branch = tracing.branch_near(@scene(), at)
   }
 
   overlay

@@ -54,3 +54,62 @@ test "however a touch ends, and whichever tool it had, no brush is outlined afte
   session.apply(:move(2, nail), test_brush, 1.8)
   expect session.overlay(test_brush, false).outlines.size == 1
 }
+
+// ## Replays
+
+fn send(edit session: Session, inputs: [Input]) {
+  for input in inputs { session.apply(input, test_brush, 1.8) }
+}
+
+fn finished_tour() -> Session {
+  var session = Session(test_grid, 1, :tour(:star))
+  while session.world.slab.scars.is_empty() { session.step() }
+  session
+}
+
+test "a replay needs a finished strike, and none under way" {
+  var session = Session(test_grid, 1, :blank)
+  send(edit session, [:replay, :strike, :replay])
+  expect session.replay is none
+  run(edit session, 1)
+  send(edit session, [:strike, :replay])
+  expect session.replay is none
+  run(edit session, 1)
+  send(edit session, [:replay])
+  expect session.replay?.playhead.place.strike == 1
+}
+
+test "a replay stops the tour, even between two strikes of a design" {
+  var session = Session(test_grid, 1, :tour(:orchard))
+  while not session.can_replay() { session.step() }
+  send(edit session, [:replay])
+  run(edit session, 60)
+  send(edit session, [:end_replay])
+  run(edit session, 10)
+  expect session.sequel() is none and session.lighting() == 1
+  expect session.world.history.starts.size == 1
+}
+
+test "a replay lifts a brush without a tap, and nothing done in it paints or strikes" {
+  var session = finished_tour()
+  (before, middle) = (copy session.world.slab, vec2(0.5, 0.5))
+  send(edit session, [:press(1, middle), :press(2, middle), :replay, :release(1), :cue(:seek(30))])
+  send(edit session, [:press(3, middle), :move(3, vec2(0.3, 0.3)), :release(3), :strike])
+  send(edit session, [:press(3, middle), :release(3), :press(3, middle)])
+  run(edit session, 2)
+  overlay = session.overlay(test_brush, false)
+  expect overlay.outlines.is_empty()
+  expect 0 < (overlay.branch?.through else 0) <= session.scene().slab.live.drained
+
+  send(edit session, [:end_replay, :release(2), :release(3)])
+  run(edit session, 1)
+  expect session.scene().slab == before
+}
+
+test "a replay crackles only while it's playing" {
+  var session = finished_tour()
+  send(edit session, [:replay, :cue(:seek(30))])
+  expect session.power() == 0
+  send(edit session, [:cue(:play_or_pause)])
+  expect session.power() > 0.15
+}
