@@ -80,13 +80,21 @@ footer input[type="range"] { width: 6rem; margin: 0 0.5rem; }
 footer .charge svg { color: var(--charge); }
 footer .trace svg { color: #ffe08a; }
 footer .toughness svg { color: var(--toughness); }
+main > footer:focus-visible { outline: none; }
+
+/* The label has a width of its own, so the slider holds still as its numbers change. */
+.timeline, .transport, .exits { display: flex; align-items: center; gap: inherit; }
+.timeline { flex: 1 1 22rem; max-width: 44rem; min-height: 2rem; }
+.timeline > span { flex: 0 0 17em; text-align: center; font-variant-numeric: tabular-nums; white-space: nowrap; }
+footer .timeline input[type="range"] { flex: 1; }
+.transport .name { position: absolute; width: 1px; height: 1px; overflow: hidden; clip-path: inset(50%); }
 
 .placard { width: min(36rem, 100vw - 2rem); user-select: text; }
 .placard p { color: inherit; }
 .placard .shortcuts { display: block; columns: 9rem; column-gap: 2rem; }
 
 /* On a small screen the slab gets the room, and the lesser buttons keep only their icons. */
-@media (max-width: 72rem) {
+@media (max-width: 78rem) {
   footer .ghost .name { position: absolute; width: 1px; height: 1px; overflow: hidden; clip-path: inset(50%); }
 }
 
@@ -106,4 +114,9 @@ footer .toughness svg { color: var(--toughness); }
 @media (max-width: 44rem) {
   main > header { justify-content: center; }
   .caption { height: 3em; }
+}
+
+@media (max-width: 32rem) {
+  .transport { flex-basis: 100%; }
+  .transport button { flex: 1; }
 }

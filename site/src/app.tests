@@ -1,7 +1,7 @@
 import test_tabs { BrowserTab, becomes_true, css, open_tab, wait }
 import ./visitor {
   canvas, caption, color, draw, finish_strike, is_amber, is_dark, is_frost, is_teal, is_violet,
-  open_exhibit, open_page, point, scan, streaks_in, stroke, tap, totals, traced_sum,
+  open_exhibit, open_page, point, scan, streaks_in, strike_a_figure, stroke, tap, totals, traced_sum,
 }
 
 with test_tabs
@@ -275,12 +275,6 @@ test "a key that's held down switches its control only once" {
   tab.key_down("f")
   tab.key_repeat("f")
   expect tab.attribute("Field", "aria-pressed") == "false"
-}
-
-fn strike_a_figure(tab: BrowserTab) {
-  stroke(tab, (0.3, 0.7), (0.4, 0.7))
-  tap(tab, (0.35, 0.98))
-  finish_strike(tab)
 }
 
 test "a visitor who presses Tour can get their figure back" {

@@ -1,5 +1,6 @@
 // The line under the slab, which says what's happening and what to try next.
 import ./designs { Design }
+import ./history { Place }
 import ./tracing { Branch }
 import ./world { World }
 
@@ -25,6 +26,12 @@ pub fn of(world: World) -> Text {
 }
 
 pub fn of_tour(design: Design) -> Text { "{design.blurb} Touch the slab to take over." }
+
+// The label of a replay's timeline.
+pub fn of_place(place: Place) -> Text {
+  "Strike {place.strike + 1} of {place.strikes}, "
+    + "round {place.round.with_commas()} of {place.rounds.with_commas()}"
+}
 
 // The caption while the visitor is tracing. It spells out the sum, and why the channel opened.
 pub fn of_branch(traced: Branch?) -> Text {

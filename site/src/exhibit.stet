@@ -7,6 +7,7 @@ import ./bench { Bench }
 import ./caption
 import ./layout
 import ./renderer { Renderer }
+import ./replay { Playhead }
 import ./session { Input, Opening, Session }
 import ./settings
 import ./slab { Ledger }
@@ -22,11 +23,16 @@ pub var ledger = Ledger {}
 pub var caption_text = ""
 pub var is_touring = false
 pub var can_undo = false
+pub var can_replay = false
+pub var playhead: Playhead? = none
 pub var power: F32 = 0
 var inputs: List<Input> = []
 var next_change: Change? = none
 
-pub fn replace_slab(opening: Opening) { (@next_change, @inputs) = (:open(opening), []) }
+// A replay's controls go at once, since a new slab takes its shape from the room that's left.
+pub fn replace_slab(opening: Opening) {
+  (@next_change, @inputs, @playhead) = (:open(opening), [], none)
+}
 
 pub fn undo() {
   if @can_undo { (@next_change, @inputs) = (:undo, []) }
@@ -83,7 +89,7 @@ fn session_for(canvas: HTMLCanvasElement, opening: Opening) -> Session {
 // Plays for as long as the slab and the GPU both last.
 fn play(edit session: Session, canvas: HTMLCanvasElement) {
   this_gpu = @gpu_state
-  var renderer = Renderer(session.world.scene())
+  var renderer = Renderer(session.scene())
   var last_frame = await Window.next_frame(), unspent = step_seconds / 4.0
   loop {
     now = await Window.next_frame()
@@ -112,13 +118,15 @@ fn hand_over_inputs(edit session: Session, canvas: HTMLCanvasElement) {
 
 fn show(session: Session, edit renderer: Renderer, canvas: HTMLCanvasElement) {
   overlay = session.overlay(settings.brush_for(session.world.slab.grid), settings.shows_field)
-  renderer.draw(session.world.scene(), canvas, overlay)
-  @ledger = session.world.slab.ledger()
-  @power = session.world.scene().power()
+  renderer.draw(session.scene(), canvas, overlay)
+  @ledger = session.scene().slab.ledger()
+  @power = session.power()
+  @can_replay = session.can_replay()
+  @playhead = session.replay?.playhead
   @is_touring = session.touring is not none
   @caption_text = if session.touring is some(design) {
     caption.of_tour(design)
-  } else if settings.tool == :trace {
+  } else if settings.tool == :trace or session.replay is not none {
     caption.of_branch(overlay.branch)
   } else {
     caption.of(session.world)

@@ -7,9 +7,10 @@ pub const canvas = css("canvas")
 pub type Spot = (F64, F64)
 
 // The GPU is drawn in software, so it only draws when a test is about to look.
-pub fn open_page(width: Int = 560, height: Int = 440) -> BrowserTab {
+pub fn open_page(width: Int = 560, height: Int = 440, has_touch: Bool = false) -> BrowserTab {
   tab = open_blank_tab()
   tab.add_gpu()
+  if has_touch { tab.add_touch_screen() }
   tab.resize(width, height)
   tab.set_gpu_drawing(false)
   tab.visit("/")
@@ -52,6 +53,12 @@ pub fn caption(tab: BrowserTab) -> Text { tab.texts(css(".caption")).join("") }
 
 pub fn finish_strike(tab: BrowserTab) {
   while caption(tab).starts_with("The channels race") { wait(500ms) }
+}
+
+pub fn strike_a_figure(tab: BrowserTab) {
+  stroke(tab, (0.3, 0.7), (0.4, 0.7))
+  tap(tab, (0.35, 0.98))
+  finish_strike(tab)
 }
 
 // The numbers that are written in a text, without their commas.

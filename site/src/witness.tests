@@ -47,7 +47,8 @@ pub fn Witness.finish_strike(edit self) {
   while @world.is_striking() { @run(1) }
 }
 
-// A strike that gets a rival nail after round 20, a stroke after round 40 and a wall after round 45.
+// A strike that gets a rival nail after round 20, a stroke after round 40 and a wall after
+// round 45.
 pub fn eventful_strike() -> Witness {
   var witness = Witness(1)
   witness.stroke(:charge, vec2(4, 12), vec2(28, 12))
@@ -64,7 +65,8 @@ pub fn eventful_strike() -> Witness {
 
 pub const second_nail = vec2(40, 8)
 
-// A wall divides the charge, so that the second strike finds plenty. More is painted after the third.
+// A wall divides the charge, so that the second strike finds plenty. More is painted after the
+// third.
 pub fn three_strikes() -> Witness {
   var witness = Witness(1)
   witness.stroke(:toughness, vec2(20, -2), vec2(20, 30))

@@ -117,7 +117,11 @@ pub fn World.step(edit self) {
 
 // The figures of the strikes before this one, with no afterglow left.
 pub fn World.figures_before(self, strike: Size) -> List<Frozen<Figure>> {
-  @figures[..strike].map(figure => if figure.is_cold() { figure } else { Frozen.of(figure.frosted()) })
+  @figures[..strike].map(figure => if figure.is_cold() {
+    figure
+  } else {
+    Frozen.of(figure.frosted())
+  })
 }
 
 // The tree that a figure shows.

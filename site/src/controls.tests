@@ -1,0 +1,170 @@
+// A replay, as a visitor works it on the page.
+import test_tabs { BrowserTab, becomes_true, css, wait }
+import ./visitor {
+  canvas, color, draw, finish_strike, is_dark, is_frost, is_teal, is_violet, numbers_in,
+  open_exhibit, open_page, point, scan, strike_a_figure, stroke, tap, totals, traced_sum,
+}
+
+with test_tabs
+
+// The strike, how many there are, the round, and the strike's last round.
+fn position(tab: BrowserTab) -> List<Int> {
+  numbers_in(tab.texts(css(".timeline > span")).join(""))
+}
+
+fn click(tab: BrowserTab, label: Str) {
+  tab.click(label)
+  wait(50ms)
+}
+
+fn press(tab: BrowserTab, keys: Str) {
+  for key in keys.split(' ') {
+    tab.press(key)
+    wait(50ms)
+  }
+}
+
+fn seek(tab: BrowserTab, moment: Int) {
+  tab.type("Timeline", "{moment}")
+  wait(50ms)
+}
+
+test "Replay waits for a finished strike, and plays it from the whole stroke to the last round" {
+  set_time_limit(12m)
+  tab = open_exhibit()
+  expect tab.is_disabled("Replay")
+  stroke(tab, (0.3, 0.6), (0.5, 0.6))
+  expect tab.is_disabled("Replay")
+  tap(tab, (0.4, 0.98))
+  expect tab.is_disabled("Replay")
+  finish_strike(tab)
+  ledger = totals(tab)
+
+  click(tab, "Replay")
+  [_, _, start, rounds] = position(tab) else panic("the label has four numbers")
+  expect start <= 3 and not tab.is_visible("Toughen")
+  wait(1s)
+  expect position(tab)[2] == start + 60
+  tab.click("Quarter speed")
+  wait(1s)
+  expect tab.is_visible("Strike 1 of 1, round {start + 75} of {rounds}")
+  tab.click("Quarter speed")
+  expect becomes_true(10s, () => tab.is_visible("Play"))
+  expect position(tab) == [1, 1, rounds, rounds] and totals(tab) == ledger
+
+  seek(tab, 0)
+  draw(tab)
+  expect totals(tab) == [ledger[2], 0, ledger[2]]
+  expect scan(tab, 0.6, 0.32, 0.48).count(is_teal) > 80 and scan(tab, 0.85, 0.3, 0.5).all(is_dark)
+  expect is_dark(color(tab, (0.4, 0.965)))
+}
+
+test "a paused strike stays violet, with its nail and its field, and a touch traces its sums" {
+  set_time_limit(12m)
+  tab = open_exhibit()
+  stroke(tab, (0.2, 0.5), (0.35, 0.5))
+  tap(tab, (0.25, 0.98))
+  finish_strike(tab)
+  drained = totals(tab)[1]
+  press(tab, "v")
+  seek(tab, 70)
+  wait(7s)
+  draw(tab)
+  expect scan(tab, 0.8, 0.19, 0.35).any(is_violet) and not is_dark(color(tab, (0.25, 0.965)))
+  expect scan(tab, 0.4, 0.45, 0.7).any(pixel => pixel.b > 25)
+  click(tab, "Field")
+  draw(tab)
+  expect scan(tab, 0.4, 0.45, 0.7).all(pixel => pixel.b < 15)
+
+  tap(tab, (0.25, 0.93))
+  expect traced_sum(tab)[0] == totals(tab)[1] and 0 < totals(tab)[1] < drained
+  expect visitor.caption(tab).ends_with("no field was needed.")
+}
+
+test "nothing done in a replay changes the slab or the tool, however it's left" {
+  set_time_limit(12m)
+  tab = open_exhibit()
+  strike_a_figure(tab)
+  (ledger, summary) = (totals(tab), visitor.caption(tab))
+  press(tab, "t v")
+  seek(tab, 40)
+  stroke(tab, (0.5, 0.3), (0.7, 0.3))
+  tap(tab, (0.6, 0.3))
+  tab.pointer_down()
+  wait(1s)
+  tab.pointer_up()
+  press(tab, "s c")
+  expect position(tab)[2] == 40 and totals(tab) != ledger
+
+  // A tooltip listens for Escape too.
+  tab.hover("Play")
+  wait(1s)
+  press(tab, "escape")
+  draw(tab)
+  expect totals(tab) == ledger and visitor.caption(tab) == summary
+  expect is_dark(color(tab, (0.6, 0.3))) and tab.attribute("Toughen", "aria-pressed") == "true"
+
+  for key in ["n", "p"] {
+    press(tab, "v")
+    seek(tab, 40)
+    press(tab, key)
+    expect position(tab).is_empty() and tab.is_disabled("Replay")
+    press(tab, "u")
+    expect totals(tab) == ledger and tab.is_enabled("Replay")
+  }
+}
+
+test "a keyboard can work every control of a replay" {
+  set_time_limit(12m)
+  tab = open_exhibit()
+  for _ in 0..2 {
+    press(tab, "s")
+    finish_strike(tab)
+  }
+
+  tab.focus("Replay")
+  press(tab, "enter [")
+  expect position(tab) == [1, 2, 0, 25]
+  press(tab, "] . . ,")
+  expect position(tab) == [2, 2, 1, 25]
+  press(tab, "tab")
+  expect tab.is_focused("Timeline")
+  for _ in 0..3 { tab.press("left") }
+  wait(50ms)
+  expect position(tab) == [1, 2, 24, 25]
+  press(tab, "q k")
+  expect tab.is_visible("Pause") and tab.attribute("Quarter speed", "aria-pressed") == "true"
+  tab.focus("Done")
+  press(tab, "space")
+  expect position(tab).is_empty()
+}
+
+test "a replay fits a phone, where a finger can work it, and tracing doesn't shift the slab" {
+  set_time_limit(12m)
+  tab = open_page(width: 360, height: 700, has_touch: true)
+  expect becomes_true(20s, () => tab.is_enabled("Replay"))
+  tab.tap("Replay")
+  wait(50ms)
+  slab = tab.bounding_box(canvas)
+  expect slab.height > 400.0 and not tab.overflows_horizontally(css("html"))
+  for box in tab.bounding_boxes(css("footer button, footer input")) {
+    expect box.x >= 0.0 and box.x + box.width <= 360.0 and box.y + box.height <= 700.0
+  }
+
+  width = tab.bounding_box("Timeline").width
+  tab.finger_down("Timeline", 8.0, 8.0)
+  for share in [0.3, 0.5] {
+    tab.finger_move("Timeline", width * share, 8.0)
+    wait(50ms)
+  }
+
+  tab.finger_up()
+  [_, _, round, rounds] = position(tab) else panic("the label has four numbers")
+  expect (round - rounds / 2).abs() < 5
+  tab.tap("Round forward")
+  tab.finger_down(canvas, slab.width * 0.5, slab.height * 0.89)
+  tab.finger_up()
+  wait(50ms)
+  expect position(tab)[2] == round + 1 and tab.bounding_box(canvas) == slab
+  expect visitor.caption(tab).ends_with("against a strength of 120.")
+}
