@@ -266,6 +266,7 @@ test "the placard explains the exhibit and lists its keys" {
   tab = open_tab("/")
   tab.click("About")
   expect tab.is_visible("Lichtenberg figures") and tab.has_text(css(".shortcuts"), "Toughen")
+  expect tab.has_text(css(".placard"), "Replay plays") and tab.has_text(css(".shortcuts"), "Replay")
   tab.click("Close")
   expect not tab.is_visible("Lichtenberg figures")
 }

@@ -24,6 +24,14 @@ pub fn Bench.show(edit self, take next: Session) {
   @kept = last
 }
 
+pub fn Bench.try_again(edit self, seed: Int) {
+  claim if old @current.is_visitors and old @current.replay is not none {
+    holds(@kept, old @current)
+  }
+
+  @show(@current.retry(seed) else return)
+}
+
 // Brings the kept slab back. If the one on show is the visitor's too, the two change places.
 pub fn Bench.undo(edit self) {
   claim if old @kept is some(was) {

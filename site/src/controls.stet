@@ -28,12 +28,13 @@ table Control     | label: Str        | keys: Literal | tip: Str {
   previous_strike | "Previous strike" | "["           | "Go to the previous strike's start"
   next_strike     | "Next strike"     | "]"           | "Go to the next strike's start"
   slow            | "Quarter speed"   | "q"           | "Switch between full and quarter speed"
+  try_again       | "Try again"       | "a"           | "Start a new slab from just before this strike"
   done            | "Done"            | "escape"      | "Return to the present"
 }
 
 table Control.applies(self, is_replaying: Bool) -> Bool {
   :charge or :toughen or :trace or :strike | true  => false
-  :done                                    | false => false
+  :try_again or :done                      | false => false
   _                                        | _     => true
 }
 
@@ -71,6 +72,7 @@ fn use(control: Control) {
     :previous_strike => exhibit.send(:cue(:previous_strike))
     :next_strike => exhibit.send(:cue(:next_strike))
     :slow => exhibit.send(:cue(:change_speed))
+    :try_again => exhibit.try_again()
     :done => exhibit.send(:end_replay)
   }
 }
@@ -208,6 +210,7 @@ view ReplayControls(playhead: Playhead) {
     </Button>
   </div>
   <div class="exits">
+    <Button control={:try_again}><Icon name={icons.rotate_ccw}/></Button>
     <Button control={:done}><Icon name={icons.check}/></Button>
   </div>
   <FieldAndSound/>

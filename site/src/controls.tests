@@ -93,7 +93,8 @@ test "nothing done in a replay changes the slab or the tool, however it's left" 
   tab.pointer_down()
   wait(1s)
   tab.pointer_up()
-  press(tab, "s c")
+  press(tab, "s c ? escape")
+  expect not tab.is_visible("Lichtenberg figures")
   expect position(tab)[2] == 40 and totals(tab) != ledger
 
   // A tooltip listens for Escape too.
@@ -167,4 +168,52 @@ test "a replay fits a phone, where a finger can work it, and tracing doesn't shi
   wait(50ms)
   expect position(tab)[2] == round + 1 and tab.bounding_box(canvas) == slab
   expect visitor.caption(tab).ends_with("against a strength of 120.")
+}
+
+test "Try again in the second of three strikes leaves one tree, and Undo brings back all three" {
+  set_time_limit(12m)
+  tab = open_exhibit()
+  for x in [0.25, 0.68] { stroke(tab, (x, 0.7), (x + 0.07, 0.7)) }
+  press(tab, "t")
+  stroke(tab, (0.5, 0.02), (0.5, 0.98))
+  var ledgers = List<List<Int>>()
+  for x in [0.28, 0.71, 0.35] {
+    tap(tab, (x, 0.98))
+    finish_strike(tab)
+    ledgers.push(totals(tab))
+  }
+
+  press(tab, "c")
+  stroke(tab, (0.3, 0.2), (0.4, 0.2))
+  present = totals(tab)
+  click(tab, "Replay")
+  expect position(tab)[..2] == [3, 3]
+  expect becomes_true(10s, () => tab.is_visible("Play"))
+  expect totals(tab) == ledgers[2] and ledgers[2][2] < present[2]
+  click(tab, "Previous strike")
+  draw(tab)
+  expect position(tab)[..3] == [2, 3, 0] and totals(tab) == ledgers[0]
+  expect scan(tab, 0.75, 0.23, 0.35).any(is_frost) and scan(tab, 0.88, 0.6, 0.78).all(is_dark)
+
+  // The last two presses come within one frame.
+  click(tab, "Next strike")
+  tab.press(",")
+  press(tab, "a")
+  wait(400ms)
+  draw(tab)
+  expect totals(tab) == ledgers[0] and visitor.caption(tab).starts_with("Tap an edge")
+  expect scan(tab, 0.75, 0.23, 0.35).any(is_frost) and scan(tab, 0.88, 0.6, 0.78).all(is_dark)
+  click(tab, "Replay")
+  expect position(tab)[..2] == [1, 1]
+  click(tab, "Done")
+  tap(tab, (0.71, 0.98))
+  finish_strike(tab)
+  expect totals(tab)[1] > ledgers[0][1] and totals(tab) != ledgers[1]
+
+  click(tab, "Undo")
+  expect totals(tab) == present
+  click(tab, "Replay")
+  expect position(tab)[..2] == [3, 3]
+  click(tab, "Try again")
+  expect totals(tab) == ledgers[1] and position(tab).is_empty()
 }

@@ -16,7 +16,8 @@ import ./world { step_seconds }
 // Each GPU that the browser gives the page has a new number.
 pub type GpuState = awaited | missing | ready(Int)
 
-type Change = open(Opening) | undo
+// Try again waits for the `earlier` input, which may have chosen another strike.
+type Change = open(Opening) | undo | try_again(earlier: List<Input>)
 
 pub var gpu_state = GpuState.awaited
 pub var ledger = Ledger {}
@@ -36,6 +37,10 @@ pub fn replace_slab(opening: Opening) {
 
 pub fn undo() {
   if @can_undo { (@next_change, @inputs) = (:undo, []) }
+}
+
+pub fn try_again() {
+  if @next_change is none { @next_change = :try_again(replace(edit @inputs, [])) }
 }
 
 // Nothing can be done without a GPU, but a brush that's lifted meanwhile mustn't go on pouring
@@ -73,6 +78,10 @@ pub fn run(canvas: HTMLCanvasElement) {
     match @next_change.take() {
       some(:open(opening)) => bench.show(session_for(canvas, opening))
       some(:undo) => bench.undo()
+      some(:try_again(earlier)) => {
+        hand_over(earlier, edit bench.current, canvas)
+        bench.try_again(fresh_seed())
+      }
       none => {}
     }
 
@@ -81,9 +90,11 @@ pub fn run(canvas: HTMLCanvasElement) {
   }
 }
 
+fn fresh_seed() -> Int { Random.below(1_000_000) }
+
 fn session_for(canvas: HTMLCanvasElement, opening: Opening) -> Session {
   grid = layout.grid_for(F64(canvas.client_width), F64(canvas.client_height))
-  Session(grid, Random.below(1_000_000), opening)
+  Session(grid, fresh_seed(), opening)
 }
 
 // Plays for as long as the slab and the GPU both last.
@@ -99,7 +110,7 @@ fn play(edit session: Session, canvas: HTMLCanvasElement) {
     unspent = min(unspent + (now - last_frame) / 1000.0, 2.25 * step_seconds)
     last_frame = now
     graphics.resize_to_display(canvas)
-    hand_over_inputs(edit session, canvas)
+    hand_over(replace(edit @inputs, []), edit session, canvas)
     while unspent >= step_seconds {
       session.step()
       unspent -= step_seconds
@@ -110,10 +121,10 @@ fn play(edit session: Session, canvas: HTMLCanvasElement) {
   }
 }
 
-fn hand_over_inputs(edit session: Session, canvas: HTMLCanvasElement) {
+fn hand_over(queued: [Input], edit session: Session, canvas: HTMLCanvasElement) {
   brush = settings.brush_for(session.world.slab.grid)
   aspect = F32(canvas.width) / F32(max(canvas.height, 1))
-  for input in replace(edit @inputs, []) { session.apply(input, brush, aspect) }
+  for input in queued { session.apply(input, brush, aspect) }
 }
 
 fn show(session: Session, edit renderer: Renderer, canvas: HTMLCanvasElement) {

@@ -64,6 +64,22 @@ pub fn History.slab_at(self, moment: Size) -> Slab {
   )
 }
 
+// The history as it was before this strike began.
+pub fn History.before_strike(self, strike: Size) -> History {
+  claim result.slabs == @slabs[..@starts[strike]] and result.starts == @starts[..strike]
+
+  count = @starts[strike]
+  History {
+    grid: @grid,
+    charge: @charge.first(count),
+    toughness: @toughness.first(count),
+    tallies: @tallies[..count],
+    scars: if count == 0 { [] } else { @scars[..@tallies[count - 1].scars] },
+    starts: @starts[..strike],
+    slabs: proof_only(@slabs[..count]),
+  }
+}
+
 // Where a moment is in the timeline. `strike` counts from 0, and `rounds` is its last round.
 pub data Place {
   moment: Size,

@@ -1,6 +1,6 @@
 import shading { vec2 }
 import ./brush { Brush }
-import ./witness { Witness, eventful_strike }
+import ./witness { Witness, eventful_strike, second_nail, three_strikes }
 
 test "a rival, a stroke and a wall are absent from the rounds before they came" {
   history = eventful_strike().world.history
@@ -41,4 +41,27 @@ test "whatever several visitors do at once, each moment is what the slab held th
     expect place.strikes == seen.world.slab.scars.size
     expect place.rounds == seen.notes.count(other => other.strike == note.strike) - 1
   }
+}
+
+test "a strike that's tried again grows another tree, and each world keeps its own history" {
+  original = three_strikes()
+  strike = each(0..3)
+  start = original.world.history.starts[strike]
+  var retry = Witness {
+    world: original.world.before_strike(strike, 2),
+    notes: original.notes[..start],
+  }
+
+  expect retry.world.slab == original.notes[start].slab and retry.world.history.size() == start
+
+  retry.tap(second_nail)
+  retry.finish_strike()
+  expect retry.world.slab.scars[strike] != original.world.slab.scars[strike]
+  expect retry.world.history.starts.size == strike + 1
+  for moment, note in retry.notes { expect retry.world.history.slab_at(moment) == note.slab }
+  for moment, note in original.notes { expect original.world.history.slab_at(moment) == note.slab }
+
+  untouched = three_strikes()
+  expect original.world.slab == untouched.world.slab
+  expect original.world.figures == untouched.world.figures
 }

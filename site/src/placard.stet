@@ -23,6 +23,11 @@ pub view Placard(on.close, children: view()) {
       "Drag to paint, hold still to pour, and tap to strike. Tap again for a rival nail. With a "
       "keyboard, Tab to the slab, move with the arrows, and tap or hold Space."
     </p>
+    <p>
+      "Replay plays this slab's strikes again, round by round. Pause or slow it to watch a leader "
+      "starve its neighbors, and touch a channel to see the field that opened it. Done returns to "
+      "the present. Try again gives you the slab as it was before that strike, for another nail."
+    </p>
     children()
     <footer><button on.click={on.close()}>"Close"</button></footer>
   </dialog.Dialog>

@@ -60,6 +60,12 @@ pub fn Session.new(grid: Grid, seed: Int, opening: Opening) -> Session {
   Session { world: World(grid, seed), touring, ghost: Ghost(acts) }
 }
 
+// A slab of the visitor's own, on which to try the strike that's being replayed again.
+pub fn Session.retry(self, seed: Int) -> Session? {
+  world = @world.before_strike((try @replay).playhead.place.strike, seed)
+  Session { world, touring: none, is_visitors: true, ghost: Ghost([]) }
+}
+
 pub fn Session.step(edit self) {
   @ghost.step(edit @world)
   @world.step()

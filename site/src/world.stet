@@ -46,6 +46,15 @@ pub fn World.new(grid: Grid, seed: Int) -> World {
   World { slab: Slab(grid), strike: Strike(grid, seed), history: History(grid) }
 }
 
+// A new world that's as this one was at round 0 of a strike, but has chances of its own.
+pub fn World.before_strike(self, number: Size, seed: Int) -> World {
+  claim result.slab == @history.slabs[@history.starts[number]]
+
+  slab = @history.slab_at(@history.starts[number])
+  figures = @figures_before(slab.scars.size)
+  World { slab, strike: Strike(@slab.grid, seed), history: @history.before_strike(number), figures }
+}
+
 pub fn World.is_striking(self) -> Bool { not @slab.live.channels.is_empty() }
 
 pub fn World.scene(self) -> Scene {
