@@ -1,7 +1,8 @@
 import test_tabs { BrowserTab, becomes_true, css, open_tab, wait }
 import ./visitor {
   canvas, caption, color, draw, finish_strike, is_amber, is_dark, is_frost, is_teal, is_violet,
-  open_exhibit, open_page, point, scan, streaks_in, strike_a_figure, stroke, tap, totals, traced_sum,
+  open_exhibit, open_page, point, scan, streaks_in, strike_a_figure, stroke, tap, totals,
+  traced_sum,
 }
 
 with test_tabs

@@ -2,8 +2,8 @@
 // straight through. A tree is permanent, so a moment only has to say how much of it had grown.
 import ./grid { Grid }
 import ./reel { Reel }
-import ./slab { Slab }
-import ./tree { Tree }
+import ./slab { Slab, keeps_trees }
+import ./tree { Tree, totals_follow }
 
 // How many scars and live channels a moment had, and how much charge had been painted.
 data Tally { scars: Size, channels: Size, painted: Size }
@@ -19,6 +19,32 @@ pub type History {
   pub readonly starts: List<Size> = [],
   pub readonly slabs: ProofOnly<List<Slab>> = proof_only([]),
 }
+  claim @slabs.size == @tallies.size == @charge.versions.size == @toughness.versions.size
+  claim every k, slab in @slabs {
+    slab.grid == @grid
+      and slab.charge == @charge.versions[k]
+      and slab.toughness == @toughness.versions[k]
+      and @tallies[k] == tally_of(slab)
+  }
+  claim every later, slab in @slabs {
+    every earlier in 0..later { keeps_trees(slab, @slabs[earlier]) }
+  }
+  claim if @slabs.size > 0 { @scars == @slabs[@slabs.size - 1].scars }
+  claim every start in @starts {
+    start < @slabs.size and @slabs[start].live.channels.is_empty()
+  }
+  claim every later, start in @starts {
+    every earlier in 0..later { @starts[earlier] < start }
+  }
+
+fn tally_of(slab: Slab) -> Tally {
+  Tally { scars: slab.scars.size, channels: slab.live.channels.size, painted: slab.painted }
+}
+
+// Whether a slab could come after all of these moments.
+pub spec fn History.leads_to(self, slab: Slab) -> Bool {
+  slab.grid == @grid and every was in @slabs { keeps_trees(slab, was) }
+}
 
 pub fn History.new(grid: Grid) -> History { History { grid } }
 
@@ -26,23 +52,21 @@ pub fn History.size(self) -> Size { @tallies.size }
 
 // Notes round 0, which is just before a strike's first nail.
 pub fn History.begin_strike(edit self, slab: Slab) {
-  claim @slabs == old @slabs + [slab]
+  proved require @leads_to(slab) and slab.live.channels.is_empty()
+  claim @slabs == old @slabs + [slab] and @leads_to(slab)
+  claim @starts == old @starts + [old @size()]
 
   @note(slab)
   @starts.push(@size() - 1)
 }
 
 pub fn History.note(edit self, slab: Slab) {
-  claim @slabs == old @slabs + [slab]
+  proved require @leads_to(slab)
+  claim @slabs == old @slabs + [slab] and @leads_to(slab) and @starts == old @starts
 
   @charge.record(slab.charge)
   @toughness.record(slab.toughness)
-  @tallies.push(Tally {
-    scars: slab.scars.size,
-    channels: slab.live.channels.size,
-    painted: slab.painted,
-  })
-
+  @tallies.push(tally_of(slab))
   @scars = slab.scars
   @slabs = proof_only(@slabs + [slab])
 }
@@ -53,6 +77,13 @@ pub fn History.slab_at(self, moment: Size) -> Slab {
 
   tally = @tallies[moment]
   live = if tally.channels == 0 { Tree() } else { @scars[tally.scars].first(tally.channels) }
+  prove keeps_trees(@slabs[@slabs.size - 1], @slabs[moment])
+  prove live == @slabs[moment].live by {
+    if tally.channels > 0 {
+      totals_follow(@scars[tally.scars], @slabs[moment].live, live)
+    }
+  }
+
   Slab.restore(
     proof_only(@slabs[moment]),
     @grid,
@@ -67,6 +98,7 @@ pub fn History.slab_at(self, moment: Size) -> Slab {
 // The history as it was before this strike began.
 pub fn History.before_strike(self, strike: Size) -> History {
   claim result.slabs == @slabs[..@starts[strike]] and result.starts == @starts[..strike]
+  claim result.leads_to(@slabs[@starts[strike]])
 
   count = @starts[strike]
   History {

@@ -12,8 +12,30 @@ pub type Reel {
   backlog: Int = 0,
   pub readonly versions: ProofOnly<List<List<u8>>> = proof_only([]),
 }
+  claim @frames.size == @versions.size
+  claim if @latest is some(last) { @versions.size > 0 and last == @versions[@versions.size - 1] }
+  claim every k, frame in @frames {
+    match frame {
+      :whole(values) => values == @versions[k]
+      :changes(cells, values) =>
+        k > 0 and are_all_changes(cells, values, @versions[k - 1], @versions[k])
+    }
+  }
 
-pub fn Reel.new() -> Reel { Reel {} }
+spec fn are_all_changes(cells: [u32], values: [u8], before: [u8], after: [u8]) -> Bool {
+  cells.size == values.size
+    and before.size == after.size
+    and (every k, cell in cells { cell < after.size and after[cell] == values[k] })
+    and every cell in 0..after.size {
+      after[cell] == before[cell] or any listed in cells { Int(listed) == cell }
+    }
+}
+
+pub fn Reel.new() -> Reel {
+  claim result.versions.is_empty()
+
+  Reel {}
+}
 
 // A whole frame is kept whenever the changes outnumber the cells, so the time that `at` takes
 // doesn't grow with the reel.
@@ -34,9 +56,16 @@ pub fn Reel.record(edit self, version: [u8]) {
 
 fn changes_between(before: [u8], after: [u8]) -> Frame {
   require before.size == after.size
+  claim result is :changes(listed, held) and are_all_changes(listed, held, before, after)
 
   var cells = List<u32>(), values = List<u8>()
   for cell in 0..after.size {
+    invariant cells.size == values.size
+    invariant every k, listed in cells { listed < after.size and after[listed] == values[k] }
+    invariant every seen in 0..cell {
+      after[seen] == before[seen] or any listed in cells { Int(listed) == seen }
+    }
+
     if after[cell] == before[cell] { continue }
     cells.push(u32(cell))
     values.push(after[cell])
@@ -52,14 +81,30 @@ pub fn Reel.at(self, number: Size) -> List<u8> {
   start = @frames[..number + 1].find_last_where(frame => frame is :whole(_))
     else panic("a reel begins with a whole frame")
   var version = List<u8>()
-  for k in start..=number { apply(@frames[k], edit version) }
+  for k in start..number + 1 {
+    invariant k == start or version == @versions[k - 1]
+
+    match @frames[k] {
+      :whole(values) => version = values
+      :changes(cells, values) => apply(cells, values, edit version, proof_only(@versions[k]))
+    }
+  }
+
   version
 }
 
-fn apply(frame: Frame, edit version: List<u8>) {
-  match frame {
-    :whole(values) => version = values
-    :changes(cells, values) => for k, cell in cells { version[cell] = values[k] }
+fn apply(cells: [u32], values: [u8], edit version: [u8], goal: ProofOnly<List<u8>>) {
+  proved require are_all_changes(cells, values, version, goal)
+  claim version == goal
+
+  for k, cell in cells {
+    invariant every other in 0..version.size {
+      version[other] == goal[other] or version[other] == (old version)[other]
+    }
+
+    invariant every done in 0..k { version[cells[done]] == goal[cells[done]] }
+
+    version[cell] = values[k]
   }
 }
 

@@ -2,7 +2,7 @@
 // to show.
 import ./field { Field }
 import ./figure { Figure }
-import ./history { Place }
+import ./history { History, Place }
 import ./scene { Scene }
 import ./slab { Slab }
 import ./world { World, step_seconds, tree_of }
@@ -34,8 +34,16 @@ pub type Replay {
   steps_on_show: Int = 0,
 }
 
+// Whether the slab on show is exactly the one that the world held at that moment.
+pub spec fn Replay.is_true_to(self, history: History) -> Bool {
+  moment = @playhead.place.moment
+  moment < history.slabs.size and @slab == history.slabs[moment]
+}
+
 // Plays the latest strike from its start.
 pub fn Replay.new(world: World) -> Replay {
+  claim result.is_true_to(world.history)
+
   place = world.history.place_of(world.history.starts[world.history.starts.size - 1])
   slab = world.history.slab_at(place.moment)
   figures = figures_at(world, place, slab)
@@ -54,6 +62,8 @@ fn figures_at(world: World, place: Place, slab: Slab) -> List<Frozen<Figure>> {
 
 // Each moment is made afresh, so it can't depend on the way that it was reached.
 fn Replay.show(edit self, world: World, moment: Size) {
+  claim @is_true_to(world.history) and @playhead.place.moment == moment
+
   @playhead.place = world.history.place_of(moment)
   @slab = world.history.slab_at(moment)
   @figures = figures_at(world, @playhead.place, @slab)
@@ -67,6 +77,8 @@ fn Replay.go_to(edit self, world: World, moment: Int) {
 }
 
 pub fn Replay.obey(edit self, world: World, cue: Cue) {
+  claim if (old self).is_true_to(world.history) { @is_true_to(world.history) }
+
   Place { moment, strike, .. } = @playhead.place
   starts = world.history.starts
   match cue {
@@ -84,6 +96,8 @@ pub fn Replay.obey(edit self, world: World, cue: Cue) {
 }
 
 pub fn Replay.step(edit self, world: World) {
+  claim if (old self).is_true_to(world.history) { @is_true_to(world.history) }
+
   @steps_on_show += 1
   if @playhead.is_playing and (not @playhead.is_slow or @steps_on_show >= steps_per_slow_round) {
     @show(world, @playhead.place.moment + 1)

@@ -48,6 +48,15 @@ pub type Session {
   pointing_at: Vec2? = none,
   is_lifted: Bool = false,
 }
+  // A replayed moment is exactly what the slab held then, however it was reached.
+  claim if @replay is some(shown) { shown.is_true_to(@world.history) }
+  // Nothing that begins a replay, ends it or happens during it changes the slab, or whose it is.
+  claim if @replay is not none { @world.is_at_rest() and @ghost.is_done() }
+  claim every method {
+    if @replay is not none or old @replay is not none {
+      identical(@world.slab, old @world.slab) and @is_visitors == old @is_visitors
+    }
+  }
 
 pub fn Session.new(grid: Grid, seed: Int, opening: Opening) -> Session {
   size = layout.size_of(grid)
@@ -62,6 +71,11 @@ pub fn Session.new(grid: Grid, seed: Int, opening: Opening) -> Session {
 
 // A slab of the visitor's own, on which to try the strike that's being replayed again.
 pub fn Session.retry(self, seed: Int) -> Session? {
+  claim (result is none) == (@replay is none)
+  claim if result is some(next) and @replay is some(shown) {
+    next.world.slab == @world.history.slabs[@world.history.starts[shown.playhead.place.strike]]
+  }
+
   world = @world.before_strike((try @replay).playhead.place.strike, seed)
   Session { world, touring: none, is_visitors: true, ghost: Ghost([]) }
 }

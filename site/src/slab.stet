@@ -103,7 +103,17 @@ pub fn Slab.restore(
   claim result == was
 
   var is_live = List.filled(grid.size(), false)
-  for channel in live.channels { is_live[channel.cell] = true }
+  for id, channel in live.channels {
+    invariant every cell, is_marked in is_live {
+      if is_marked { was.is_live[cell] }
+    }
+
+    invariant every earlier in 0..id { is_live[live.channels[earlier].cell] }
+
+    is_live[channel.cell] = true
+  }
+
+  prove is_live == was.is_live
   Slab { grid, charge, toughness, is_live, live, scars, painted }
 }
 
@@ -222,7 +232,13 @@ pub fn Slab.extend(edit self, id: Size, step: Step, field: Field) -> Bool {
 
 // The field is rounded up, so that one which only just won still reads as the greater.
 fn breach_of(field: F64, strength: Int) -> Breach {
-  Breach { field: field.ceil().to_int() else panic("a slab's field is finite"), strength }
+  claim if 0 <= strength <= 100_000 and field > F64(strength) { result.field > strength }
+  claim F64(result.field) == field.ceil() and result.strength == strength
+
+  rounded = field.ceil().to_int() else panic("a slab's field is finite")
+  prove F64(rounded) >= field
+  prove if field > F64(strength) { F64(rounded) > F64(strength) }
+  Breach { field: rounded, strength }
 }
 
 // Whether the only change is one new channel, which has taken all the charge that it touches.

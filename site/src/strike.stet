@@ -104,6 +104,7 @@ pub fn Strike.advance(edit self, edit slab: Slab) {
 
   claim keeps_trees(slab, old slab) and gains_no_charge(slab, old slab)
   claim slab.toughness == old slab.toughness
+  claim if old slab.live.channels.is_empty() { identical(slab, old slab) }
   claim if slab.scars.size > old slab.scars.size {
     slab.scars == old slab.scars + [Frozen.of(old slab.live)]
       and slab.live.channels.is_empty()

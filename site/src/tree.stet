@@ -72,19 +72,64 @@ pub fn Tree.add(edit self, cell: Size, parent: Size?, pickup: Size, breach: Brea
   @drained += pickup
 }
 
+// Whether `whole` begins with the channels of `part`, apart from their totals.
+pub spec fn begins_as(whole: [Channel], part: [Channel]) -> Bool {
+  whole.size >= part.size
+    and every id, channel in part { channel == Channel { ..whole[id], through: channel.through } }
+}
+
+// The totals follow from the rest, so `first` can only give the tree that really `was`.
+pub proof fn totals_follow(grown: Tree, was: Tree, first: Tree) {
+  require has_grown_from(grown.channels, was.channels), begins_as(grown.channels, first.channels)
+  require first.channels.size == was.channels.size
+  claim first == was
+
+  agree_from(first, was, 0)
+  prove first.channels == was.channels
+}
+
+proof fn agree_from(a: Tree, b: Tree, from: Size) {
+  require from <= a.channels.size == b.channels.size, begins_as(a.channels, b.channels)
+  decreases a.channels.size - from
+  claim every id in from..a.channels.size { a.channels[id] == b.channels[id] }
+
+  if from < a.channels.size {
+    agree_from(a, b, from + 1)
+    prove inflow(a.channels, from) == inflow(b.channels, from)
+  }
+}
+
 // The tree as it was when it had this many channels.
 pub fn Tree.first(self, count: Size) -> Tree {
   require count <= @channels.size
+  claim result.channels.size == count and begins_as(@channels, result.channels)
 
   var channels = @channels[..count].map(channel => Channel { ..channel, through: channel.pickup })
   var drained: Size = 0
 
   // A twig comes after its parent, so each total is complete by the time that it's passed on.
   for id in reverse 0..count {
+    invariant channels.size == count and begins_as(@channels, channels)
+    invariant every k, channel in channels {
+      channel.through == channel.pickup + inflow(channels[id..], k)
+    }
+
+    invariant drained == inflow(channels[id..], none)
+    invariant drained + channels[..id].sum(channel => channel.through)
+      == channels.sum(channel => channel.pickup)
+
+    spec before = channels
+    prove before[id..] == [before[id]] + before[id + 1..]
     through = channels[id].through
     match channels[id].parent {
       some(parent) => channels[parent].through += through
       none => drained += through
+    }
+
+    prove channels[id..] == before[id..]
+    prove every to: Size? {
+      inflow(channels[id..], to)
+        == inflow(before[id + 1..], to) + (if before[id].parent == to { through } else { 0 })
     }
   }
 

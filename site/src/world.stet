@@ -41,6 +41,9 @@ pub type World {
   claim every method {
     @slab.scars == old @slab.scars or @slab.scars == old @slab.scars + [Frozen.of(old @slab.live)]
   }
+  // The history is this slab's own, and only a tap or a round adds to it.
+  claim @history.leads_to(@slab)
+  claim every method except [tap, release, step] { identical(@history, old @history) }
 
 pub fn World.new(grid: Grid, seed: Int) -> World {
   World { slab: Slab(grid), strike: Strike(grid, seed), history: History(grid) }
@@ -83,6 +86,7 @@ pub fn World.drag(edit self, pointer: Int, at: Vec2) {
 
 pub fn World.release(edit self, pointer: Int) {
   claim has_at_most_a_nail_more(@slab, old @slab)
+  claim has_noted_any_start(self, old self)
 
   touch = @touches.swap_remove(pointer) else return
   if not touch.is_painting { @tap(touch.at) }
@@ -99,6 +103,7 @@ pub fn World.cancel_all(edit self) {
 
 pub fn World.tap(edit self, at: Vec2) {
   claim @is_striking() and has_at_most_a_nail_more(@slab, old @slab)
+  claim has_noted_any_start(self, old self)
 
   if not @is_striking() {
     @history.begin_strike(@slab)
@@ -109,7 +114,29 @@ pub fn World.tap(edit self, at: Vec2) {
   @strike.ground(edit @slab, layout.cell_to_ground(@slab.grid, at))
 }
 
+// If a strike has begun, the one new moment is the slab just before it, and otherwise there's none.
+spec fn has_noted_any_start(after: World, before: World) -> Bool {
+  if after.is_striking() and not before.is_striking() {
+    after.history.slabs == before.history.slabs + [before.slab]
+      and after.history.starts == before.history.starts + [before.history.size()]
+  } else {
+    identical(after.history, before.history)
+  }
+}
+
+// Whether no strike is under way, and no brush is down.
+pub spec fn World.is_at_rest(self) -> Bool { not @is_striking() and @touches.is_empty() }
+
 pub fn World.step(edit self) {
+  // Each round is noted just as it leaves the slab, and the time between strikes isn't.
+  claim if old @is_striking() {
+    @history.slabs == old @history.slabs + [@slab] and @history.starts == old @history.starts
+  } else {
+    identical(@history, old @history)
+  }
+
+  claim if old @is_at_rest() { @is_at_rest() and identical(@slab, old @slab) }
+
   @time += step_seconds
   is_round = @is_striking()
   if is_round or not @touches.is_empty() { @revision += 1 }
