@@ -4,10 +4,11 @@ A science exhibit in the browser, drawn by WebGPU. Paint charge into a clear sla
 
 - **Drag** to paint charge or tough amber walls, and hold still to pour. Several fingers can paint at once.
 - **Tap** an edge, or anywhere on the face, to drive in a grounded nail. Another tap during the strike adds a rival. **Strike** picks the edge for you, by the charge on its side of the walls.
-- **Trace** lights up a branch, and spells out where its charge came from.
+- **Trace** lights up a branch, and spells out where its charge came from, the field that opened it and the strength that it beat.
+- **Replay** plays this slab's strikes again, round by round, and touching the slab then traces. **Done** or Escape returns to the present. **Try again** starts a new slab from just before the strike on show.
 - **Field** shows the lines of equal potential that the tips are following, and **Sound** lets the strike crackle.
 - The page opens on a **Tour** of seven designs, which a touch takes over. **Designs** paints one for you to strike, and **About** lists the keys.
-- **Undo** brings back the last slab that you painted or struck, after New slab, Designs or Tour has replaced it. If the one on show is yours too, they change places.
+- **Undo** brings back the last slab that you painted or struck, after New slab, Designs, Tour or Try again has replaced it. If the one on show is yours too, they change places.
 - With a **keyboard**, Tab to the slab and move the cursor with the arrows, or more finely with Shift. Space or Enter is its button: tap it to strike, and hold it to paint.
 
 To run it:
@@ -35,6 +36,9 @@ The charge and the trees are whole numbers in slab.stet and tree.stet, and no ot
 - A new channel takes all of the charge in the cells that it touches, and no other. Only a brush puts charge back, so a later strike can reach only what the earlier ones missed, or what's been painted since. A brush never takes any away, and the tough one adds none.
 - A tree is permanent. No channel is moved or removed, its total never falls, and a finished tree never changes. One strike never burns a cell twice.
 - A visitor's slab that's replaced is kept just as it was, and one that they only watched doesn't push it out. Telling which slabs are theirs is only tested.
+- **A replayed moment is exactly what the slab held then:** its charge, walls, channels, totals and ledger. The slab is noted just before each strike's first nail and after every round, and at no other time. Which moment each control goes to, and its label, are only tested.
+- **Replaying never changes the slab,** or whose it is, whatever is pressed meanwhile. Try again's slab is exactly that of the strike's round 0, and a visitor's original is kept as it was. The two are separate values, so neither can change the other.
+- **The field that Trace is given exceeds the strength beside it, and neither ever changes.** They're the counted field, rounded up, and the cell's strength as the channel opened. Only a nail has none.
 
 Any method that's later added to the slab or the world has to keep the trees too. One of the world's also has to follow the field, and can add no charge unless a brush is down. The proofs are about calls that return. What the page does with the world and its numbers is only tested.
 
@@ -47,6 +51,7 @@ Any method that's later added to the slab or the world has to keep the trees too
 - On a small slab, a full wall keeps a strike from the charge beyond, enough charge breaks a faint one, and a tougher one takes more.
 - Strike drains each walled bay in turn, finds any gap in a walled edge, and overlooks no charge. Any touch on the slab either strikes or paints.
 - A channel that has carried more charge is thicker, all through a strike.
+- A replay's rounds are compared with plain copies, forward, backward and shuffled, and so are their nails and thicknesses. Its speeds, its field and its silence when paused are tested too, and the page's tests work it by mouse, finger and keyboard.
 - The page's tests look in the picture for the charge, the walls, the flash and its glow, the frost and its thickness, the nail and its sparks, the field's lines, the brush and a traced branch. They also read the ledger and the captions, undo each way of replacing a slab, and work the slab by keyboard.
 
 Indexes, sums and `require` lines that aren't proved are checked as the page runs, and panic if they fail.
@@ -57,7 +62,9 @@ It has only been run on Chromium's software GPU. The crackle's samples are teste
 - A later strike can cross a finished tree, as if at another depth, and has a tint of its own.
 - The slab is thin, so a charge's pull fades over about 48 cells. A tap that's too far from any charge leaves only the nail's mark.
 - A cell holds up to 255 nC, and paint that doesn't fit isn't counted. Toughness is large but finite, so enough charge can break a faint wall.
-- A new slab takes its shape and its number of cells from the window.
+- A new slab takes its shape and its number of cells from the window. Try again's keeps those of the original.
+- The slider, a step and a skip all pause a replay. Previous strike goes to the first strike's own start if there's none before it, and Play at the timeline's end starts from its beginning. The tools' keys do nothing in a replay.
+- A replay draws each channel where it came to rest, about a cell at most from where it first appeared. Earlier trees are fully frosted, even if they were still glowing then.
 
 ## The code
 It's all in site/src.
@@ -67,9 +74,10 @@ It's all in site/src.
 | The rules | slab, tree, grid |
 | The field and the discharge | field, solver and mesh (multigrid, run as Wasm), strike |
 | The world and its hands | world, figure, brush, touch, aim, tracing, layout, designs, ghost, session, bench |
-| The picture | renderer, glass, pigments, frost, nail, contours, overlay, bloom |
+| The past | reel, history, replay |
+| The picture | scene, renderer, glass, pigments, frost, nail, contours, overlay, bloom |
 | The page | app, stage, exhibit, controls, settings, caption, placard, speaker, crackle |
 
-referee.tests works out the true field for the tests. It's meant to share no code with the solver.
+referee.tests works out the true field for the tests. It's meant to share no code with the solver. witness.tests keeps a plain copy of every round, to check the history against.
 
 The page uses Stet's look, icons, menus, tooltips, shortcuts and dialog. It leaves extra/gestures, which merges fingers into one pinch and has no long press, where here each finger is a brush that can be held still. It also leaves extra/undo, which keeps copies, since a world owns its solver and can't be copied, and toasts, since Undo has to last for longer than one does.
