@@ -58,6 +58,11 @@ Indexes, sums and `require` lines that aren't proved are checked as the page run
 
 It has only been run on Chromium's software GPU. The crackle's samples are tested, but nobody has listened to them.
 
+## Time and memory
+These are from Chromium, on the largest slab after twenty strikes, each freshly painted all over. That's 12,808 rounds and 543,458 channels. Drawing is left out.
+
+The machine was busy with the tests. A jump took 15 ms on average, and the slowest of 500 took 331 ms. A live round took 20 ms, against 15 ms before there was a history. The page held 180 MB, against 130 MB.
+
 ## Choices that the brief left open
 - A later strike can cross a finished tree, as if at another depth, and has a tint of its own.
 - The slab is thin, so a charge's pull fades over about 48 cells. A tap that's too far from any charge leaves only the nail's mark.
