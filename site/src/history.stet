@@ -77,7 +77,6 @@ pub fn History.slab_at(self, moment: Size) -> Slab {
 
   tally = @tallies[moment]
   live = if tally.channels == 0 { Tree() } else { @scars[tally.scars].first(tally.channels) }
-  prove keeps_trees(@slabs[@slabs.size - 1], @slabs[moment])
   prove live == @slabs[moment].live by {
     if tally.channels > 0 {
       totals_follow(@scars[tally.scars], @slabs[moment].live, live)

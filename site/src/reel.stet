@@ -60,12 +60,6 @@ fn changes_between(before: [u8], after: [u8]) -> Frame {
 
   var cells = List<u32>(), values = List<u8>()
   for cell in 0..after.size {
-    invariant cells.size == values.size
-    invariant every k, listed in cells { listed < after.size and after[listed] == values[k] }
-    invariant every seen in 0..cell {
-      after[seen] == before[seen] or any listed in cells { Int(listed) == seen }
-    }
-
     if after[cell] == before[cell] { continue }
     cells.push(u32(cell))
     values.push(after[cell])
@@ -97,15 +91,7 @@ fn apply(cells: [u32], values: [u8], edit version: [u8], goal: ProofOnly<List<u8
   proved require are_all_changes(cells, values, version, goal)
   claim version == goal
 
-  for k, cell in cells {
-    invariant every other in 0..version.size {
-      version[other] == goal[other] or version[other] == (old version)[other]
-    }
-
-    invariant every done in 0..k { version[cells[done]] == goal[cells[done]] }
-
-    version[cell] = values[k]
-  }
+  for k, cell in cells { version[cell] = values[k] }
 }
 
 // The reel as it was when it had this many versions.

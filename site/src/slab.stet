@@ -103,17 +103,14 @@ pub fn Slab.restore(
   claim result == was
 
   var is_live = List.filled(grid.size(), false)
-  for id, channel in live.channels {
+  for channel in live.channels {
     invariant every cell, is_marked in is_live {
       if is_marked { was.is_live[cell] }
     }
 
-    invariant every earlier in 0..id { is_live[live.channels[earlier].cell] }
-
     is_live[channel.cell] = true
   }
 
-  prove is_live == was.is_live
   Slab { grid, charge, toughness, is_live, live, scars, painted }
 }
 
@@ -237,7 +234,6 @@ fn breach_of(field: F64, strength: Int) -> Breach {
 
   rounded = field.ceil().to_int() else panic("a slab's field is finite")
   prove F64(rounded) >= field
-  prove if field > F64(strength) { F64(rounded) > F64(strength) }
   Breach { field: rounded, strength }
 }
 

@@ -85,7 +85,6 @@ pub proof fn totals_follow(grown: Tree, was: Tree, first: Tree) {
   claim first == was
 
   agree_from(first, was, 0)
-  prove first.channels == was.channels
 }
 
 proof fn agree_from(a: Tree, b: Tree, from: Size) {
@@ -93,10 +92,7 @@ proof fn agree_from(a: Tree, b: Tree, from: Size) {
   decreases a.channels.size - from
   claim every id in from..a.channels.size { a.channels[id] == b.channels[id] }
 
-  if from < a.channels.size {
-    agree_from(a, b, from + 1)
-    prove inflow(a.channels, from) == inflow(b.channels, from)
-  }
+  if from < a.channels.size { agree_from(a, b, from + 1) }
 }
 
 // The tree as it was when it had this many channels.
