@@ -59,9 +59,16 @@ Indexes, sums and `require` lines that aren't proved are checked as the page run
 It has only been run on Chromium's software GPU. The crackle's samples are tested, but nobody has listened to them.
 
 ## Time and memory
-These are from Chromium, on the largest slab after twenty strikes, each freshly painted all over. That's 12,808 rounds and 543,458 channels. Drawing is left out.
+These are from a development build in Chromium, on the largest slab after twenty strikes, each freshly painted all over. That's 12,808 rounds and 543,458 channels. Drawing is left out.
 
-The machine was busy with the tests. A jump took 15 ms on average, and the slowest of 500 took 331 ms. A live round took 20 ms, against 15 ms before there was a history. The page held 180 MB, against 130 MB.
+| | Mean | 99 in 100 within | Slowest |
+|-|-|-|-|
+| A jump, of 500 across the timeline | 11 ms | 35 ms | 283 ms |
+| A replayed round | 4 ms | 14 ms | 21 ms |
+| A live round | 16 ms | 45 ms | 240 ms |
+| A live round, before there was a history | 13 ms | 45 ms | 244 ms |
+
+The slowest jump was over the quarter of a second that's wanted. That's probably the browser collecting garbage, since live rounds have always had such pauses. Opening a replay took 42 ms, and Try again 43 ms. The page's JavaScript held 180 MB, against 130 MB without a history.
 
 ## Choices that the brief left open
 - A later strike can cross a finished tree, as if at another depth, and has a tint of its own.
