@@ -170,6 +170,34 @@ test "a replay fits a phone, where a finger can work it, and tracing doesn't shi
   expect visitor.caption(tab).ends_with("against a strength of 120.")
 }
 
+// Opens the page on a slab that has had one short strike.
+fn open_struck(width: Int, has_touch: Bool = false) -> BrowserTab {
+  tab = open_page(width: width, height: 600, has_touch: has_touch)
+  press(tab, "n s")
+  finish_strike(tab)
+  tab
+}
+
+fn expect_controls_within(tab: BrowserTab, width: Int, height: Int) {
+  for box in tab.bounding_boxes(css("footer button, footer input, .timeline > span")) {
+    expect box.x >= 0.0 and box.x + box.width <= F64(width) and box.y + box.height <= F64(height)
+  }
+}
+
+test "opening and leaving a replay neither moves nor resizes the slab" {
+  set_time_limit(12m)
+  tab = open_struck(800)
+  for width in [768, 800, 900, 1024, 1280] {
+    tab.resize(width, 600)
+    slab = tab.bounding_box(canvas)
+    click(tab, "Replay")
+    expect tab.is_visible("Timeline") and tab.bounding_box(canvas) == slab
+    expect_controls_within(tab, width, 600)
+    click(tab, "Done")
+    expect tab.bounding_box(canvas) == slab
+  }
+}
+
 test "Try again in the second of three strikes leaves one tree, and Undo brings back all three" {
   set_time_limit(12m)
   tab = open_exhibit()
