@@ -1,5 +1,5 @@
 // A replay, as a visitor works it on the page.
-import test_tabs { BrowserTab, becomes_true, css, wait }
+import test_tabs { BoundingBox, BrowserTab, becomes_true, css, wait }
 import ./visitor {
   canvas, color, draw, finish_strike, is_dark, is_frost, is_teal, is_violet, numbers_in,
   open_exhibit, open_page, point, scan, strike_a_figure, stroke, tap, totals, traced_sum,
@@ -195,6 +195,35 @@ test "opening and leaving a replay neither moves nor resizes the slab" {
     expect_controls_within(tab, width, 600)
     click(tab, "Done")
     expect tab.bounding_box(canvas) == slab
+  }
+}
+
+// Where the slab is, in a window in which every control has room to be worked.
+fn slab_in_window(tab: BrowserTab, width: Int, height: Int) -> BoundingBox {
+  tab.resize(width, height)
+  expect_controls_within(tab, width, height)
+  controls = tab.bounding_boxes(css("footer button, footer input"))
+  for k, box in controls {
+    expect box.width >= 24.0 and box.height >= 24.0
+    expect not controls[..k].any(other => other.overlaps(box))
+  }
+
+  expect tab.bounding_box(css("footer input")).width >= 48.0
+  tab.bounding_box(canvas)
+}
+
+test "in any window from 768 pixels wide, with a mouse or a finger, a replay leaves the slab put" {
+  set_time_limit(12m)
+  tab = open_struck(800, has_touch: each(false, true))
+  height = each(390, 600)
+
+  // The styles change at whole rems, so these widths are on both sides of every change.
+  widths = List.filled_by(100, k => 768 + k / 2 * 16 + k % 2)
+  slabs = widths.map(width => slab_in_window(tab, width, height))
+  click(tab, "Replay")
+  click(tab, "Previous strike")
+  for k, width in widths {
+    expect (width, slab_in_window(tab, width, height)) == (width, slabs[k])
   }
 }
 
