@@ -93,12 +93,27 @@ footer .timeline input[type="range"] { flex: 1; }
 .placard p { color: inherit; }
 .placard .shortcuts { display: block; columns: 9rem; column-gap: 2rem; }
 
-/* On a small screen the slab gets the room, and the lesser buttons keep only their icons. */
-@media (max-width: 78rem) {
+/* From here up the controls keep to one row, so the slab stays put as a replay opens and closes.
+   Only the sliders give way, and a timeline that's short of room goes under its label. */
+@media (min-width: 48rem) {
+  main > footer { flex-wrap: nowrap; }
+  main > footer > :not(input, .timeline) { flex: none; }
+  footer input[type="range"] { min-width: 0; }
+  .timeline { position: relative; container-type: inline-size; }
+
+  @container (max-width: 24em) {
+    .timeline > span { position: absolute; inset: -0.4rem 0 auto; font-size: 0.75rem; line-height: 1; }
+    .timeline > input { translate: 0 0.3rem; }
+  }
+}
+
+/* On a small screen the slab gets the room, and the lesser buttons keep only their icons. A touch
+   screen's buttons are larger, so it runs short of room sooner. */
+@media (max-width: 78rem), (pointer: coarse) and (max-width: 86rem) {
   footer .ghost .name { position: absolute; width: 1px; height: 1px; overflow: hidden; clip-path: inset(50%); }
 }
 
-@media (max-width: 52rem) {
+@media (max-width: 52rem), (pointer: coarse) and (max-width: 60rem) {
   main > footer { gap: 0.3rem; }
   footer input[type="range"] { width: 4.5rem; margin: 0 0.15rem; }
   footer .ghost { padding-inline: 0.45rem; }

@@ -227,6 +227,23 @@ test "in any window from 768 pixels wide, with a mouse or a finger, a replay lea
   }
 }
 
+test "a finger can work a replay whose controls only just fit on one row" {
+  set_time_limit(12m)
+  tab = open_struck(768, has_touch: true)
+  click(tab, "Replay")
+  timeline = tab.bounding_box("Timeline")
+  expect not timeline.overlaps(tab.bounding_box(css(".timeline > span")))
+  tab.finger_down("Timeline", timeline.width * 0.4, timeline.height / 2.0)
+  tab.finger_up()
+  tab.tap("Round forward")
+  tab.tap("Field")
+  wait(50ms)
+  expect position(tab) == [1, 1, 11, 25] and tab.attribute("Field", "aria-pressed") == "false"
+  tab.tap("Done")
+  wait(50ms)
+  expect position(tab).is_empty()
+}
+
 test "Try again in the second of three strikes leaves one tree, and Undo brings back all three" {
   set_time_limit(12m)
   tab = open_exhibit()
