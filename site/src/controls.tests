@@ -1,33 +1,11 @@
 // A replay, as a visitor works it on the page.
 import test_tabs { BoundingBox, BrowserTab, becomes_true, css, wait }
 import ./visitor {
-  canvas, color, draw, finish_strike, is_dark, is_frost, is_teal, is_violet, numbers_in,
-  open_exhibit, open_page, point, scan, strike_a_figure, stroke, tap, totals, traced_sum,
+  canvas, click, color, draw, finish_strike, is_dark, is_frost, is_teal, is_violet, open_exhibit,
+  open_page, point, position, press, scan, seek, strike_a_figure, stroke, tap, totals, traced_sum,
 }
 
 with test_tabs
-
-// The strike, how many there are, the round, and the strike's last round.
-fn position(tab: BrowserTab) -> List<Int> {
-  numbers_in(tab.texts(css(".timeline > span")).join(""))
-}
-
-fn click(tab: BrowserTab, label: Str) {
-  tab.click(label)
-  wait(50ms)
-}
-
-fn press(tab: BrowserTab, keys: Str) {
-  for key in keys.split(' ') {
-    tab.press(key)
-    wait(50ms)
-  }
-}
-
-fn seek(tab: BrowserTab, moment: Int) {
-  tab.type("Timeline", "{moment}")
-  wait(50ms)
-}
 
 test "Replay waits for a finished strike, and plays it from the whole stroke to the last round" {
   set_time_limit(12m)

@@ -72,6 +72,28 @@ pub fn traced_sum(tab: BrowserTab) -> List<Int> { numbers_in(caption(tab).cut('.
 // The charge in the slab, the charge drained and the charge painted.
 pub fn totals(tab: BrowserTab) -> List<Int> { numbers_in(tab.texts(css(".ledger dd")).join(" ")) }
 
+// The strike, how many there are, the round, and the strike's last round.
+pub fn position(tab: BrowserTab) -> List<Int> {
+  numbers_in(tab.texts(css(".timeline > span")).join(""))
+}
+
+pub fn click(tab: BrowserTab, label: Str) {
+  tab.click(label)
+  wait(50ms)
+}
+
+pub fn press(tab: BrowserTab, keys: Str) {
+  for key in keys.split(' ') {
+    tab.press(key)
+    wait(50ms)
+  }
+}
+
+pub fn seek(tab: BrowserTab, moment: Int) {
+  tab.type("Timeline", "{moment}")
+  wait(50ms)
+}
+
 pub fn color(tab: BrowserTab, spot: Spot) -> TestColor {
   box = tab.bounding_box(canvas)
   tab.color_at(canvas, spot.0 * box.width, spot.1 * box.height)
