@@ -6,6 +6,7 @@ import shading { black, rgba, transparent }
 import ./bloom
 import ./contours
 import ./figure { Segment }
+import ./figure_cache { FigureCache }
 import ./frost { Frost }
 import ./glass { Glass }
 import ./layout
@@ -16,13 +17,12 @@ import ./slab { Slab }
 
 const glow_strength: F32 = 0.11
 
-// `paint` shows the scene as it was at `revision`. `cold` has the segments of the figures that have
-// stopped changing, which are always the first ones.
+// `paint` shows the scene as it was at `revision`.
 pub type Renderer {
   paint: Texture,
   potential: Grid<F32>,
   revision: Revision? = none,
-  cold: List<gpu.Buffer<Segment>> = [],
+  figures: FigureCache = FigureCache(),
 }
 
 pub fn Renderer.new(scene: Scene) -> Renderer {
@@ -71,19 +71,13 @@ pub fn Renderer.draw(edit self, scene: Scene, canvas: HTMLCanvasElement, overlay
 
 fn Renderer.catch_up(edit self, scene: Scene) {
   if replace(edit @revision, scene.revision) != scene.revision { @upload_paint(scene.slab) }
-  while scene.figures.get(@cold.size) is some(figure) and figure.is_cold() {
-    @cold.push(gpu.Buffer.of(figure.segments))
-  }
+  @figures.catch_up(scene.figures)
 }
 
 fn Renderer.draw_figures(self, edit pass: RenderPass, scene: Scene, pixel_width: F32) {
   for number, figure in scene.figures {
     frost = Frost.of(figure, number, pixel_width)
-    if number < @cold.size {
-      draw_segments(edit pass, @cold[number], frost)
-    } else {
-      draw_segments(edit pass, gpu.Buffer.of(figure.segments), frost)
-    }
+    @figures.lend(number, figure, segments => draw_segments(edit pass, segments, frost))
   }
 }
 
