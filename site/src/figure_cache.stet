@@ -14,7 +14,12 @@ pub fn FigureCache.catch_up(edit self, figures: [Frozen<Figure>]) {
   }
 }
 
-// Lends the segments to draw for a scene's figure of this number.
+// Lends the segments to draw for a scene's figure of this number. One that was cold in an earlier
+// scene needn't be in this one, since a replay goes back to when it was growing.
 pub fn FigureCache.lend(self, number: Size, figure: Figure, use: fn(gpu.Buffer<Segment>)) {
-  if number < @cold.size { use(@cold[number]) } else { use(gpu.Buffer.of(figure.segments)) }
+  if figure.is_cold() and number < @cold.size {
+    use(@cold[number])
+  } else {
+    use(gpu.Buffer.of(figure.segments))
+  }
 }
