@@ -70,6 +70,7 @@ type Act =
   | let_cool
   | replay
   | cue(Cue)
+  | jump(rounds_back: u8)
   | done
   | try_again
   | lose_gpu
@@ -86,6 +87,7 @@ fn Visit.act(edit self, act: Act) {
     :let_cool => @run(370)
     :replay => @send([:replay])
     :cue(cue) => @send([:replay, :cue(cue)])
+    :jump(back) => @send([:replay, :cue(:seek(@session.world.history.size() - 1 - back))])
     :done => @send([:end_replay])
     :try_again => if @session.retry(2) is some(session) { self = Visit { session } }
     :lose_gpu => @cache = FigureCache()
@@ -94,11 +96,25 @@ fn Visit.act(edit self, act: Act) {
   @frame()
 }
 
+fn check_visit(acts: [Act]) {
+  var visit = Visit { session: Session(Grid { columns: 20, rows: 14 }, 1, :blank) }
+  visit.strike(128, 255)
+  for act in acts { visit.act(act) }
+
+  // Every moment that was seen is seen again, when all of the figures are cold.
+  for act in [Act.done, :let_cool] { visit.act(act) }
+  for moment in visit.first_sights.keys() { visit.act(:cue(:seek(moment))) }
+}
+
 test "whatever was on show before, a frame has its slab's channels, and a moment looks the same" (
   acts: Acts,
 ) {
   set_time_limit(5m)
-  var visit = Visit { session: Session(Grid { columns: 20, rows: 14 }, 1, :blank) }
-  visit.strike(128, 255)
-  for act in acts { visit.act(act) }
+  check_visit(acts)
+}
+
+test "a strike that has gone cold is replayed from its nail" { check_visit([:let_cool, :replay]) }
+
+test "a strike's last round is drawn the same at once as it is later" {
+  check_visit([:strike(0, 0), :jump(0)])
 }
