@@ -64,13 +64,14 @@ pub fn Figure.is_cold(self) -> Bool { @cooling >= afterglow_seconds }
 // A channel is thickest where the most charge has passed. One that carried none is a hairline.
 fn radius_for(through: Int) -> F32 { 0.0058 * (F32(through) + 40).pow(0.375) }
 
+// The channels stop moving when their strike ends, so a replay always finds them where they were.
 pub fn Figure.follow(edit self, tree: Tree, grid: Grid, is_live: Bool, seconds: F32) {
   @age += seconds
   if not is_live { @cooling += seconds }
   for id in @segments.size..tree.channels.size { @add(tree, grid, id) }
   for id in 0..@segments.size {
     @measure(tree, id)
-    if tree.channels[id].parent is some(parent) { @smooth(id, parent) }
+    if is_live and tree.channels[id].parent is some(parent) { @smooth(id, parent) }
   }
 }
 

@@ -5,7 +5,7 @@ import ./slab { Slab }
 pub type Revision = present(Int) | past(moment: Size)
 
 // There's a figure for each of the slab's trees. Two scenes of one slab that have the same
-// `revision` have the same paint.
+// `revision` have the same paint, and a figure that's cold in both looks the same in both.
 pub data Scene {
   slab: read Slab,
   figures: [Frozen<Figure>],
