@@ -3,13 +3,14 @@
 A science exhibit in the browser, drawn by WebGPU. Paint charge into a clear slab and tap its edge. A slow violet discharge branches through it, and leaves a frosted tree that's thickest where the most charge passed.
 
 - **Drag** to paint charge or tough amber walls, and hold still to pour. Several fingers can paint at once.
+- **Erase** is a brush that wipes away the charge and walls under its ring, whether it's dragged or held still.
 - **Tap** an edge, or anywhere on the face, to drive in a grounded nail. Another tap during the strike adds a rival. **Strike** picks the edge for you, by the charge on its side of the walls.
 - **Trace** lights up a branch, and spells out where its charge came from, the field that opened it and the strength that it beat.
 - **Replay** plays this slab's strikes again, round by round, and touching the slab then traces. **Done** or Escape returns to the present. **Try again** starts a new slab from just before the strike on show.
 - **Field** shows the lines of equal potential that the tips are following, and **Sound** lets the strike crackle.
 - The page opens on a **Tour** of seven designs, which a touch takes over. **Designs** paints one for you to strike, and **About** lists the keys.
-- **Undo** brings back the last slab that you painted or struck, after New slab, Designs, Tour or Try again has replaced it. If the one on show is yours too, they change places.
-- With a **keyboard**, Tab to the slab and move the cursor with the arrows, or more finely with Shift. Space or Enter is its button: tap it to strike, and hold it to paint.
+- **Undo** brings back the last slab that you painted, struck or wiped something from, after New slab, Designs, Tour or Try again has replaced it. If the one on show is yours too, they change places. It doesn't take back a wipe.
+- With a **keyboard**, Tab to the slab and move the cursor with the arrows, or more finely with Shift. Space or Enter is its button: tap it to strike, and hold it to paint or erase.
 
 To run it:
 
@@ -21,6 +22,10 @@ To run it:
 - **A round's channels grow at once,** going by one field. If it were solved again after each, about 1 in 300 would be below the strength, and the odd one would have no field left at all.
 - **A finished tree doesn't conduct,** so a second strike from the same place grows across the first.
 - **Charge painted onto a live channel stays in the slab,** since a channel picks up charge only as it opens.
+- **One pass of the eraser leaves no charge and no wall along its path,** which is as wide as its ring. A tap with it drives in a nail, and wipes nothing.
+- **The eraser never adds paint, and never changes any outside its path.** It leaves the trees, and what they drained.
+- **Wiped charge doesn't count as painted,** so In the slab and Painted fall by the same amount.
+- **Charge and Toughen paint exactly as they did before there was an eraser.**
 - **Nothing is saved over a reload, and Undo keeps one slab.**
 - **A replayed moment is exactly what the slab held then,** however you got to it, so its ledger and every branch add up. Round 0 is just before a strike's first nail, and the time between strikes is skipped.
 - **A replayed moment looks the same whenever and however you reach it,** apart from sparks, flicker and the drift of the field's lines. The growing tree is violet, and earlier ones are frosted.
