@@ -37,7 +37,7 @@ pub type Slab {
   claim every scar in @scars { is_explained(scar) }
   // These two also bind any method that's added later.
   claim every method { keeps_trees(self, old self) }
-  claim every method except [add_charge] { gains_no_charge(self, old self) }
+  claim every method except [add_charge, wipe] { gains_no_charge(self, old self) }
 
 // A strike never burns a cell twice, and never jumps a gap.
 spec fn is_well_laid(tree: Tree, grid: Grid) -> Bool {
@@ -181,6 +181,41 @@ pub fn Slab.toughen(edit self, cell: Size, amount: u8) {
   claim identical(self, Slab { ..old self, toughness: @toughness })
 
   @toughness[cell] += min(amount, most_toughness - @toughness[cell])
+}
+
+// ## Wiping
+
+pub spec fn Slab.is_clear(self, cell: Size) -> Bool { @charge[cell] == 0 and @toughness[cell] == 0 }
+
+// Whether the only change is that some cells have lost all of their paint.
+pub spec fn is_wiped(after: Slab, before: Slab) -> Bool {
+  identical(after, Slab {
+    ..before,
+    charge: after.charge,
+    toughness: after.toughness,
+    painted: after.painted,
+  })
+    and every cell in 0..before.grid.size() {
+      after.is_clear(cell) or has_same_paint(after, before, cell)
+    }
+}
+
+pub spec fn has_same_paint(after: Slab, before: Slab, cell: Size) -> Bool {
+  after.charge[cell] == before.charge[cell] and after.toughness[cell] == before.toughness[cell]
+}
+
+// Takes a cell's paint back, as though it had never been painted, and returns whether it had any.
+// What a channel has already drained from it still counts.
+pub fn Slab.wipe(edit self, cell: Size) -> Bool {
+  require cell < @grid.size()
+  claim result == not (old self).is_clear(cell)
+  claim @is_clear(cell) and @painted == old @painted - old @charge[cell]
+  claim every other in 0..@grid.size() { other == cell or has_same_paint(self, old self, other) }
+  claim is_wiped(self, old self)
+
+  (charge, toughness) = (replace(edit @charge[cell], 0), replace(edit @toughness[cell], 0))
+  @painted -= charge
+  charge > 0 or toughness > 0
 }
 
 // ## Striking

@@ -19,6 +19,17 @@ test "charge that doesn't fit in a cell isn't counted as painted" {
   expect slab.ledger() == Ledger { painted: 255, left: 255, drained: 0 }
 }
 
+test "wiped charge isn't counted as painted, but what was drained from its cell still is" {
+  var slab = evenly_charged(10)
+  slab.toughen(3, 200)
+  expect slab.ground(12)
+  expect slab.wipe(3)
+  expect not slab.wipe(3)
+  expect not slab.wipe(12)
+  expect slab.ledger() == Ledger { painted: 290, left: 230, drained: 60 }
+  expect slab.strength(3) == 120 and slab.live.channels.size == 1
+}
+
 test "a nail takes the charge that it touches, and none from across the slab" {
   var slab = evenly_charged(10)
   expect slab.ground(12)
