@@ -13,20 +13,38 @@ test "a rival, a stroke and a wall are absent from the rounds before they came" 
   }
 }
 
+test "a wipe is absent from the rounds before it came, and shows in all the rest" {
+  var seen = Witness(1)
+  seen.stroke(:charge, vec2(4, 12), vec2(36, 12))
+  seen.stroke(:toughness, vec2(34, 0), vec2(34, 28))
+  seen.tap(vec2(8, 28))
+  seen.run(20)
+  seen.world.press(1, vec2(34, 0), Brush { paint: none, radius: 6 })
+  seen.world.drag(1, vec2(34, 28))
+  seen.world.release(1)
+  seen.finish_strike()
+  for round, note in seen.notes {
+    then = seen.world.history.slab_at(round)
+    expect then == note.slab and (then.painted < seen.notes[0].slab.painted) == (round > 20)
+    expect then.toughness.all(amount => amount == 0) == (round > 20)
+  }
+}
+
 test "whatever several visitors do at once, each moment is what the slab held then" (
   acts: List<(u8, u8, u8)>,
 ) {
   set_time_limit(2m)
   var seen = Witness(1, grid: Grid { columns: 20, rows: 14 })
   for (kind, x, y) in acts {
-    (pointer, at) = (Int(kind) / 8 % 3, vec2(F32(x % 28) - 4, F32(y % 22) - 4))
-    match kind % 8 {
+    (pointer, at) = (Int(kind) / 9 % 3, vec2(F32(x % 28) - 4, F32(y % 22) - 4))
+    match kind % 9 {
       0 => seen.tap(at)
       1 => seen.stroke(:charge, at, vec2(10, 7))
       2 => seen.world.press(pointer, at, Brush { paint: :charge, radius: 6 })
       3 => seen.world.press(pointer, at, Brush { paint: :toughness, radius: 2 })
       4 => seen.world.drag(pointer, at)
       5 => seen.world.cancel(pointer)
+      6 => seen.world.press(pointer, at, Brush { paint: none, radius: 4 })
       else => seen.run(Int(x) / 3)
     }
   }

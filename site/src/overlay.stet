@@ -9,20 +9,21 @@ import ./tracing { Branch }
 
 const crown_color = rgb(2.2, 1.1, 0.12)
 const stem_color = rgb(1.3, 0.3, 0.04)
+const eraser_color = rgb(0.55, 0.55, 0.6)
 
 // `lighting` dims the whole picture, and is 1 unless the slab is being changed.
 pub data Overlay { shows_field: Bool, lighting: F32, outlines: List<Outline>, branch: Branch? }
 
 pub data Outline { center: Vec2, radius: F32, color: Rgb }
 
-// A brush's paint has faded to nothing at its radius, so its outline is a little inside that.
 pub fn Outline.of(brush: Brush, center: Vec2) -> Outline {
   color = match brush.paint {
-    :charge => pigments.charge_color
-    :toughness => pigments.toughness_color
+    some(:charge) => pigments.charge_color
+    some(:toughness) => pigments.toughness_color
+    none => eraser_color
   }
 
-  Outline { center, radius: brush.radius * 0.85, color }
+  Outline { center, radius: brush.ring_radius(), color }
 }
 
 pub fn Overlay.draw(self, edit pass: RenderPass, pixel_width: F32, time: F32) {

@@ -1,9 +1,10 @@
-// A finger or a button that's down. It paints once it has moved or lingered, and if it's lifted
-// before that, it was a tap.
+// A finger or a button that's down. It paints or wipes once it has moved or lingered, and if it's
+// lifted before that, it was a tap.
 import shading { Vec2 }
 import ./brush { Brush }
+import ./eraser { Swath }
 import ./layout
-import ./slab { Slab, is_painted_over }
+import ./slab { Slab, is_painted_over, is_wiped }
 
 // A tap may wander by this many cells, and last for this many steps.
 const tap_wobble: F32 = 3.5
@@ -11,10 +12,14 @@ const tap_steps = 24
 
 const steps_between_pours = 4
 
+// `unwiped` is the way that an eraser has come while it might still have been a tap, and
+// `has_wiped` says that it has found some paint.
 pub type Touch {
   pub readonly brush: Brush,
   pub readonly at: Vec2,
   pub readonly is_painting: Bool = false,
+  pub readonly has_wiped: Bool = false,
+  unwiped: List<Swath> = [],
   last_dab: Vec2,
   steps_at_rest: Int = 0,
 }
@@ -22,8 +27,9 @@ pub type Touch {
 pub fn Touch.new(brush: Brush, at: Vec2) -> Touch { Touch { brush, at, last_dab: at } }
 
 pub fn Touch.move_to(edit self, edit slab: Slab, at: Vec2) {
-  claim is_painted_over(slab, old slab)
+  claim if @brush.is_eraser() { is_wiped(slab, old slab) } else { is_painted_over(slab, old slab) }
 
+  if @brush.is_eraser() { return @erase_to(edit slab, at) }
   @at = at
   if not @is_painting {
     if (at - @last_dab).length() <= tap_wobble { return }
@@ -37,14 +43,29 @@ pub fn Touch.move_to(edit self, edit slab: Slab, at: Vec2) {
   if dab != @last_dab { (@last_dab, @steps_at_rest) = (dab, 0) }
 }
 
-// A brush that's held still keeps pouring. Beside the slab, a press is a tap however long it lasts.
+// An eraser never dabs, so its `last_dab` is where it came down.
+fn Touch.erase_to(edit self, edit slab: Slab, at: Vec2) {
+  @unwiped.push(Swath { from: @at, to: at, radius: @brush.ring_radius() })
+  @at = at
+  if (at - @last_dab).length() > tap_wobble { @is_painting = true }
+  if not @is_painting { return }
+
+  for swath in @unwiped {
+    if swath.wipe(edit slab) { @has_wiped = true }
+  }
+
+  @unwiped.clear()
+}
+
+// A brush that's held still keeps pouring or wiping. Beside the slab, a press is a tap however long
+// it lasts.
 pub fn Touch.step(edit self, edit slab: Slab) {
-  claim is_painted_over(slab, old slab)
+  claim if @brush.is_eraser() { is_wiped(slab, old slab) } else { is_painted_over(slab, old slab) }
 
   if not layout.is_inside(slab.grid, @at) { return }
   @steps_at_rest += 1
   if @steps_at_rest > tap_steps and @steps_at_rest % steps_between_pours == 0 {
     @is_painting = true
-    @brush.dab(edit slab, @at)
+    if @brush.is_eraser() { @erase_to(edit slab, copy @at) } else { @brush.dab(edit slab, @at) }
   }
 }

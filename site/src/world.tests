@@ -153,13 +153,14 @@ test "whatever several visitors do at once, no charge is lost and no scar change
   var world = World(Grid { columns: 24, rows: 16 }, 1)
   for (kind, x, y) in acts {
     scars = copy world.slab.scars
-    (pointer, at) = (Int(kind) / 8 % 3, vec2(F32(x % 32) - 4, F32(y % 24) - 4))
-    match kind % 8 {
+    (pointer, at) = (Int(kind) / 9 % 3, vec2(F32(x % 32) - 4, F32(y % 24) - 4))
+    match kind % 9 {
       0 | 1 => world.press(pointer, at, Brush { paint: :charge, radius: 6 })
       2 => world.press(pointer, at, Brush { paint: :toughness, radius: 2 })
       3 | 4 => world.drag(pointer, at)
       5 => world.release(pointer)
       6 => world.tap(at)
+      7 => world.press(pointer, at, Brush { paint: none, radius: 4 })
       else => run(edit world, Int(x) / 4)
     }
 
@@ -233,6 +234,65 @@ test "in any visit, channels extend only where the true field exceeds the streng
 }
 
 // ## The eraser
+
+const test_eraser = Brush { paint: none, radius: 10 }
+
+fn sweep(edit world: World, brush: Brush, from: Vec2, to: Vec2) {
+  world.press(1, from, brush)
+  world.drag(1, to)
+  world.release(1)
+}
+
+test "a tap with the eraser drives in a nail and wipes nothing, even if it wobbles" {
+  var world = charged_world(), untouched = charged_world()
+  world.press(1, vec2(45, 25), test_eraser)
+  world.drag(1, vec2(47, 27))
+  run(edit world, 20)
+  world.release(1)
+  untouched.tap(vec2(47, 27))
+  expect world.is_striking() and world.slab == untouched.slab
+}
+
+test "a slab whose slips have been wiped is one that never had them, and takes paint as that does" {
+  var world = charged_world(), careful = charged_world()
+  for brush in [Brush { paint: :toughness, radius: 4 }, Brush { paint: :charge, radius: 8 }] {
+    for _ in 0..3 { sweep(edit world, brush, vec2(20, 50), vec2(70, 50)) }
+  }
+
+  sweep(edit world, test_eraser, vec2(20, 50), vec2(70, 50))
+  expect world.slab == careful.slab
+
+  sweep(edit world, charge_brush, vec2(20, 50), vec2(70, 50))
+  sweep(edit careful, charge_brush, vec2(20, 50), vec2(70, 50))
+  expect world.slab == careful.slab
+}
+
+test "two erasers and a brush work at once, and each does only its own job" {
+  var world = charged_world(), expected = World(test_grid, 1)
+  world.press(1, vec2(0, 19), test_eraser)
+  world.press(2, vec2(90, 31), test_eraser)
+  world.press(3, vec2(0, 52), charge_brush)
+  expected.press(3, vec2(0, 52), charge_brush)
+  for x in 1..=90 {
+    world.drag(1, vec2(F32(x), 19))
+    world.drag(2, vec2(F32(90 - x), 31))
+    world.drag(3, vec2(F32(x), 52))
+    expected.drag(3, vec2(F32(x), 52))
+    world.step()
+  }
+
+  expect world.slab == expected.slab and world.slab.painted > 0
+}
+
+test "wiping everything during a strike ends it, and leaves its tree and what that drained" {
+  var world = charged_world()
+  world.tap(vec2(45, 60))
+  run(edit world, 60)
+  tree = copy world.slab.live
+  sweep(edit world, Brush { paint: none, radius: 60 }, vec2(0, 30), vec2(90, 30))
+  finish_strike(edit world)
+  expect world.slab.scars == [Frozen.of(tree)] and world.slab.painted == tree.drained > 0
+}
 
 fn fingerprint(amounts: [u8]) -> Int {
   var total = 0
