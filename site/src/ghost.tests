@@ -1,3 +1,4 @@
+import random
 import shading { vec2 }
 import ./designs { Design }
 import ./grid { Grid }
@@ -54,4 +55,36 @@ test "every design's channels extend only where the true field exceeds the stren
 test "on the largest slab too, they extend only where the true field exceeds the strength" {
   set_time_limit(5m)
   expect judge(:rivals, layout.grid_for(1920.0, 1080.0), 60).channels_judged > 100
+}
+
+// Wipes across a design's strike now and then, and judges the rounds in which the solver lags most.
+fn judge_wiping(design: Design, grid: Grid, seed: Int) -> Referee {
+  size = layout.size_of(grid)
+  var world = World(grid, seed), ghost = Ghost(design.acts(size))
+  var referee = Referee(grid), rng = random.new(seed)
+  while not world.is_striking() {
+    ghost.step(edit world)
+    world.step()
+  }
+
+  for _ in 0..3 {
+    for _ in 0..20 { world.step() }
+    radius = layout.shorter_side(grid) * F32(2 + rng.below(10)) * 0.02
+    world.press(1, size * vec2(F32(rng.float()), F32(rng.float())), Brush { paint: none, radius })
+    world.drag(1, size * vec2(F32(rng.float()), F32(rng.float())))
+    world.cancel(1)
+    for _ in 0..3 { referee.watch_step(edit world) }
+  }
+
+  referee
+}
+
+test "just after a wipe too, channels extend only where the true field exceeds the strength" {
+  set_time_limit(5m)
+  expect judge_wiping(each(Design.all), Grid { columns: 108, rows: 60 }, 1).channels_judged > 0
+}
+
+test "on the largest slab, they don't extend on the field of charge that's just been wiped" {
+  set_time_limit(5m)
+  expect judge_wiping(:rivals, layout.grid_for(1920.0, 1080.0), 1).channels_judged > 20
 }

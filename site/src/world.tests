@@ -317,3 +317,31 @@ test "Charge and Toughen paint as they always have, whether they wobble, race or
   expect (slab.painted, fingerprint(slab.charge), fingerprint(slab.toughness))
     == (542859, 312054784, 537585415)
 }
+
+// A wipe weakens the field all at once, and the solver starts from the stronger one that it knew.
+fn judge_wiping(seed: Int) {
+  var rng = random.new(seed)
+  grid = Grid { columns: 16 + rng.below(32), rows: 16 + rng.below(32) }
+  var world = World(grid, seed), referee = Referee(grid)
+  for _ in 0..2 + rng.below(6) { scribble(edit world, edit rng) }
+  world.cancel(1)
+  world.tap(if rng.chance(0.5) { aim.best_edge(world.slab) } else { any_place(grid, edit rng) })
+  for _ in 0..20 + rng.below(60) {
+    if rng.chance(0.08) {
+      radius = F32(2.0 + rng.float() * 10.0)
+      world.press(2, any_place(grid, edit rng), Brush { paint: none, radius })
+      world.drag(2, any_place(grid, edit rng))
+    }
+
+    if rng.chance(0.03) { scribble(edit world, edit rng) }
+    referee.watch_step(edit world)
+  }
+
+  world.cancel_all()
+  referee.watch_strike(edit world)
+}
+
+test "channels don't extend on the field of charge that's wiped during their strike" (seed: u32) {
+  set_time_limit(5m)
+  judge_wiping(seed)
+}
