@@ -60,6 +60,42 @@ fn send(edit bench: Bench, inputs: [Input]) {
   for input in inputs { bench.current.apply(input, test_brush, 1.8) }
 }
 
+const test_eraser = Brush { paint: none, radius: 5 }
+
+test "the eraser takes over the tour, whose slab is the visitor's once it has wiped or struck it" {
+  var bench = Bench(opened(:tour(:star)))
+  run(edit bench, 8)
+  (middle, corner) = (vec2(0.5, 0.5), vec2(0.12, 0.12))
+  (from, to, steps, is_kept) = each(
+    (corner, middle, 0, true),
+    (middle, middle, 30, true),
+    (corner, corner, 0, true),
+    (corner, vec2(0.12, 0.9), 30, false),
+    (corner, corner, 30, false),
+  )
+
+  bench.current.apply(:press(1, from), test_eraser, 1.8)
+  bench.current.apply(:move(1, to), test_eraser, 1.8)
+  run(edit bench, steps)
+  bench.current.apply(:release(1), test_eraser, 1.8)
+  expect bench.current.touring is none
+  bench.show(opened(:blank))
+  expect (bench.kept is not none) == is_kept
+}
+
+test "an eraser that's dragged over a clear slab doesn't push the visitor's last one out" {
+  var bench = Bench(opened(:blank))
+  painted = pour(edit bench, 60)
+  bench.show(opened(:blank))
+  for input in [Input.press(1, vec2(0.2, 0.5)), :move(1, vec2(0.8, 0.5)), :release(1)] {
+    bench.current.apply(input, test_eraser, 1.8)
+  }
+
+  bench.show(opened(:blank))
+  bench.undo()
+  expect bench.current.world.slab.painted == painted > 0
+}
+
 fn replay_halfway(edit bench: Bench) {
   while not bench.current.can_replay() { bench.current.step() }
   send(edit bench, [:replay, :cue(:seek(bench.current.world.history.size() / 2))])

@@ -36,8 +36,8 @@ const seconds_on_show = 8.0
 const seconds_to_dim = 0.35
 
 // `touring` is the design that the tour is showing, and `on_show` is how long ago it was finished.
-// `is_visitors` says that the visitor has painted or struck this slab, and `is_lifted` that the
-// pointer has gone from `pointing_at`.
+// `is_visitors` says that the visitor has painted, struck or wiped something from this slab, and
+// `is_lifted` that the pointer has gone from `pointing_at`.
 pub type Session {
   pub readonly world: World,
   pub readonly touring: Design?,
@@ -83,8 +83,15 @@ pub fn Session.retry(self, seed: Int) -> Session? {
 pub fn Session.step(edit self) {
   @ghost.step(edit @world)
   @world.step()
+  @notice_wipes()
   if @ghost.is_done() { @on_show += step_seconds }
   if edit @replay is some(shown) { shown.step(@world) }
+}
+
+// An eraser that finds nothing doesn't make a slab the visitor's, or a clear one could push their
+// last work out of Undo.
+fn Session.notice_wipes(edit self) {
+  if @world.touches.any((_, touch) => touch.has_wiped) { @is_visitors = true }
 }
 
 pub fn Session.can_replay(self) -> Bool {
@@ -140,15 +147,20 @@ pub fn Session.apply(edit self, input: Input, brush: Brush?, aspect: F32) {
       (@pointing_at, @is_lifted) = (at, false)
       if brush is some(held) and @replay is none {
         @world.press(pointer, at, held)
-        @is_visitors = true
+        if not held.is_eraser() { @is_visitors = true }
       }
     }
     :move(pointer, spot) => {
       at = camera.top_left + spot * camera.size
       (@pointing_at, @is_lifted) = (at, false)
       @world.drag(pointer, at)
+      @notice_wipes()
     }
     :release(pointer) => {
+      if @world.touches.get(pointer) is some(touch) and not touch.is_painting {
+        @is_visitors = true
+      }
+
       @world.release(pointer)
       @is_lifted = true
     }

@@ -106,6 +106,19 @@ test "a replay lifts a brush without a tap, and nothing done in it paints or str
   expect session.scene().slab == before
 }
 
+test "a replay lifts an eraser too, and nothing done in it wipes" {
+  var session = finished_tour()
+  (before, eraser) = (copy session.world.slab, Brush { paint: none, radius: 60 })
+  middle = vec2(0.5, 0.5)
+  for input in [Input.press(1, middle), :replay, :press(2, middle), :move(2, vec2(0.2, 0.2))] {
+    session.apply(input, eraser, 1.8)
+  }
+
+  run(edit session, 1)
+  send(edit session, [:end_replay, :move(1, vec2(0.8, 0.8)), :release(1), :release(2)])
+  expect session.world.slab == before and before.ledger().left > 0 and not session.is_visitors
+}
+
 test "a replay crackles only while it's playing" {
   var session = finished_tour()
   send(edit session, [:replay, :cue(:seek(30))])
