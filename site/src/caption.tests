@@ -36,6 +36,37 @@ test "the caption follows a visitor from painting to striking and back" {
   expect of(world).starts_with("Tap an edge")
 }
 
+fn sweep(edit world: World, brush: Brush, x: F32) {
+  world.press(1, vec2(x, -5), brush)
+  world.drag(1, vec2(x, 35))
+  world.release(1)
+}
+
+test "the caption invites a tap while there's fresh charge, however much else has been wiped" {
+  (brush, eraser) = (Brush { paint: :charge, radius: 4 }, Brush { paint: none, radius: 6 })
+  var world = World(Grid { columns: 90, rows: 30 }, 1)
+  sweep(edit world, brush, 20)
+  sweep(edit world, eraser, 20)
+  expect of(world).starts_with("Drag across")
+
+  // The strike drains the first of these, and a wall keeps it from the rest.
+  for x in [F32(20), 55, 55, 70, 70] { sweep(edit world, brush, x) }
+  sweep(edit world, Brush { paint: :toughness, radius: 4 }, 40)
+  strike(edit world)
+  summary = of(world)
+  expect world.slab.ledger().left > world.slab.painted * 3 / 4
+  sweep(edit world, eraser, 55)
+  expect of(world) == summary and not summary.starts_with("Tap an edge")
+
+  x = each(F32(20), 55, 85)
+  sweep(edit world, brush, x)
+  expect of(world).starts_with("Tap an edge")
+  sweep(edit world, eraser, 70)
+  expect of(world).starts_with("Tap an edge")
+  sweep(edit world, eraser, x)
+  expect of(world) == summary
+}
+
 fn reading(through: Int, pickup: Int, twigs: List<Int>) -> Text {
   sum_of(Branch { through, pickup, twigs, breach: none, crown: [], stem: [] })
 }

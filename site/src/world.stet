@@ -16,7 +16,8 @@ pub const step_seconds = 1.0 / 60.0
 
 // There's a figure for each of the slab's scars, and then one for its live tree during a strike.
 // `touches` has the pointers that are down, by the browser's numbers for them. `revision` goes up
-// whenever the slab may have changed.
+// whenever the slab may have changed. `old_charge` is each cell's share of the charge from before
+// the latest tap.
 pub type World {
   pub readonly slab: Slab,
   pub readonly strike: Strike,
@@ -26,6 +27,7 @@ pub type World {
   pub readonly time: F64 = 0.0,
   pub readonly revision: Int = 0,
   painted_before_tap: Int = 0,
+  old_charge: List<u8> = [],
 }
   claim @figures.size == @slab.scars.size + (if @slab.live.channels.is_empty() { 0 } else { 1 })
   // Nothing that a visitor does harms a tree, and only a brush adds charge or toughness.
@@ -70,10 +72,19 @@ pub fn World.scene(self) -> Scene {
   }
 }
 
-// Whether any charge has been painted since the latest tap.
-pub fn World.has_fresh_charge(self) -> Bool { @slab.painted > @painted_before_tap }
+// Whether any charge has been painted since the latest tap, and not wiped away. The total can't
+// always tell, since older charge may have been wiped too.
+pub fn World.has_fresh_charge(self) -> Bool {
+  for cell, amount in @old_charge {
+    if @slab.charge[cell] > amount { return true }
+  }
+
+  @slab.painted > @painted_before_tap
+}
 
 pub fn World.press(edit self, pointer: Int, at: Vec2, brush: Brush) {
+  // Where old charge has been drained or wiped, all that this brush adds is fresh.
+  for cell, edit amount in @old_charge { amount = min(amount, @slab.charge[cell]) }
   @touches[pointer] = Touch(brush, at)
 }
 
@@ -110,7 +121,7 @@ pub fn World.tap(edit self, at: Vec2) {
     @figures.push(Frozen.of(Figure()))
   }
 
-  @painted_before_tap = @slab.painted
+  (@painted_before_tap, @old_charge) = (@slab.painted, @slab.charge)
   @strike.ground(edit @slab, layout.cell_to_ground(@slab.grid, at))
 }
 
