@@ -109,14 +109,20 @@ footer .timeline input[type="range"] { flex: 1; }
 
 /* On a small screen the slab gets the room, and the lesser buttons keep only their icons. A touch
    screen's buttons are larger, so it runs short of room sooner. */
-@media (max-width: 78rem), (pointer: coarse) and (max-width: 86rem) {
+@media (max-width: 79rem), (pointer: coarse) and (max-width: 90rem) {
   footer .ghost .name { position: absolute; width: 1px; height: 1px; overflow: hidden; clip-path: inset(50%); }
 }
 
-@media (max-width: 52rem), (pointer: coarse) and (max-width: 60rem) {
+@media (max-width: 57rem), (pointer: coarse) and (max-width: 64rem) {
   main > footer { gap: 0.3rem; }
   footer input[type="range"] { width: 4.5rem; margin: 0 0.15rem; }
   footer .ghost { padding-inline: 0.45rem; }
+}
+
+/* Last of all, the tools shorten to their icons too. */
+@media (max-width: 49rem), (pointer: coarse) and (max-width: 54rem) {
+  footer .segmented .name { position: absolute; width: 1px; height: 1px; overflow: hidden; clip-path: inset(50%); }
+  footer .segmented button { min-width: 2.5rem; }
 }
 
 @media (max-width: 44rem), (max-height: 30rem) {

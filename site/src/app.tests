@@ -268,6 +268,8 @@ test "the placard explains the exhibit and lists its keys" {
   tab.click("About")
   expect tab.is_visible("Lichtenberg figures") and tab.has_text(css(".shortcuts"), "Toughen")
   expect tab.has_text(css(".placard"), "Replay plays") and tab.has_text(css(".shortcuts"), "Replay")
+  expect tab.has_text(css(".placard"), "Erase wipes")
+  expect tab.texts(css(".shortcuts")).join("").replace(" ", "").contains("EraseE")
   tab.click("Close")
   expect not tab.is_visible("Lichtenberg figures")
 }

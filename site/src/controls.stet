@@ -13,6 +13,7 @@ import ./speaker
 table Control     | label: Str        | keys: Literal | tip: Str {
   charge          | "Charge"          | "c"           | "Drag to paint charge, or hold still to pour it"
   toughen         | "Toughen"         | "t"           | "Drag to make walls that the lightning has to go round"
+  erase           | "Erase"           | "e"           | "Drag or hold still to wipe away charge and walls"
   trace           | "Trace"           | "r"           | "Point at a branch to see the charge that it carried"
   strike          | "Strike"          | "s"           | "Ground the edge that's nearest the charge"
   field           | "Field"           | "f"           | "Show lines of equal potential during a strike"
@@ -33,9 +34,9 @@ table Control     | label: Str        | keys: Literal | tip: Str {
 }
 
 table Control.applies(self, is_replaying: Bool) -> Bool {
-  :charge or :toughen or :trace or :strike | true  => false
-  :try_again or :done                      | false => false
-  _                                        | _     => true
+  :charge or :toughen or :erase or :trace or :strike | true => false
+  :try_again or :done | false                               => false
+  _                   | _                                   => true
 }
 
 const commands: List<shortcuts.Command<Control>> = Control.all.map(control => shortcuts.Command {
@@ -56,6 +57,7 @@ fn use(control: Control) {
   match control {
     :charge => choose(:charge)
     :toughen => choose(:toughen)
+    :erase => choose(:erase)
     :trace => choose(:trace)
     :strike => exhibit.send(:strike)
     :field => settings.toggle_field()
@@ -130,6 +132,9 @@ view PresentControls() {
     </Button>
     <Button control={:toughen} class="toughness" aria-pressed={settings.tool == :toughen}>
       <Icon name={icons.hexagon}/>
+    </Button>
+    <Button control={:erase} aria-pressed={settings.tool == :erase}>
+      <Icon name={icons.eraser}/>
     </Button>
     <Button control={:trace} class="trace" aria-pressed={settings.tool == :trace}>
       <Icon name={icons.git_fork}/>

@@ -71,7 +71,7 @@ test "nothing done in a replay changes the slab or the tool, however it's left" 
   tab.pointer_down()
   wait(1s)
   tab.pointer_up()
-  press(tab, "s c ? escape")
+  press(tab, "s c e ? escape")
   expect not tab.is_visible("Lichtenberg figures")
   expect position(tab)[2] == 40 and totals(tab) != ledger
 

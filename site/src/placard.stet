@@ -20,8 +20,9 @@ pub view Placard(on.close, children: view()) {
       "nanocoulombs (nC)."
     </p>
     <p>
-      "Drag to paint, hold still to pour, and tap to strike. Tap again for a rival nail. With a "
-      "keyboard, Tab to the slab, move with the arrows, and tap or hold Space."
+      "Drag to paint, hold still to pour, and tap to strike. Tap again for a rival nail. Erase "
+      "wipes away the charge and walls under its ring, as though they had never been painted. With "
+      "a keyboard, Tab to the slab, move with the arrows, and tap or hold Space."
     </p>
     <p>
       "Replay plays this slab's strikes again, round by round. Pause or slow it to watch a leader "

@@ -66,6 +66,8 @@ pub view Stage() {
       on.blur={send(:cancel(keyboard))}
     ></canvas>
     <span class="cursor" style.left="{@cursor.x * 100}%" style.top="{@cursor.y * 100}%"></span>
-    <p id="keys-hint">"The arrows move the cursor. Tap Space to strike, or hold it to paint."</p>
+    <p id="keys-hint">
+      "The arrows move the cursor. Tap Space to strike, or hold it to paint or erase."
+    </p>
   </div>
 }
