@@ -46,6 +46,19 @@ pub spec fn is_wiped_along(after: Slab, before: Slab, path: [Swath]) -> Bool {
   }
 }
 
+spec fn Swath.is_wiped_up_to(self, row: Int, column: Int, after: Slab, before: Slab) -> Bool {
+  grid = before.grid
+  is_wiped(after, before) and every cell in 0..grid.size() {
+    is_passed =
+      grid.row_of(cell) < row or (grid.row_of(cell) == row and grid.column_of(cell) < column)
+    if is_passed and @covers(grid, cell) {
+      after.is_clear(cell)
+    } else {
+      has_same_paint(after, before, cell)
+    }
+  }
+}
+
 // Returns whether there was anything to wipe.
 pub fn Swath.wipe(self, edit slab: Slab) -> Bool {
   claim is_wiped_along(slab, old slab, [self])
@@ -53,7 +66,11 @@ pub fn Swath.wipe(self, edit slab: Slab) -> Bool {
   bounds = @bounds(slab.grid)
   var has_wiped = false
   for row in bounds.top..bounds.bottom {
+    invariant @is_wiped_up_to(row, bounds.left, slab, old slab)
+
     for column in bounds.left..bounds.right {
+      invariant @is_wiped_up_to(row, column, slab, old slab)
+
       cell = slab.grid.cell_at(column, row) else panic("the bounds are within the slab")
       if @reaches(layout.center_of(slab.grid, cell)) and slab.wipe(cell) { has_wiped = true }
     }

@@ -76,6 +76,18 @@ pub spec fn gains_no_charge(after: Slab, before: Slab) -> Bool {
     and every cell, amount in before.charge { after.charge[cell] <= amount }
 }
 
+pub spec fn gains_no_paint(after: Slab, before: Slab) -> Bool {
+  after.painted <= before.painted
+    and (every cell, amount in before.charge { after.charge[cell] <= amount })
+    and every cell, amount in before.toughness { after.toughness[cell] <= amount }
+}
+
+// Charge that's drained still counts as painted, so only a wipe makes this false.
+pub spec fn loses_no_paint(after: Slab, before: Slab) -> Bool {
+  after.painted >= before.painted
+    and every cell, amount in before.toughness { after.toughness[cell] >= amount }
+}
+
 spec fn total_of(charge: [u8]) -> Int { charge.sum(amount => Int(amount)) }
 
 pub fn Slab.new(grid: Grid) -> Slab {

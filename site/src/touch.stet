@@ -2,7 +2,7 @@
 // lifted before that, it was a tap.
 import shading { Vec2 }
 import ./brush { Brush }
-import ./eraser { Swath }
+import ./eraser { Swath, is_wiped_along }
 import ./layout
 import ./slab { Slab, is_painted_over, is_wiped }
 
@@ -23,11 +23,13 @@ pub type Touch {
   last_dab: Vec2,
   steps_at_rest: Int = 0,
 }
+  claim every method { identical(@brush, old @brush) }
 
 pub fn Touch.new(brush: Brush, at: Vec2) -> Touch { Touch { brush, at, last_dab: at } }
 
 pub fn Touch.move_to(edit self, edit slab: Slab, at: Vec2) {
   claim if @brush.is_eraser() { is_wiped(slab, old slab) } else { is_painted_over(slab, old slab) }
+  claim if @brush.is_eraser() { has_erased_to(self, old self, at, slab, old slab) }
 
   if @brush.is_eraser() { return @erase_to(edit slab, at) }
   @at = at
@@ -43,8 +45,22 @@ pub fn Touch.move_to(edit self, edit slab: Slab, at: Vec2) {
   if dab != @last_dab { (@last_dab, @steps_at_rest) = (dab, 0) }
 }
 
+// Whether an eraser has wiped just the way that it has come. While it may still be a tap, it wipes
+// nothing, and forgets none of that way.
+spec fn has_erased_to(touch: Touch, was: Touch, at: Vec2, after: Slab, before: Slab) -> Bool {
+  path = was.unwiped + [Swath { from: was.at, to: at, radius: was.brush.ring_radius() }]
+  identical(touch.at, at)
+    and if touch.is_painting {
+      is_wiped_along(after, before, path) and touch.unwiped.is_empty()
+    } else {
+      identical(after, before) and identical(touch.unwiped, path) and not was.is_painting
+    }
+}
+
 // An eraser never dabs, so its `last_dab` is where it came down.
 fn Touch.erase_to(edit self, edit slab: Slab, at: Vec2) {
+  claim has_erased_to(self, old self, at, slab, old slab)
+
   @unwiped.push(Swath { from: @at, to: at, radius: @brush.ring_radius() })
   @at = at
   if (at - @last_dab).length() > tap_wobble { @is_painting = true }
@@ -61,6 +77,9 @@ fn Touch.erase_to(edit self, edit slab: Slab, at: Vec2) {
 // it lasts.
 pub fn Touch.step(edit self, edit slab: Slab) {
   claim if @brush.is_eraser() { is_wiped(slab, old slab) } else { is_painted_over(slab, old slab) }
+  claim if @brush.is_eraser() {
+    identical(slab, old slab) or has_erased_to(self, old self, old @at, slab, old slab)
+  }
 
   if not layout.is_inside(slab.grid, @at) { return }
   @steps_at_rest += 1

@@ -7,7 +7,7 @@ import ./grid { Grid }
 import ./history { History }
 import ./layout
 import ./scene { Scene }
-import ./slab { Slab, gains_no_charge, keeps_trees }
+import ./slab { Slab, gains_no_charge, gains_no_paint, keeps_trees, loses_no_paint }
 import ./strike { Strike, has_at_most_a_nail_more, has_followed }
 import ./tree { Tree }
 import ./touch { Touch }
@@ -35,6 +35,17 @@ pub type World {
   claim every method {
     if old @touches.is_empty() {
       gains_no_charge(@slab, old @slab) and @slab.toughness == old @slab.toughness
+    }
+  }
+  // Erasers never add paint, and nothing else takes it back.
+  claim every method {
+    if (every _, touch in old @touches { touch.brush.is_eraser() }) {
+      gains_no_paint(@slab, old @slab)
+    }
+  }
+  claim every method {
+    if (every _, touch in old @touches { not touch.brush.is_eraser() }) {
+      loses_no_paint(@slab, old @slab)
     }
   }
   // Apart from a tap's nail, every channel grows where the strike's field exceeds the strength.
