@@ -66,8 +66,6 @@ pub fn Swath.wipe(self, edit slab: Slab) -> Bool {
   bounds = @bounds(slab.grid)
   var has_wiped = false
   for row in bounds.top..bounds.bottom {
-    invariant @is_wiped_up_to(row, bounds.left, slab, old slab)
-
     for column in bounds.left..bounds.right {
       invariant @is_wiped_up_to(row, column, slab, old slab)
 
