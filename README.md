@@ -41,7 +41,9 @@ The charge and the trees are whole numbers in slab.stet and tree.stet, and no ot
 - **A channel extends only where the field exceeds the material's strength,** and into a cell that touches its own. That's proved of the solver's field, which is solved afresh for the slab as each round finds it. No more than about five sixths of that field is counted. How near it is to the true field is only tested, as below. A tap adds at most one nail, which needs no field.
 - **The channels of one round count as growing at once.** A round is a sixtieth of a second. Its channels all go by the field from before any of them grew, and each grows from a channel that was there then.
 - A cell's strength is 120 plus the square of its toughness, which runs from 0 to 255. So a tougher cell is always stronger, and a faint wall is far weaker than a full one.
-- A new channel takes all of the charge in the cells that it touches, and no other. Only a brush puts charge back, so a later strike can reach only what the earlier ones missed, or what's been painted since. A brush never takes any away, and the tough one adds none.
+- A new channel takes all of the charge in the cells that it touches, and no other. Only a brush puts charge back, so a later strike can reach only what the earlier ones missed, or what's been painted since. Charge and Toughen never take any away, and Toughen adds none.
+- **The eraser clears every cell on its path of charge and wall, and changes no other.** It never adds paint, and it wipes nothing while its touch may still be a tap. Working out which cells a ring passes over is only tested, and so is that holding it still begins a wipe.
+- Painted falls by exactly the charge that's wiped. Unless an eraser is down, Painted never falls and no wall weakens.
 - A tree is permanent. No channel is moved or removed, its total never falls, and a finished tree never changes. One strike never burns a cell twice.
 - A visitor's slab that's replaced is kept just as it was, and one that they only watched doesn't push it out. Telling which slabs are theirs is only tested.
 - **A replayed moment is exactly what the slab held then:** its charge, walls, channels, totals and ledger. The slab is noted just before each strike's first nail and after every round, and at no other time. Which moment each control goes to, and its label, are only tested.
@@ -53,11 +55,14 @@ Any method that's later added to the slab or the world has to keep the trees too
 ### Only tested
 - **The true field exceeds the strength too.** The solver is approximate, and lags behind a growing tree. So the field at a cell counts for less while any potential near it is still changing. That allowance is an estimate and not a bound.
   - A referee with a solver of its own judges every round of 200 drawn visits on small slabs, with walls, rival nails, later strikes and painting during a strike. It also judges some of the rounds of each design, and of one on the largest slab. Each new channel has to beat the strength, and each step that the slab would have allowed has to beat it by a tenth. `stet test site/src/world.tests --for 10m` tries more visits.
+  - A wipe weakens the field faster than the solver can follow. So the referee also judges 200 drawn visits that wipe during a strike, and the rounds just after a wipe in each design and on the largest slab. A longer search of 11,000 such strikes found no fault.
   - One longer search ran the solver to the end before every round, in 15,000 drawn visits and the seven designs at full size. Of its 5.7 million channels, none went through a field of less than 1.19 of the strength.
 - The solver agrees with a slow, plain one, and with a textbook case. Each cycle about halves its error, around nails, straight and slanted channels, lattices and scattered cells.
 - Leading branches starve those behind them, and a strike ends when the field is spent, which is when it's nowhere much over 1.2 of the strength.
 - On a small slab, a full wall keeps a strike from the charge beyond, enough charge breaks a faint one, and a tougher one takes more.
-- Strike drains each walled bay in turn, finds any gap in a walled edge, and overlooks no charge. Any touch on the slab either strikes or paints.
+- Strike drains each walled bay in turn, finds any gap in a walled edge, and overlooks no charge. Any touch of Charge or Toughen on the slab either strikes or paints.
+- **The eraser's path is its ring's,** to a hundredth of a cell. Drawn wobbles, quick drags and rests, on the slab and off it, are compared with a slow, plain measure. The page's tests wipe by mouse, two fingers and keyboard, and look at the ring, the hole and a gap in a wall.
+- **Charge and Toughen paint as they did before the eraser.** Twelve strokes have to leave the fingerprint that they left then.
 - A channel that has carried more charge is thicker, all through a strike.
 - A replay's rounds are compared with plain copies, forward, backward and shuffled, and so are their nails and thicknesses. Its speeds, its field and its silence when paused are tested too, and the page's tests work it by mouse, finger and keyboard.
 - **What a replay draws.** Drawn visits on a small slab mix strikes, waits, replays, jumps, Try again and lost GPUs. In every frame, the segments that the GPU is given have to be the slab's channels, and exactly those that it got when that moment was first shown. The page's tests look at the picture itself in some rounds: at once and ten seconds later, in either of two strikes, after Undo and Try again, and on a phone.
@@ -80,10 +85,16 @@ These are from a development build in Chromium, on the largest slab after twenty
 
 99 jumps in 100 have to take under a quarter of a second, and they do. The slowest is probably the browser collecting garbage, since live rounds have such pauses too. Opening a replay took 42 ms, and Try again 43 ms. The page's JavaScript held 180 MB, against 130 MB without a history.
 
+The largest eraser crosses that slab from corner to corner in about 3 ms, where the Charge brush takes 20. That's the same JavaScript, but outside a browser.
+
 ## Choices that the brief left open
 - A later strike can cross a finished tree, as if at another depth, and has a tint of its own.
 - The slab is thin, so a charge's pull fades over about 48 cells. A tap that's too far from any charge leaves only the nail's mark.
 - A cell holds up to 255 nC, and paint that doesn't fit isn't counted. Toughness is large but finite, so enough charge can break a faint wall.
+- The eraser has a hard edge, at its ring. The Charge brush's faint fringe reaches a little past its own ring, so it takes a larger eraser to wipe a whole stroke in one pass.
+- An eraser that finds nothing to wipe doesn't make a slab the visitor's, so it can't push their last one out of Undo. Its tap does, since that's a strike.
+- Wiping during a strike takes effect at once, and its replay shows the wipe in that round.
+- The tools shorten to their icons in a window up to 784 pixels wide, or 864 on a touch screen.
 - A new slab takes its shape and its number of cells from the window. Try again's keeps those of the original.
 - The slider, a step and a skip all pause a replay. Previous strike goes to the first strike's own start if there's none before it, and Play at the timeline's end starts from its beginning. The tools' keys do nothing in a replay.
 - A replay draws each channel where it came to rest, about a cell at most from where it first appeared. Earlier trees are fully frosted, even if they were still glowing then.
@@ -96,7 +107,7 @@ It's all in site/src.
 |-|-|
 | The rules | slab, tree, grid |
 | The field and the discharge | field, solver and mesh (multigrid, run as Wasm), strike |
-| The world and its hands | world, figure, brush, touch, aim, tracing, layout, designs, ghost, session, bench |
+| The world and its hands | world, figure, brush, eraser, touch, aim, tracing, layout, designs, ghost, session, bench |
 | The past | reel, history, replay |
 | The picture | scene, renderer, figure_cache, glass, pigments, frost, nail, contours, overlay, bloom |
 | The page | app, stage, exhibit, controls, settings, caption, placard, speaker, crackle |
