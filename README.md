@@ -42,7 +42,7 @@ The charge and the trees are whole numbers in slab.stet and tree.stet, and no ot
 - **The channels of one round count as growing at once.** A round is a sixtieth of a second. Its channels all go by the field from before any of them grew, and each grows from a channel that was there then.
 - A cell's strength is 120 plus the square of its toughness, which runs from 0 to 255. So a tougher cell is always stronger, and a faint wall is far weaker than a full one.
 - A new channel takes all of the charge in the cells that it touches, and no other. Only a brush puts charge back, so a later strike can reach only what the earlier ones missed, or what's been painted since. Charge and Toughen never take any away, and Toughen adds none.
-- **The eraser clears every cell on its path of charge and wall, and changes no other.** It never adds paint, and it wipes nothing while its touch may still be a tap. Working out which cells a ring passes over is only tested, and so is that holding it still begins a wipe.
+- **The eraser clears every cell on its path of charge and wall, and changes no other.** It never adds paint, and it wipes nothing while its touch may still be a tap. Working out which cells a ring passes over is only tested, and so is when a drag or a hold stops being a tap.
 - Painted falls by exactly the charge that's wiped. Unless an eraser is down, Painted never falls and no wall weakens.
 - A tree is permanent. No channel is moved or removed, its total never falls, and a finished tree never changes. One strike never burns a cell twice.
 - A visitor's slab that's replaced is kept just as it was, and one that they only watched doesn't push it out. Telling which slabs are theirs is only tested.
