@@ -35,22 +35,27 @@ To run it:
 - **The field that Trace gives for a channel always exceeds the strength beside it,** and neither ever changes.
 
 ### Proved
-The charge and the trees are whole numbers in slab.stet and tree.stet, and no other module can write them.
+These are proved of the slab and its numbers. What the page draws from them is only tested, and so is getting each press, move and button to the right place.
+
 - **Charge left in the slab plus charge drained always equals charge painted,** and the ledger's three numbers add up in the same way. What's drained is exactly what the channels picked up.
-- **The total through any branch equals its own pickup plus that of its twigs,** and so do the numbers that Trace is given to show.
-- **A channel extends only where the field exceeds the material's strength,** and into a cell that touches its own. That's proved of the solver's field, which is solved afresh for the slab as each round finds it. No more than about five sixths of that field is counted. How near it is to the true field is only tested, as below. A tap adds at most one nail, which needs no field.
-- **The channels of one round count as growing at once.** A round is a sixtieth of a second. Its channels all go by the field from before any of them grew, and each grows from a channel that was there then.
+- **The total through any branch equals its own pickup plus that of its twigs,** and so do the numbers that Trace is given to show. Which branch Trace picks is only tested.
+- **A channel extends only where the field exceeds the material's strength,** and only into a cell that touches its own. A tap adds at most one nail, which needs no field.
+  - The field here is the solver's estimate, which it updates for the slab as each round finds it. To be safe, no more than about five sixths of it is counted.
+  - How near that is to the true field is only tested, as below. So is that a strike grows at all, and favors the strongest field.
+- **The channels of one round count as growing at once.** They all go by the field from before any of them grew, and each grows from a channel that was there then. At full speed there are 60 rounds a second.
 - A cell's strength is 120 plus the square of its toughness, which runs from 0 to 255. So a tougher cell is always stronger, and a faint wall is far weaker than a full one.
 - A new channel takes all of the charge in the cells that it touches, and no other. Only a brush puts charge back, so a later strike can reach only what the earlier ones missed, or what's been painted since. Charge and Toughen never take any away, and Toughen adds none.
-- **The eraser clears every cell on its path of charge and wall, and changes no other.** It never adds paint, and it wipes nothing while its touch may still be a tap. Working out which cells a ring passes over is only tested, and so is when a drag or a hold stops being a tap.
+- **A dragged eraser clears every cell on its path of charge and wall, and changes no other.** Dragged or held, it never adds paint, and it wipes nothing while its touch may still be a tap.
+  - It's only tested that an eraser wipes when it's held still. So are which cells its ring passes over, and when a touch stops being a tap.
 - Painted falls by exactly the charge that's wiped. Unless an eraser is down, Painted never falls and no wall weakens.
 - A tree is permanent. No channel is moved or removed, its total never falls, and a finished tree never changes. One strike never burns a cell twice.
-- A visitor's slab that's replaced is kept just as it was, and one that they only watched doesn't push it out. Telling which slabs are theirs is only tested.
-- **A replayed moment is exactly what the slab held then:** its charge, walls, channels, totals and ledger. The slab is noted just before each strike's first nail and after every round, and at no other time. Which moment each control goes to, and its label, are only tested.
-- **Replaying never changes the slab,** or whose it is, whatever is pressed meanwhile. Try again's slab is exactly that of the strike's round 0, and a visitor's original is kept as it was. The two are separate values, so neither can change the other.
+- **When a slab that counts as the visitor's is replaced, Undo keeps it just as it was,** in place of the one that it kept before. Replacing any other slab leaves the kept one alone.
+  - Which slabs count as theirs is only tested. Try again's counts at once, even if they never touch it. REVIEWS.md has a bug by which a slab that they only watched can count too.
+- **A replayed moment is exactly what the slab held then:** its charge, walls, channels, totals and ledger. There's a moment for just before each strike's first nail and one for after every round, and no others. Which moment each control goes to, and its label, are only tested.
+- **Replaying never changes the slab,** or whose it is, whatever is pressed meanwhile. Try again's slab is an exact copy of the strike's round 0, so nothing done to it can change the original.
 - **The field that Trace is given exceeds the strength beside it, and neither ever changes.** They're the counted field, rounded up, and the cell's strength as the channel opened. Only a nail has none.
 
-Any method that's later added to the slab or the world has to keep the trees too. One of the world's also has to follow the field, and can add no charge unless a brush is down. The proofs are about calls that return. What the page does with the world and its numbers is only tested.
+The charge and the trees are whole numbers in slab.stet and tree.stet, and no other module can write them. Code that's added to the slab or the world later is bound too, and can't harm a tree. In the world, it also has to follow the field, and can't add charge unless a brush is down. The proofs don't rule out a panic or a hang.
 
 ### Only tested
 - **The true field exceeds the strength too.** The solver is approximate, and lags behind a growing tree. So the field at a cell counts for less while any potential near it is still changing. That allowance is an estimate and not a bound.
