@@ -33,3 +33,29 @@ These may be deliberate, but each can hurt a visitor.
 - **Should an eraser that's held on the rim strike?** A long press beside the slab is a tap with any brush, but the ticket says that holding the eraser still wipes what's under its ring. Paint from (0.2, 0.85) to (0.8, 0.85), choose Erase, and hold it for three seconds at (0.5, 0.925), on the slab's lit rim. Almost half of the ring is over charge, and none is wiped. Letting go drives in a nail, which drains 652,673 of the 795,790 nC and can't be undone.
 - **Should a hold take longer on a slow machine?** At 10 or 12 frames a second, holding Erase on a stroke for a whole second wipes nothing, and letting go strikes. At 15 it wipes a hole, as in the ticket's case 5.
 - **Should the caption invite a tap when there's no charge?** Strike twice, press Replay and Try again, and wipe away all that's left. With 0 nC in the slab, it still says "Tap an edge, or anywhere in the slab, to ground it."
+
+## 2027-01-09, second review, at f0c89e8
+
+I looked where the review above didn't, and didn't retry its findings. The code is the same, so they're still open.
+
+In Chromium I tried pressing things twice, drumming on the slab, tracing one tree over another, keys with the focus on a slider or a disabled button, Caps Lock, letting go off the canvas, and a window so small that the canvas vanishes. A double press on Replay, Try again or About's Close did no harm. The sound's output was there during a strike and a playing replay, and silent when muted, paused or on a new slab, though I didn't listen to it. Memory stayed level over 120 changes of slab, and 150 random steps caused no panic.
+
+Outside the browser, all seven designs ran on six shapes of slab, up to the largest, both as the tour strikes them and by Strike. Each drained 80% or more, and none went through a wall. One pass of the thinnest wall held back 17 million nC on the largest slab. I didn't try a real GPU, or measure the times.
+
+The cases start as those above do, and give places in the same way. "The stroke" is one of charge from (0.2, 0.5) to (0.8, 0.5), which is 858,336 nC.
+
+### Bug
+
+**4. A double click on a design strikes it, and can cost a visitor their saved slab.**
+- Input: paint the stroke. Open Designs, and double-click Star, with 120 ms between the clicks. Let it finish, and press New slab and then Undo.
+- Right: the Star is painted and left unstruck, and Undo brings back the stroke. That's what a single click does. README.md says that Designs "paints one for you to strike", and the visitor pressed only the menu.
+- Seen: a nail goes in where the menu's item was, while the Star is still being painted, and drains 4,018,155 of its 4,587,179 nC. Undo then brings back that Star, and is disabled. The stroke is gone for good.
+- A double tap does the same on a touch screen of 360 by 700.
+
+### For the owner to decide
+
+- **Should quick taps freeze a strike?** Paint the stroke, and tap along the bottom edge four times a second, each time a little further on. After ten seconds there's a row of 40 nails, no tree, and 0 nC drained, while the caption says "The channels race". It grows once the tapping stops. A child could do this, or a few people at one screen.
+- **Should Trace prefer the growing tree in a replay?** Paint the stroke, and strike twice from the middle of the bottom edge. In round 70 of strike 2, point at the nail. Trace says "695,572 nC passed here", which is the first strike's total, though this one has drained nothing yet. In six such runs, pointing exactly at a violet channel picked the frosted tree from 39% to 69% of the time.
+- **Should a replay's last round show field lines that cross the tree?** Paint the stroke, tap the bottom edge, and let the replay play to its end. The last round but one has no lines, since the field is spent. In the last, where it pauses, rings appear and run straight through the tree, which is still violet and sparking. That fits "A finished tree doesn't conduct", but README.md calls them the lines "that the tips are following".
+- **Should Next strike pause in the last strike?** Press Replay and then Next strike, and it plays on. README.md says that a skip pauses a replay, but replay.tests expects this one not to.
+- **Should the page scroll when it's zoomed far in?** In a window of 320 by 256, which is 1,280 by 1,024 at 400%, the canvas is 22 pixels high. At 320 by 180 there's none of it.
