@@ -2,19 +2,10 @@
 import test_tabs { BrowserTab, css, wait }
 import ./visitor {
   canvas, caption, click, color, draw, finish_strike, is_amber, is_dark, is_frost, is_teal,
-  open_page, point, press, scan, stroke, tap, totals,
+  open_page, open_slab, point, press, scan, stroke, tap, totals,
 }
 
 with test_tabs
-
-// The slab runs from about 0.08 to 0.92 of the canvas, each way. The ring is 92 pixels across at
-// size 6, and 144 at size 10.
-fn open_slab() -> BrowserTab {
-  tab = open_page(width: 800, height: 600)
-  tab.click("New slab")
-  wait(400ms)
-  tab
-}
 
 fn choose(tab: BrowserTab, tool: Str, size: Int) {
   tab.type("Brush size", "{size}")

@@ -28,6 +28,22 @@ pub fn open_exhibit() -> BrowserTab {
   tab
 }
 
+// The slab runs from about 0.08 to 0.92 of the canvas, each way. The ring is 92 pixels across at
+// size 6, and 144 at size 10.
+pub fn open_slab() -> BrowserTab {
+  tab = open_page(width: 800, height: 600)
+  tab.click("New slab")
+  wait(400ms)
+  tab
+}
+
+pub fn open_phone() -> BrowserTab {
+  tab = open_page(width: 360, height: 700, has_touch: true)
+  tab.tap("New slab")
+  wait(400ms)
+  tab
+}
+
 pub fn draw(tab: BrowserTab) {
   tab.set_gpu_drawing(true)
   wait(50ms)
@@ -48,6 +64,11 @@ pub fn stroke(tab: BrowserTab, from: Spot, to: Spot) {
 }
 
 pub fn tap(tab: BrowserTab, spot: Spot) { stroke(tab, spot, spot) }
+
+// The ledger of `paint_stroke` on the slab of `open_slab`.
+pub const stroke_totals: List<Int> = [858_336, 0, 858_336]
+
+pub fn paint_stroke(tab: BrowserTab) { stroke(tab, (0.2, 0.5), (0.8, 0.5)) }
 
 pub fn caption(tab: BrowserTab) -> Text { tab.texts(css(".caption")).join("") }
 

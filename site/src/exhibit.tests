@@ -1,0 +1,81 @@
+// What becomes of a visitor's slab, as they work the page.
+import test_tabs { BrowserTab, wait }
+import ./visitor {
+  canvas, click, color, draw, finish_strike, is_amber, open_phone, open_slab, paint_stroke, stroke,
+  stroke_totals, tap, totals,
+}
+
+with test_tabs
+
+fn choose_design(tab: BrowserTab, title: Str) {
+  tab.click("Designs")
+  click(tab, title)
+}
+
+fn replace_and_undo(tab: BrowserTab) {
+  click(tab, "New slab")
+  click(tab, "Undo")
+}
+
+test "a drag beside a design, even while it's being painted, leaves the visitor's slab in Undo" {
+  set_time_limit(12m)
+  tab = open_slab()
+  paint_stroke(tab)
+  choose_design(tab, "Tree")
+  wait(each(3s, 100ms))
+  click(tab, "Toughen")
+  stroke(tab, (0.02, 0.4), (0.02, 0.6))
+  replace_and_undo(tab)
+  expect totals(tab) == stroke_totals
+}
+
+test "a wall on a design makes it the visitor's, and Undo brings back both" {
+  set_time_limit(12m)
+  tab = open_slab()
+  paint_stroke(tab)
+  choose_design(tab, "Tree")
+  wait(3s)
+  click(tab, "Toughen")
+  stroke(tab, (0.3, 0.5), (0.6, 0.5))
+  replace_and_undo(tab)
+  draw(tab)
+  expect totals(tab) == [3_863_529, 0, 3_863_529] and is_amber(color(tab, (0.45, 0.5)))
+}
+
+test "a touch that the browser cancels leaves the visitor's slab in Undo" {
+  set_time_limit(12m)
+  tab = open_phone()
+  paint_stroke(tab)
+  noted = totals(tab)
+  click(tab, "New slab")
+  tab.finger_down(canvas, 180.0, 240.0)
+  wait(100ms)
+  tab.cancel_touch()
+  wait(50ms)
+  replace_and_undo(tab)
+  expect totals(tab) == noted and noted[2] > 0
+}
+
+fn strike_at(tab: BrowserTab, y: F64) -> List<Int> {
+  tap(tab, (0.5, y))
+  finish_strike(tab)
+  totals(tab)
+}
+
+test "Try again's slab is only kept for Undo once the visitor has changed it" {
+  set_time_limit(12m)
+  tab = open_slab()
+  paint_stroke(tab)
+  one_tree = strike_at(tab, 0.97)
+  two_trees = strike_at(tab, 0.03)
+  for label in ["Replay", "Try again", "Replay", "Try again"] { click(tab, label) }
+  expect totals(tab) == stroke_totals and one_tree != two_trees
+
+  struck_copy = if each(false, true) { some(strike_at(tab, 0.97)) } else { none }
+  click(tab, "Undo")
+  expect totals(tab) == two_trees and tab.is_disabled("Undo") == (struck_copy is none)
+  if struck_copy is some(noted) {
+    click(tab, "Undo")
+    expect totals(tab) == noted and noted != two_trees
+  }
+}
