@@ -59,6 +59,8 @@ pub type Session {
   }
 
 pub fn Session.new(grid: Grid, seed: Int, opening: Opening) -> Session {
+  claim not result.is_visitors
+
   size = layout.size_of(grid)
   (acts, touring): (List<Act>, Design?) = match opening {
     :blank => ([], none)
@@ -72,6 +74,7 @@ pub fn Session.new(grid: Grid, seed: Int, opening: Opening) -> Session {
 // A slab of the visitor's own, on which to try the strike that's being replayed again.
 pub fn Session.retry(self, seed: Int) -> Session? {
   claim (result is none) == (@replay is none)
+  claim if result is some(next) { not next.is_visitors }
   claim if result is some(next) and @replay is some(shown) {
     next.world.slab == @world.history.slabs[@world.history.starts[shown.playhead.place.strike]]
   }
@@ -139,6 +142,9 @@ fn Session.lighting(self) -> F32 {
 
 // `brush` is none while the visitor is tracing. `aspect` is the canvas's width over its height.
 pub fn Session.apply(edit self, input: Input, brush: Brush?, aspect: F32) {
+  // Input makes a slab the visitor's just when it changes that slab.
+  claim @is_visitors == (old @is_visitors or @world.slab != old @world.slab)
+
   camera = layout.camera_for(@world.slab.grid, aspect)
   if input is :press(_, _) | :strike { @stop_tour() }
   match input {

@@ -1,4 +1,6 @@
+import random
 import shading { vec2 }
+import ./brush { Paint }
 
 const test_grid = Grid { columns: 72, rows: 40 }
 const test_brush = Brush { paint: :charge, radius: 5 }
@@ -125,4 +127,71 @@ test "a replay crackles only while it's playing" {
   expect session.power() == 0
   send(edit session, [:cue(:play_or_pause)])
   expect session.power() > 0.15
+}
+
+// ## Whose slab it is
+
+// A slab whose every cell is full, so that more paint adds nothing, as Try again leaves it.
+fn retry_of_full_slab(grid: Grid) -> Session {
+  var session = Session(grid, 1, :blank)
+  for paint in Paint.all {
+    session.apply(:press(1, vec2(0.5, 0.5)), Brush { paint, radius: 99 }, 1.5)
+    run(edit session, 2)
+  }
+
+  send(edit session, [:cancel(1), :strike])
+  while session.world.is_striking() { session.step() }
+  send(edit session, [:replay])
+  session.retry(2) else panic("a replay is on")
+}
+
+fn any_session(seed: Int) -> Session {
+  var rng = random.new(seed)
+  (grid, design) = (Grid { columns: 30, rows: 20 }, Design.all[rng.below(Design.all.size)])
+  match rng.below(4) {
+    0 => Session(grid, 1, :blank)
+    1 => Session(grid, 1, :design(design))
+    2 => Session(grid, 1, :tour(design))
+    else => retry_of_full_slab(grid)
+  }
+}
+
+// Many of these are beside the slab, and some are where a design's nail goes in.
+fn any_spot(edit rng: random.Rng) -> Vec2 {
+  shares: List<F32> = [-0.5, 0.02, 0.5, 0.5, 0.98, F32(rng.float())]
+  vec2(shares[rng.below(shares.size)], shares[rng.below(shares.size)])
+}
+
+fn any_input(edit rng: random.Rng) -> Input {
+  pointer = rng.below(2)
+  match rng.below(12) {
+    0..=3 => :press(pointer, any_spot(edit rng))
+    4..=6 => :move(pointer, any_spot(edit rng))
+    7 | 8 => :release(pointer)
+    9 | 10 => :cancel(pointer)
+    else => :strike
+  }
+}
+
+// The twin has the same chances, and its tour stops at the same time, but nobody touches it.
+test "a slab is the visitor's from just when it differs from one that they only watched" (
+  seed: u32,
+) {
+  set_time_limit(5m)
+  var touched = any_session(seed), twin = any_session(seed), rng = random.new(Int(seed) + 1)
+  head_start = rng.below(120)
+  for turn in 0..head_start + 150 {
+    if turn >= head_start and rng.chance(0.15) {
+      paint: Paint? = [some(Paint.charge), :toughness, none][rng.below(3)]
+      brush = if rng.chance(0.9) { some(Brush { paint, radius: 2.5 }) } else { none }
+      touched.apply(any_input(edit rng), brush, 1.5)
+      if touched.touring is none { twin.apply(:stop_tour, none, 1.5) }
+    } else {
+      touched.step()
+      twin.step()
+    }
+
+    expect touched.is_visitors == (touched.world.slab != twin.world.slab) and not twin.is_visitors
+    if touched.is_visitors { return }
+  }
 }
