@@ -26,6 +26,7 @@ To run it:
 - **The eraser never adds paint, and never changes any outside its path.** It leaves the trees, and what they drained.
 - **Wiped charge doesn't count as painted,** so In the slab and Painted fall by the same amount.
 - **Charge and Toughen paint exactly as they did before there was an eraser.**
+- **A slab is the visitor's only once they've added paint to it, wiped some or driven in a nail,** and that goes for Try again's too. No other slab ever pushes theirs out of Undo.
 - **Nothing is saved over a reload, and Undo keeps one slab.**
 - **A replayed moment is exactly what the slab held then,** however you got to it, so its ledger and every branch add up. Round 0 is just before a strike's first nail, and the time between strikes is skipped.
 - **A replayed moment looks the same whenever and however you reach it,** apart from sparks, flicker and the drift of the field's lines. The growing tree is violet, and earlier ones are frosted.
@@ -50,7 +51,8 @@ These are proved of the slab and its numbers. What the page draws from them is o
 - Painted falls by exactly the charge that's wiped. Unless an eraser is down, Painted never falls and no wall weakens.
 - A tree is permanent. No channel is moved or removed, its total never falls, and a finished tree never changes. One strike never burns a cell twice.
 - **When a slab that counts as the visitor's is replaced, Undo keeps it just as it was,** in place of the one that it kept before. Replacing any other slab leaves the kept one alone.
-  - Which slabs count as theirs is only tested. Try again's counts at once, even if they never touch it. REVIEWS.md has a bug by which a slab that they only watched can count too.
+- **No slab begins as the visitor's, not even Try again's, and a press, move, release or button makes it theirs just when it changes that slab.** While they have no brush down, nothing that a design, the tour or a strike does makes it theirs.
+  - It's only tested that a brush which is held still makes it theirs just when it adds or wipes paint. That test compares 200 drawn visits with a twin that nobody touches.
 - **A replayed moment is exactly what the slab held then:** its charge, walls, channels, totals and ledger. There's a moment for just before each strike's first nail and one for after every round, and no others. Which moment each control goes to, and its label, are only tested.
 - **Replaying never changes the slab,** or whose it is, whatever is pressed meanwhile. Try again's slab is an exact copy of the strike's round 0, so nothing done to it can change the original.
 - **The field that Trace is given exceeds the strength beside it, and neither ever changes.** They're the counted field, rounded up, and the cell's strength as the channel opened. Only a nail has none.
@@ -97,7 +99,7 @@ The largest eraser crosses that slab from corner to corner in about 3 ms, where 
 - The slab is thin, so a charge's pull fades over about 48 cells. A tap that's too far from any charge leaves only the nail's mark.
 - A cell holds up to 255 nC, and paint that doesn't fit isn't counted. Toughness is large but finite, so enough charge can break a faint wall.
 - The eraser has a hard edge, at its ring. The Charge brush's faint fringe reaches a little past its own ring, so it takes a larger eraser to wipe a whole stroke in one pass.
-- An eraser that finds nothing to wipe doesn't make a slab the visitor's, so it can't push their last one out of Undo. Its tap does, since that's a strike.
+- Paint that doesn't fit, and an eraser that finds nothing to wipe, don't make a slab the visitor's. A nail does, even if it drains nothing.
 - Wiping during a strike takes effect at once, and its replay shows the wipe in that round.
 - The tools shorten to their icons in a window up to 784 pixels wide, or 864 on a touch screen.
 - A new slab takes its shape and its number of cells from the window. Try again's keeps those of the original.

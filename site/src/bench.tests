@@ -20,15 +20,18 @@ fn pour(edit bench: Bench, steps: Int) -> Int {
 
 test "a slab becomes the visitor's when they paint or strike it, but not when they only look" {
   var bench = Bench(opened(:tour(:tree)))
-  (input, brush, is_kept): (Input, Brush?, Bool) = each(
-    (Input.press(1, vec2(0.5, 0.5)), some(test_brush), true),
-    (:strike, none, true),
-    (:press(1, vec2(0.5, 0.5)), none, false),
-    (:move(1, vec2(0.5, 0.5)), test_brush, false),
-    (:stop_tour, test_brush, false),
+  (press, move) = (Input.press(1, vec2(0.5, 0.5)), Input.move(1, vec2(0.7, 0.5)))
+  (inputs, brush, is_kept): (List<Input>, Brush?, Bool) = each(
+    ([press, move], some(test_brush), true),
+    ([press, :release(1)], test_brush, true),
+    ([:strike], none, true),
+    ([press], test_brush, false),
+    ([press], none, false),
+    ([move], test_brush, false),
+    ([:stop_tour], test_brush, false),
   )
 
-  bench.current.apply(input, brush, 1.8)
+  for input in inputs { bench.current.apply(input, brush, 1.8) }
   bench.show(opened(:blank))
   expect (bench.kept is not none) == is_kept
 }

@@ -18,7 +18,9 @@ pub fn Brush.is_eraser(self) -> Bool { @paint is none }
 // Paint has faded to nothing at a brush's radius, so the ring that's shown is a little inside that.
 pub fn Brush.ring_radius(self) -> F32 { @radius * 0.85 }
 
-pub fn Brush.dab(self, edit slab: Slab, center: Vec2) {
+// Returns whether it added any paint.
+pub fn Brush.dab(self, edit slab: Slab, center: Vec2) -> ignorable Bool {
+  claim result == (slab != old slab)
   claim is_painted_over(slab, old slab)
   claim @paint == :charge or slab.charge == old slab.charge
   claim @paint == :toughness or slab.toughness == old slab.toughness
@@ -26,31 +28,37 @@ pub fn Brush.dab(self, edit slab: Slab, center: Vec2) {
   paint = @paint else panic("the eraser doesn't dab")
   span = @radius.to_int_clamped(0, 1024) + 1
   (middle_column, middle_row) = (center.x.to_int_clamped(), center.y.to_int_clamped())
+  var has_painted = false
   for row in middle_row - span..=middle_row + span {
     for column in middle_column - span..=middle_column + span {
       cell = slab.grid.cell_at(column, row) else continue
       distance = (layout.center_of(slab.grid, cell) - center).length()
       share = smoothstep(@radius, @radius * 0.45, distance)
       amount = u8((paint.per_dab * share + 0.5).to_int_clamped(0, 255))
-      match paint {
+      has_fit = match paint {
         :charge => slab.add_charge(cell, amount)
         :toughness => slab.toughen(cell, amount)
       }
+
+      if has_fit { has_painted = true }
     }
   }
+
+  has_painted
 }
 
 // Dabs at even spaces on the way from the last dab to `goal`, so that a stroke is the same however
-// fast it's made. Returns where the last dab now is.
-pub fn Brush.drag(self, edit slab: Slab, last_dab: Vec2, goal: Vec2) -> Vec2 {
+// fast it's made. Returns where the last dab now is, and whether any paint was added.
+pub fn Brush.drag(self, edit slab: Slab, last_dab: Vec2, goal: Vec2) -> (Vec2, Bool) {
+  claim result.1 == (slab != old slab)
   claim is_painted_over(slab, old slab)
 
   spacing = max(@radius / 4, 0.5)
-  var at = last_dab
+  var at = last_dab, has_painted = false
   while (goal - at).length() >= spacing {
     at += (goal - at).normalize_or_zero() * spacing
-    @dab(edit slab, at)
+    if @dab(edit slab, at) { has_painted = true }
   }
 
-  at
+  (at, has_painted)
 }

@@ -15,7 +15,10 @@ test "a stroke leaves the same paint whether it's quick or slow" {
   brush = Brush { paint: :charge, radius: 8 }
   var quick = Slab(test_grid), slow = Slab(test_grid), last_dab = vec2(10, 20)
   _ = brush.drag(edit quick, last_dab, vec2(70, 20))
-  for x in 11..=70 { last_dab = brush.drag(edit slow, last_dab, vec2(F32(x), 20)) }
+  for x in 11..=70 {
+    last_dab = brush.drag(edit slow, last_dab, vec2(F32(x), 20)).0
+  }
+
   expect quick.charge == slow.charge
 }
 

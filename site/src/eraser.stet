@@ -62,6 +62,7 @@ spec fn Swath.is_wiped_up_to(self, row: Int, column: Int, after: Slab, before: S
 // Returns whether there was anything to wipe.
 pub fn Swath.wipe(self, edit slab: Slab) -> Bool {
   claim is_wiped_along(slab, old slab, [self])
+  claim result == (slab != old slab)
 
   bounds = @bounds(slab.grid)
   var has_wiped = false

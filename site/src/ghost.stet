@@ -5,7 +5,7 @@ import ./designs { Act }
 import ./world { World }
 
 // No real pointer has this number.
-const pointer = -99
+pub const pointer = -99
 
 // A stroke takes this many steps for each cell of its length, within these limits.
 const steps_per_cell: F32 = 0.04

@@ -36,8 +36,8 @@ const seconds_on_show = 8.0
 const seconds_to_dim = 0.35
 
 // `touring` is the design that the tour is showing, and `on_show` is how long ago it was finished.
-// `is_visitors` says that the visitor has painted, struck or wiped something from this slab, and
-// `is_lifted` that the pointer has gone from `pointing_at`.
+// `is_visitors` says that the visitor has added paint to this slab, wiped some or driven in a nail,
+// and `is_lifted` that the pointer has gone from `pointing_at`.
 pub type Session {
   pub readonly world: World,
   pub readonly touring: Design?,
@@ -71,7 +71,7 @@ pub fn Session.new(grid: Grid, seed: Int, opening: Opening) -> Session {
   Session { world: World(grid, seed), touring, ghost: Ghost(acts) }
 }
 
-// A slab of the visitor's own, on which to try the strike that's being replayed again.
+// A new slab, on which to try the strike that's being replayed again.
 pub fn Session.retry(self, seed: Int) -> Session? {
   claim (result is none) == (@replay is none)
   claim if result is some(next) { not next.is_visitors }
@@ -80,21 +80,19 @@ pub fn Session.retry(self, seed: Int) -> Session? {
   }
 
   world = @world.before_strike((try @replay).playhead.place.strike, seed)
-  Session { world, touring: none, is_visitors: true, ghost: Ghost([]) }
+  Session { world, touring: none, ghost: Ghost([]) }
 }
 
 pub fn Session.step(edit self) {
+  // Nothing that the ghost or a strike does makes a slab the visitor's.
+  claim if (every pointer, _ in old @world.touches { pointer == ghost.pointer }) {
+    @is_visitors == old @is_visitors
+  }
+
   @ghost.step(edit @world)
-  @world.step()
-  @notice_wipes()
+  if @world.step().any(pointer => pointer != ghost.pointer) { @is_visitors = true }
   if @ghost.is_done() { @on_show += step_seconds }
   if edit @replay is some(shown) { shown.step(@world) }
-}
-
-// An eraser that finds nothing doesn't make a slab the visitor's, or a clear one could push their
-// last work out of Undo.
-fn Session.notice_wipes(edit self) {
-  if @world.touches.any((_, touch) => touch.has_wiped) { @is_visitors = true }
 }
 
 pub fn Session.can_replay(self) -> Bool {
@@ -146,27 +144,20 @@ pub fn Session.apply(edit self, input: Input, brush: Brush?, aspect: F32) {
   claim @is_visitors == (old @is_visitors or @world.slab != old @world.slab)
 
   camera = layout.camera_for(@world.slab.grid, aspect)
+  channels_before = @world.slab.live.channels.size
   if input is :press(_, _) | :strike { @stop_tour() }
   match input {
     :press(pointer, spot) => {
       at = camera.top_left + spot * camera.size
       (@pointing_at, @is_lifted) = (at, false)
-      if brush is some(held) and @replay is none {
-        @world.press(pointer, at, held)
-        if not held.is_eraser() { @is_visitors = true }
-      }
+      if brush is some(held) and @replay is none { @world.press(pointer, at, held) }
     }
     :move(pointer, spot) => {
       at = camera.top_left + spot * camera.size
       (@pointing_at, @is_lifted) = (at, false)
-      @world.drag(pointer, at)
-      @notice_wipes()
+      if @world.drag(pointer, at) { @is_visitors = true }
     }
     :release(pointer) => {
-      if @world.touches.get(pointer) is some(touch) and not touch.is_painting {
-        @is_visitors = true
-      }
-
       @world.release(pointer)
       @is_lifted = true
     }
@@ -175,10 +166,7 @@ pub fn Session.apply(edit self, input: Input, brush: Brush?, aspect: F32) {
       @is_lifted = true
     }
     :leave => @pointing_at = none
-    :strike => if @replay is none {
-      @world.tap(aim.best_edge(@world.slab))
-      @is_visitors = true
-    }
+    :strike => if @replay is none { @world.tap(aim.best_edge(@world.slab)) }
     :stop_tour => @stop_tour()
     :replay => if @can_replay() {
       @stop_tour()
@@ -188,6 +176,8 @@ pub fn Session.apply(edit self, input: Input, brush: Brush?, aspect: F32) {
     :cue(cue) => if edit @replay is some(shown) { shown.obey(@world, cue) }
     :end_replay => @replay = none
   }
+
+  if @world.slab.live.channels.size > channels_before { @is_visitors = true }
 }
 
 pub fn Session.overlay(self, brush: Brush?, shows_field: Bool) -> Overlay {

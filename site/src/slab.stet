@@ -173,10 +173,12 @@ pub spec fn is_painted_over(after: Slab, before: Slab) -> Bool {
     and every cell, amount in before.toughness { after.toughness[cell] >= amount }
 }
 
-// A cell can only hold so much, and what doesn't fit isn't counted as painted.
-pub fn Slab.add_charge(edit self, cell: Size, amount: u8) {
+// A cell can only hold so much, and what doesn't fit isn't counted as painted. These two return
+// whether any did fit.
+pub fn Slab.add_charge(edit self, cell: Size, amount: u8) -> ignorable Bool {
   require cell < @grid.size()
   spec added = min(Int(amount), most_charge - old @charge[cell])
+  claim result == (added > 0)
   claim @charge[cell] == old @charge[cell] + added and @painted == old @painted + added
   claim every other, held in old @charge { other == cell or @charge[other] == held }
   claim identical(self, Slab { ..old self, charge: @charge, painted: @painted })
@@ -184,15 +186,19 @@ pub fn Slab.add_charge(edit self, cell: Size, amount: u8) {
   fitting = min(amount, most_charge - @charge[cell])
   @charge[cell] += fitting
   @painted += fitting
+  fitting > 0
 }
 
-pub fn Slab.toughen(edit self, cell: Size, amount: u8) {
+pub fn Slab.toughen(edit self, cell: Size, amount: u8) -> ignorable Bool {
   require cell < @grid.size()
+  claim result == (@toughness[cell] > old @toughness[cell])
   claim @toughness[cell] == min(Int(old @toughness[cell]) + amount, most_toughness)
   claim every other, held in old @toughness { other == cell or @toughness[other] == held }
   claim identical(self, Slab { ..old self, toughness: @toughness })
 
-  @toughness[cell] += min(amount, most_toughness - @toughness[cell])
+  fitting = min(amount, most_toughness - @toughness[cell])
+  @toughness[cell] += fitting
+  fitting > 0
 }
 
 // ## Wiping

@@ -13,12 +13,14 @@ test "however an eraser wanders, races and rests, it wipes just its path, unless
 ) {
   set_time_limit(2m)
   var slab = covered_slab(), path: List<Vec2> = [vec2(20, 14)]
-  var touch = Touch(test_eraser, path[0])
+  var touch = Touch(test_eraser, path[0]), has_wiped = false
   for move in moves {
     way = vec2(F32(move.across), F32(move.down)) / 32 - 4
     path.push(touch.at + way * (if move.is_quick { 5 } else { 1 }))
-    touch.move_to(edit slab, path[path.size - 1])
-    for _ in 0..move.rest % 32 { touch.step(edit slab) }
+    if touch.move_to(edit slab, path[path.size - 1]) { has_wiped = true }
+    for _ in 0..move.rest % 32 {
+      if touch.step(edit slab) { has_wiped = true }
+    }
   }
 
   if touch.is_painting {
@@ -27,7 +29,7 @@ test "however an eraser wanders, races and rests, it wipes just its path, unless
     expect slab == covered_slab()
   }
 
-  expect touch.has_wiped == touch.is_painting
+  expect has_wiped == touch.is_painting
 }
 
 test "an eraser that wobbles before it sets off wipes the way that it really went" {

@@ -99,11 +99,13 @@ pub fn World.press(edit self, pointer: Int, at: Vec2, brush: Brush) {
   @touches[pointer] = Touch(brush, at)
 }
 
-pub fn World.drag(edit self, pointer: Int, at: Vec2) {
-  if edit @touches.get(pointer) is some(touch) {
-    touch.move_to(edit @slab, at)
-    @revision += 1
-  }
+// Returns whether it added or wiped any paint.
+pub fn World.drag(edit self, pointer: Int, at: Vec2) -> ignorable Bool {
+  claim result == (@slab != old @slab)
+
+  edit touch = @touches.get(pointer) else return false
+  @revision += 1
+  touch.move_to(edit @slab, at)
 }
 
 pub fn World.release(edit self, pointer: Int) {
@@ -149,7 +151,10 @@ spec fn has_noted_any_start(after: World, before: World) -> Bool {
 // Whether no strike is under way, and no brush is down.
 pub spec fn World.is_at_rest(self) -> Bool { not @is_striking() and @touches.is_empty() }
 
-pub fn World.step(edit self) {
+// Returns the pointers whose brushes added or wiped any paint.
+pub fn World.step(edit self) -> ignorable List<Int> {
+  claim every pointer in result { old @touches.has(pointer) }
+
   // Each round is noted just as it leaves the slab, and the time between strikes isn't.
   claim if old @is_striking() {
     @history.slabs == old @history.slabs + [@slab] and @history.starts == old @history.starts
@@ -157,12 +162,18 @@ pub fn World.step(edit self) {
     identical(@history, old @history)
   }
 
-  claim if old @is_at_rest() { @is_at_rest() and identical(@slab, old @slab) }
+  claim if old @is_at_rest() {
+    @is_at_rest() and identical(@slab, old @slab) and result.is_empty()
+  }
 
   @time += step_seconds
   is_round = @is_striking()
   if is_round or not @touches.is_empty() { @revision += 1 }
-  for _, edit touch in @touches { touch.step(edit @slab) }
+  var painters = List<Int>()
+  for pointer, edit touch in @touches {
+    if touch.step(edit @slab) { painters.push(pointer) }
+  }
+
   @strike.advance(edit @slab)
   if is_round { @history.note(@slab) }
   for number, edit figure in @figures {
@@ -171,6 +182,8 @@ pub fn World.step(edit self) {
     tree = tree_of(@slab, number)
     figure.edit_value((edit it) => it.follow(tree, @slab.grid, is_live, F32(step_seconds)))
   }
+
+  painters
 }
 
 // The figures of the strikes before this one, with no afterglow left.

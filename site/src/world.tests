@@ -190,7 +190,7 @@ test "a channel doesn't extend where the solver's error only seems to have gone"
   set_time_limit(2m)
   var world = World(Grid { columns: 58, rows: 60 }, 228), referee = Referee(world.slab.grid)
   brush = Brush { paint: :charge, radius: 4.7 }
-  corner = brush.drag(edit world.slab, vec2(33.3, 36.8), vec2(58.6, 48.1))
+  (corner, _) = brush.drag(edit world.slab, vec2(33.3, 36.8), vec2(58.6, 48.1))
   _ = brush.drag(edit world.slab, corner, vec2(53.1, 61.2))
   world.tap(aim.best_edge(world.slab))
   referee.watch_strike(edit world)
