@@ -1,8 +1,8 @@
 // What becomes of a visitor's slab, as they work the page.
-import test_tabs { BrowserTab, wait }
+import test_tabs { BrowserTab, css, wait }
 import ./visitor {
-  canvas, click, color, draw, finish_strike, is_amber, open_phone, open_slab, paint_stroke, stroke,
-  stroke_totals, tap, totals,
+  canvas, caption, click, color, draw, finish_strike, is_amber, open_phone, open_slab, paint_stroke,
+  stroke, stroke_totals, tap, totals,
 }
 
 with test_tabs
@@ -78,4 +78,57 @@ test "Try again's slab is only kept for Undo once the visitor has changed it" {
     click(tab, "Undo")
     expect totals(tab) == noted and noted != two_trees
   }
+}
+
+// ## Double clicks on a design
+
+// Presses whatever is at this place in the window, and stays down.
+fn press_at(tab: BrowserTab, x: F64, y: F64, by_finger: Bool) {
+  if by_finger { return tab.finger_down(css("main"), x, y) }
+  tab.point_at(css("main"), x, y)
+  tab.pointer_down()
+}
+
+fn lift(tab: BrowserTab, by_finger: Bool) {
+  if by_finger { tab.finger_up() } else { tab.pointer_up() }
+}
+
+// Chooses a design at some share of the way along its item, and returns where that was.
+fn pick(tab: BrowserTab, title: Str, along: F64, by_finger: Bool) -> (F64, F64) {
+  tab.click("Designs")
+  item = tab.bounding_box(title)
+  (x, y) = (item.x + item.width * along, item.y + item.height / 2.0)
+  press_at(tab, x, y, by_finger)
+  lift(tab, by_finger)
+  (x, y)
+}
+
+fn pick_twice(tab: BrowserTab, title: Str, gap: Duration, by_finger: Bool) {
+  (x, y) = pick(tab, title, 0.7, by_finger)
+  wait(gap)
+  press_at(tab, x, y, by_finger)
+  lift(tab, by_finger)
+  wait(50ms)
+}
+
+test "a double click on a design doesn't strike it, but a click a second later does" {
+  set_time_limit(12m)
+  tab = open_slab()
+  paint_stroke(tab)
+  pick_twice(tab, "Star", 120ms, false)
+  wait(3s)
+  expect totals(tab) == [4_587_179, 0, 4_587_179] and tab.is_disabled("Replay")
+  replace_and_undo(tab)
+  expect totals(tab) == stroke_totals
+
+  pick_twice(tab, "Star", 1s, false)
+  expect caption(tab).starts_with("The channels race")
+}
+
+// On a phone, Star is over the slab, and Islands is over the Strike button.
+test "a double tap on a design leaves no nail" {
+  set_time_limit(12m)
+  tab = open_phone()
+  pick_twice(tab, each("Star", "Islands"), 120ms, true)
+  expect caption(tab).starts_with("Tap an edge")
 }
