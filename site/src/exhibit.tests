@@ -1,5 +1,6 @@
 // What becomes of a visitor's slab, as they work the page.
 import test_tabs { BrowserTab, css, wait }
+import ./designs { Design }
 import ./visitor {
   canvas, caption, click, color, draw, finish_strike, is_amber, open_phone, open_slab, paint_stroke,
   stroke, stroke_totals, tap, totals,
@@ -131,4 +132,44 @@ test "a double tap on a design leaves no nail" {
   tab = open_phone()
   pick_twice(tab, each("Star", "Islands"), 120ms, true)
   expect caption(tab).starts_with("Tap an edge")
+}
+
+// Undo only brings the stroke back if the design was neither struck nor painted.
+test "whatever lies under a design, a second press there does nothing, however it's timed or ended" {
+  set_time_limit(12m)
+  by_finger = each(false, true)
+  tab = if by_finger { open_phone() } else { open_slab() }
+  paint_stroke(tab)
+  noted = totals(tab)
+  for k, design in Design.all {
+    (x, y) = pick(tab, design.title, if k % 2 == 0 { 0.8 } else { 0.3 }, by_finger)
+    wait(80ms * k)
+    press_at(tab, x + 5.0, y - 5.0, by_finger)
+    match k % 3 {
+      0 => wait(100ms)
+      1 => wait(600ms)
+      _ if by_finger => tab.finger_move(css("main"), 180.0, 300.0)
+      else => tab.point_at(css("main"), 180.0, 300.0)
+    }
+
+    lift(tab, by_finger)
+    wait(35ms)
+    replace_and_undo(tab)
+    expect (design, totals(tab)) == (design, noted)
+  }
+}
+
+test "just after a design is chosen, a press that's elsewhere or later still strikes" {
+  set_time_limit(12m)
+  tab = open_phone()
+  for title in ["Star", "Islands"] {
+    for (gap, aside) in [(100ms, 36.0), (520ms, 0.0)] {
+      (x, y) = pick(tab, title, 0.9, true)
+      wait(gap)
+      press_at(tab, x - aside, y, true)
+      lift(tab, true)
+      wait(35ms)
+      expect caption(tab).starts_with("The channels race")
+    }
+  }
 }
