@@ -27,6 +27,7 @@ To run it:
 - **Wiped charge doesn't count as painted,** so In the slab and Painted fall by the same amount.
 - **Charge and Toughen paint exactly as they did before there was an eraser.**
 - **A slab is the visitor's only once they've added paint to it, wiped some or driven in a nail,** and that goes for Try again's too. No other slab ever pushes theirs out of Undo.
+- **A double click or a double tap on a design only chooses it.** For half a second, a press within 24 pixels of that place neither strikes nor paints, even if the Strike button is there.
 - **Nothing is saved over a reload, and Undo keeps one slab.**
 - **A replayed moment is exactly what the slab held then,** however you got to it, so its ledger and every branch add up. Round 0 is just before a strike's first nail, and the time between strikes is skipped.
 - **A replayed moment looks the same whenever and however you reach it,** apart from sparks, flicker and the drift of the field's lines. The growing tree is violet, and earlier ones are frosted.
@@ -70,6 +71,7 @@ The charge and the trees are whole numbers in slab.stet and tree.stet, and no ot
 - Strike drains each walled bay in turn, finds any gap in a walled edge, and overlooks no charge. Any touch of Charge or Toughen on the slab either strikes or paints.
 - **The eraser's path is its ring's,** to a hundredth of a cell. Drawn wobbles, quick drags and rests, on the slab and off it, are compared with a slow, plain measure. The page's tests wipe by mouse, two fingers and keyboard, and look at the ring, the hole and a gap in a wall.
 - **Charge and Toughen paint as they did before the eraser.** Twelve strokes have to leave the fingerprint that they left then.
+- **A second press on a design does nothing.** The page's tests try each design by mouse and by finger, with a press that's lifted, held or dragged, and check that one elsewhere or later still strikes.
 - A channel that has carried more charge is thicker, all through a strike.
 - A replay's rounds are compared with plain copies, forward, backward and shuffled, and so are their nails and thicknesses. Its speeds, its field and its silence when paused are tested too, and the page's tests work it by mouse, finger and keyboard.
 - **What a replay draws.** Drawn visits on a small slab mix strikes, waits, replays, jumps, Try again and lost GPUs. In every frame, the segments that the GPU is given have to be the slab's channels, and exactly those that it got when that moment was first shown. The page's tests look at the picture itself in some rounds: at once and ten seconds later, in either of two strikes, after Undo and Try again, and on a phone.
@@ -117,7 +119,7 @@ It's all in site/src.
 | The world and its hands | world, figure, brush, eraser, touch, aim, tracing, layout, designs, ghost, session, bench |
 | The past | reel, history, replay |
 | The picture | scene, renderer, figure_cache, glass, pigments, frost, nail, contours, overlay, bloom |
-| The page | app, stage, exhibit, controls, settings, caption, placard, speaker, crackle |
+| The page | app, stage, exhibit, controls, double_click, settings, caption, placard, speaker, crackle |
 
 referee.tests works out the true field for the tests. It's meant to share no code with the solver. witness.tests keeps a plain copy of every round, to check the history against.
 

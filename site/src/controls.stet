@@ -4,6 +4,7 @@ import widgets/menus
 import widgets/shortcuts
 import ./caption
 import ./designs { Design }
+import ./double_click
 import ./exhibit
 import ./placard { Placard }
 import ./replay { Playhead }
@@ -86,10 +87,15 @@ fn choose(tool: settings.Tool) {
 }
 
 view Button(control: Control, children: view(), ...button) {
+  // Stet drops a quick second click by itself, but not one that's lifted after its half second.
+  var is_stray_press = false
+
+  // A key's click has no press of its own, and a count of 0.
   <button
     data-tip={control.tip}
     data-tip-keys={control.keys.upper_ascii()}
-    on.click={use(control)}
+    on.pointerdown={@is_stray_press = double_click.is_second_half(event)}
+    on.click={if event.click_count == 0 or not @is_stray_press { use(control) }}
     ...
   >
     children()
@@ -103,7 +109,10 @@ view Designs() {
       <Icon name={icons.shapes}/> <span class="name">"Designs"</span>
     }
     for design in Design.all {
-      <menus.MenuItem on.click={exhibit.replace_slab(:design(design))}>
+      <menus.MenuItem
+        on.pointerup={double_click.begin(event)}
+        on.click={exhibit.replace_slab(:design(design))}
+      >
         {design.title}
       </menus.MenuItem>
     }

@@ -2,6 +2,7 @@
 import browser
 import page
 import shading { Vec2, vec2 }
+import ./double_click
 import ./exhibit { send }
 
 // The keyboard moves a cursor, which acts as one more pointer. No real one has this number.
@@ -15,6 +16,11 @@ var cursor = vec2(0.5, 0.5)
 
 fn spot_of(event: PointerEvent) -> Vec2 {
   vec2(F32(event.x / max(event.width, 1.0)), F32(event.y / max(event.height, 1.0)))
+}
+
+fn press_pointer(event: PointerEvent) {
+  if event.button != 0 or double_click.is_second_half(event) { return }
+  send(:press(event.id, spot_of(event)))
 }
 
 // Space and Enter are the cursor's button.
@@ -56,7 +62,7 @@ pub view Stage() {
       aria-label="A clear slab. Drag to paint charge into it, and tap to ground it."
       aria-describedby="keys-hint"
       on.mount={await exhibit.run(element)}
-      on.pointerdown={if event.button == 0 { send(:press(event.id, spot_of(event))) }}
+      on.pointerdown={press_pointer(event)}
       on.pointermove={send(:move(event.id, spot_of(event)))}
       on.pointerup={send(:release(event.id))}
       on.pointerleave={if not event.touch { send(:leave) }}
