@@ -1,6 +1,7 @@
 import random
 import ./brush { Brush }
 import ./designs { Design }
+import ./desk
 import ./grid { Grid }
 import ./session { Session }
 import ./strike { Strike }
@@ -113,4 +114,48 @@ test "a gap in a wall that lines the edges is found, wherever it is" (place: u8)
   gap = rim.remove(Int(place) % rim.size)
   for cell in rim { slab.toughen(cell, 255) }
   expect layout.cell_to_ground(grid, best_edge(slab)) == gap
+}
+
+// ## Going round walls
+
+// Presses Strike, and returns the column and the row of its nail, and what it drained.
+fn press_strike(edit session: Session) -> (Int, Int, Int) {
+  session.apply(:strike, none, 1)
+  while session.world.is_striking() { session.step() }
+  slab = session.world.slab
+  scar = slab.scars[slab.scars.size - 1]
+  nail = scar.channels[0].cell
+  (slab.grid.column_of(nail), slab.grid.row_of(nail), scar.drained)
+}
+
+fn build_wall(edit session: Session, y: F32, from: F32, to: F32) {
+  for _ in 0..3 {
+    desk.stroke(edit session, :toughness, vec2(from, y), vec2(to, y))
+  }
+}
+
+test "Strike doesn't aim behind a wall that has a gap at its far end" {
+  set_time_limit(5m)
+  var session = desk.new_slab(1)
+  desk.stroke(edit session, :charge, vec2(0.3, 0.62), vec2(0.45, 0.62))
+  build_wall(edit session, 0.78, 0.03, 0.97)
+  desk.stroke(edit session, none, vec2(0.84, 0.7), vec2(0.84, 0.86))
+  expect session.world.slab.painted == 214_574
+
+  (_, row, drained) = press_strike(edit session)
+  expect row < session.world.slab.grid.rows * 3 / 4 and drained > 214_574 / 2
+}
+
+test "Strike aims at the open ends of a corridor, the second time too" {
+  set_time_limit(5m)
+  var session = desk.new_slab(each(1..4))
+  desk.stroke(edit session, :charge, vec2(0.33, 0.5), vec2(0.67, 0.5))
+  for y in [F32(0.27), 0.73] { build_wall(edit session, y, 0.2, 0.8) }
+  expect session.world.slab.painted == 500_762
+
+  for least in [500_762 / 2, 0] {
+    (column, _, drained) = press_strike(edit session)
+    expect column == 0 or column == session.world.slab.grid.columns - 1
+    expect drained > least
+  }
 }
