@@ -159,3 +159,94 @@ test "Strike aims at the open ends of a corridor, the second time too" {
     expect drained > least
   }
 }
+
+// Draws a straight wall, and returns the places just outside its corners. No two walls can meet at
+// only a corner, since their far sides are never in line with a near one.
+fn add_any_wall(edit slab: Slab, edit rng: random.Rng) -> List<Vec2> {
+  (left, top) =
+    (rng.between(-3, slab.grid.columns / 4) * 4, rng.between(-3, slab.grid.rows / 4) * 4)
+  length = 2 + 4 * rng.below(30)
+  (right, bottom) = if rng.chance(0.5) {
+    (left + length, top + 2)
+  } else {
+    (left + 2, top + length)
+  }
+
+  for row in top..bottom {
+    for column in left..right {
+      slab.toughen(slab.grid.cell_at(column, row) else continue, 255)
+    }
+  }
+
+  (low, high) = (vec2(F32(left), F32(top)) - 0.01, vec2(F32(right), F32(bottom)) + 0.01)
+  [low, high, vec2(low.x, high.y), vec2(high.x, low.y)]
+}
+
+fn is_in_sight(slab: Slab, from: Vec2, to: Vec2) -> Bool {
+  looks = ((to - from).length() * 4).to_int_clamped(1, 10_000)
+  for look in 0..=looks {
+    at = from.mix(to, F32(look) / F32(looks))
+    if not layout.is_inside(slab.grid, at) { return false }
+    cell = at.y.to_int_clamped() * slab.grid.columns + at.x.to_int_clamped()
+    if slab.toughness[cell] > 0 { return false }
+  }
+
+  true
+}
+
+// The length of a taut string from the first of these points to each, which bends only at them.
+fn string_lengths(slab: Slab, points: [Vec2]) -> List<F32> {
+  var lengths = List.filled_by(points.size, k => if k == 0 { F32(0) } else { 1e9 })
+  for _ in points {
+    for a, from in points {
+      for b, to in points {
+        length = lengths[a] + (to - from).length()
+        if length < lengths[b] and is_in_sight(slab, from, to) { lengths[b] = length }
+      }
+    }
+  }
+
+  lengths
+}
+
+// The charge within reach of a nail at this place, when all of it is in the `charged` cells.
+fn plain_pull(slab: Slab, place: Vec2, charged: [Size], corners: [Vec2]) -> F32 {
+  cells = [layout.cell_to_ground(slab.grid, place)] + charged
+  lengths = string_lengths(slab, cells.map(cell => layout.center_of(slab.grid, cell)) + corners)
+  var pull: F32 = 0
+  for k, cell in charged { pull += F32(slab.charge[cell]) * exp(-lengths[k + 1] / 48) }
+  pull
+}
+
+// The allowance is for measuring on a grid, and is as much as 8 cells of distance would lose.
+test "among any walls, no place that Strike tries has much more charge within reach than its pick" (
+  seed: u32,
+) {
+  set_time_limit(5m)
+  var rng = random.new(seed), corners = List<Vec2>(), charged = Set<Size>()
+  var slab = Slab(Grid { columns: 40 + rng.below(100), rows: 40 + rng.below(60) })
+  for _ in 0..=rng.below(6) { corners.append(add_any_wall(edit slab, edit rng)) }
+  for _ in 0..=rng.below(3) {
+    cell = rng.below(slab.grid.size())
+    slab.add_charge(cell, u8(1 + rng.below(255)))
+    charged.add(cell)
+  }
+
+  pull = plain_pull(slab, best_edge(slab), charged.keys(), corners)
+  for place in places_to_try(slab) {
+    expect pull >= 0.85 * plain_pull(slab, place, charged.keys(), corners)
+  }
+}
+
+test "charge that's wholly walled in is aimed at as though there were no wall, and so is none" {
+  grid = Grid { columns: 160, rows: 80 }
+  (center, nearest) = each((vec2(40, 20), vec2(40, 0)), (vec2(135, 50), vec2(160, 50)))
+  var slab = Slab(grid)
+  for cell in 0..grid.size() {
+    if 10 < (layout.center_of(grid, cell) - center).length() < 13 { slab.toughen(cell, 255) }
+  }
+
+  expect best_edge(slab) == vec2(80, 80)
+  Brush { paint: :charge, radius: 9 }.dab(edit slab, center)
+  expect best_edge(slab) == nearest
+}
