@@ -4,7 +4,7 @@ A science exhibit in the browser, drawn by WebGPU. Paint charge into a clear sla
 
 - **Drag** to paint charge or tough amber walls, and hold still to pour. Several fingers can paint at once.
 - **Erase** is a brush that wipes away the charge and walls under its ring, whether it's dragged or held still.
-- **Tap** an edge, or anywhere on the face, to drive in a grounded nail. Another tap during the strike adds a rival. **Strike** picks the edge for you, by the charge on its side of the walls.
+- **Tap** an edge, or anywhere on the face, to drive in a grounded nail. Another tap during the strike adds a rival. **Strike** picks a place on an edge for you. That's a guess, and it can still drain nothing.
 - **Trace** lights up a branch, and spells out where its charge came from, the field that opened it and the strength that it beat.
 - **Replay** plays this slab's strikes again, round by round, and touching the slab then traces. **Done** or Escape returns to the present. **Try again** starts a new slab from just before the strike on show.
 - **Field** shows the lines of equal potential that the tips are following, and **Sound** lets the strike crackle.
@@ -28,6 +28,7 @@ To run it:
 - **Charge and Toughen paint exactly as they did before there was an eraser.**
 - **A slab is the visitor's only once they've added paint to it, wiped some or driven in a nail,** and that goes for Try again's too. No other slab ever pushes theirs out of Undo.
 - **A double click or a double tap on a design only chooses it.** For half a second, a press within 24 pixels of that place neither strikes nor paints, even if the Strike button is there.
+- **Strike picks the place on an edge with the most charge within reach, measuring the way round walls and not through them.** It tries seven places on each edge, and the middle of each stretch between walls. If all the charge is walled in, it goes by straight lines, and the bottom wins a tie.
 - **Nothing is saved over a reload, and Undo keeps one slab.**
 - **A replayed moment is exactly what the slab held then,** however you got to it, so its ledger and every branch add up. Round 0 is just before a strike's first nail, and the time between strikes is skipped.
 - **A replayed moment looks the same whenever and however you reach it,** apart from sparks, flicker and the drift of the field's lines. The growing tree is violet, and earlier ones are frosted.
@@ -69,6 +70,7 @@ The charge and the trees are whole numbers in slab.stet and tree.stet, and no ot
 - Leading branches starve those behind them, and a strike ends when the field is spent, which is when it's nowhere much over 1.2 of the strength.
 - On a small slab, a full wall keeps a strike from the charge beyond, enough charge breaks a faint one, and a tougher one takes more.
 - Strike drains each walled bay in turn, finds any gap in a walled edge, and overlooks no charge. Any touch of Charge or Toughen on the slab either strikes or paints.
+- **Strike measures round walls.** Among 200 drawn sets of walls, its pick has to have at least 85% as much within reach as the best place that it tries, going by a string that's pulled taut round their corners. Its own measure is on the grid, and can be about 3% short.
 - **The eraser's path is its ring's,** to a hundredth of a cell. Drawn wobbles, quick drags and rests, on the slab and off it, are compared with a slow, plain measure. The page's tests wipe by mouse, two fingers and keyboard, and look at the ring, the hole and a gap in a wall.
 - **Charge and Toughen paint as they did before the eraser.** Twelve strokes have to leave the fingerprint that they left then.
 - **A second press on a design does nothing.** The page's tests try each design by mouse and by finger, with a press that's lifted, held or dragged, and check that one elsewhere or later still strikes.
@@ -96,6 +98,8 @@ These are from a development build in Chromium, on the largest slab after twenty
 
 The largest eraser crosses that slab from corner to corner in about 3 ms, where the Charge brush takes 20. That's the same JavaScript, but outside a browser.
 
+Strike searches the whole slab for each place that walls may have weakened, which takes about 9 ms there, as Wasm outside a browser. That's five or so searches for the Maze, a dozen for charge in a box with one gap, and about 40 with 80 stubs of wall along the edges as well.
+
 ## Choices that the brief left open
 - A later strike can cross a finished tree, as if at another depth, and has a tint of its own.
 - The slab is thin, so a charge's pull fades over about 48 cells. A tap that's too far from any charge leaves only the nail's mark.
@@ -116,7 +120,7 @@ It's all in site/src.
 |-|-|
 | The rules | slab, tree, grid |
 | The field and the discharge | field, solver and mesh (multigrid, run as Wasm), strike |
-| The world and its hands | world, figure, brush, eraser, touch, aim, tracing, layout, designs, ghost, session, bench |
+| The world and its hands | world, figure, brush, eraser, touch, aim, ways (run as Wasm), tracing, layout, designs, ghost, session, bench |
 | The past | reel, history, replay |
 | The picture | scene, renderer, figure_cache, glass, pigments, frost, nail, contours, overlay, bloom |
 | The page | app, stage, exhibit, controls, double_click, settings, caption, placard, speaker, crackle |

@@ -4,25 +4,40 @@ import ./grid { Step }
 import ./layout
 import ./slab { Slab }
 import ./solver
+import ./ways
 
 // The charge of up to this many cells in a row is weighed as one clump.
 const clump_width = 8
 
 // Walls divide the slab into bays, and a strike usually stays in its own. `bay` is none in a wall.
-data Clump { at: Vec2, charge: F32, bay: Size? }
+data Clump { at: Vec2, cell: Size, charge: F32, bay: Size? }
 
-// The place on an edge that has the most charge within reach, in its own bay. If all the charge is
-// walled in, it's the one that has the most beyond the wall. The bottom wins a tie, since a tree
-// looks best standing up.
+// How hard a place is pulled by the charge in its own bay, and by all of it. Both go by straight
+// lines, unless `is_measured` says that the first now goes round the walls.
+data Choice { place: Vec2, in_bay: F32, in_all: F32, is_measured: Bool = false }
+
+// The place on an edge that has the most charge within reach, going round the walls. If all the
+// charge is walled in, it's the one that has the most beyond the wall. The bottom wins a tie, since
+// a tree looks best standing up.
 pub fn best_edge(slab: Slab) -> Vec2 {
   bays = bays_of(slab)
   clumps = clumps_of(slab, bays)
-  best = places_to_try(slab).min_by(place => {
-    (in_bay, in_all) = pulls_at(place, bays[layout.cell_to_ground(slab.grid, place)], clumps)
-    (-in_bay, -in_all)
+  var choices = places_to_try(slab).map(place => {
+    straight_pulls(place, bays[layout.cell_to_ground(slab.grid, place)], clumps)
   })
 
-  best else panic("every slab has places to try")
+  // Finding the ways round is slow, and can only weaken a pull. So it's done for the leader alone,
+  // until one keeps its lead.
+  has_walls = slab.toughness.any(amount => amount > 0)
+  numbers = List.filled_by(choices.size, k => k)
+  loop {
+    leader = numbers.min_by(k => (-choices[k].in_bay, -choices[k].in_all))
+      else panic("every slab has places to try")
+    edit choice = choices[leader]
+    if choice.is_measured or choice.in_bay == 0 or not has_walls { return choice.place }
+    choice.in_bay = pull_round_walls(choice.place, slab, clumps)
+    choice.is_measured = true
+  }
 }
 
 // Places that are evenly spaced, and then the middle of each stretch of edge between two walls.
@@ -85,7 +100,9 @@ fn clumps_of(slab: Slab, bays: [Size?]) -> List<Clump> {
     next_column = slab.grid.column_of(cell + 1)
     is_last = next_column % clump_width == 0 or bays[cell + 1] != bays[cell]
     if is_last and charge > 0 {
-      clumps.push(Clump { at: moment / charge, charge, bay: bays[cell] })
+      at = moment / charge
+      middle = cell - slab.grid.column_of(cell) + at.x.to_int_clamped()
+      clumps.push(Clump { at, cell: middle, charge, bay: bays[cell] })
       (charge, moment) = (0, Vec2.zero())
     }
   }
@@ -93,14 +110,30 @@ fn clumps_of(slab: Slab, bays: [Size?]) -> List<Clump> {
   clumps
 }
 
-// How hard a place is pulled by the charge in its own bay, and by all of it.
-fn pulls_at(place: Vec2, bay: Size?, clumps: [Clump]) -> (F32, F32) {
+fn Clump.pull(self, distance: F32) -> F32 { @charge * exp(-distance / F32(solver.reach)) }
+
+fn straight_pulls(place: Vec2, bay: Size?, clumps: [Clump]) -> Choice {
   var in_bay: F32 = 0, in_all: F32 = 0
   for clump in clumps {
-    pull = clump.charge * exp(-(clump.at - place).length() / F32(solver.reach))
+    pull = clump.pull((clump.at - place).length())
     if bay is not none and clump.bay == bay { in_bay += pull }
     in_all += pull
   }
 
-  (in_bay, in_all)
+  Choice { place, in_bay, in_all }
+}
+
+// The ways run between the centers of cells, so only what they add to that line is counted. Charge
+// that's in plain sight then pulls just as it does in a slab with no walls.
+fn pull_round_walls(place: Vec2, slab: Slab, clumps: [Clump]) -> F32 {
+  nail = layout.cell_to_ground(slab.grid, place)
+  lengths = ways.lengths_from(slab.grid, slab.toughness, nail)
+  var pull: F32 = 0
+  for clump in clumps {
+    line = layout.center_of(slab.grid, clump.cell) - layout.center_of(slab.grid, nail)
+    detour = max(F32(lengths[clump.cell]) - line.length(), 0)
+    pull += clump.pull((clump.at - place).length() + detour)
+  }
+
+  pull
 }

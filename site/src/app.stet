@@ -6,7 +6,7 @@ import ./exhibit
 import ./slab { Ledger }
 import ./stage { Stage }
 
-const config = site.Config { wasm: ["site/src/solver"] }
+const config = site.Config { wasm: ["site/src/solver", "site/src/ways"] }
 
 view Page() {
   <main class="dark" on.keydown={controls.press_key(event)}>

@@ -84,6 +84,19 @@ test "a gap that's wiped in a wall is as wide as the ring, and lets a strike thr
   expect scan(tab, 0.64, 0.47, 0.53).any(is_amber)
 }
 
+test "Strike finds the charge above a wall whose only gap is far away" {
+  set_time_limit(12m)
+  tab = open_slab()
+  stroke(tab, (0.3, 0.62), (0.45, 0.62))
+  click(tab, "Toughen")
+  for _ in 0..3 { stroke(tab, (0.03, 0.78), (0.97, 0.78)) }
+  click(tab, "Erase")
+  stroke(tab, (0.84, 0.7), (0.84, 0.86))
+  click(tab, "Strike")
+  finish_strike(tab)
+  expect totals(tab)[2] == 214_574 and totals(tab)[1] > 214_574 / 2
+}
+
 test "a tap with the eraser strikes, and wipes nothing" {
   set_time_limit(12m)
   tab = open_slab()
