@@ -16,3 +16,5 @@ pub fn stroke(edit session: Session, paint: Paint?, from: Vec2, to: Vec2) {
   session.apply(:move(1, to), brush, aspect)
   session.apply(:release(1), brush, aspect)
 }
+
+pub fn tap(edit session: Session, at: Vec2) { stroke(edit session, :charge, at, at) }
