@@ -9,11 +9,13 @@ const face_leak = 1.0 / (48.0 * 48.0)
 // No potential is out by more than the largest imbalance over `face_leak`, so by less than 1.
 const largest_imbalance = 0.0004
 
-// `unpainted_rounds` counts the rounds since the slab last got more charge.
+// `unpainted_rounds` counts the rounds since the slab last got more charge, and `stalled_rounds`
+// those in a row that had field to follow, and grew nothing.
 pub type Referee {
   potential: List<F64>,
   painted: Int = 0,
   unpainted_rounds: Int = 0,
+  stalled_rounds: Int = 0,
   pub readonly channels_judged: Int = 0,
 }
 
@@ -32,7 +34,18 @@ pub fn Referee.watch_step(edit self, edit world: World) {
   has_ended = world.slab.scars.size > before.scars.size
   if has_grown or has_ended { @solve(before) }
   if has_grown { @judge_growth(before, world) }
-  if has_ended and @unpainted_rounds >= 10 { @judge_ending(before) }
+  if has_ended and @unpainted_rounds >= 10 { expect not @has_field_to_follow(before) }
+}
+
+// This also lets a strike stall for no more than half a second. It's slower, since it has to solve
+// the rounds in which nothing grows.
+pub fn Referee.time_step(edit self, edit world: World) {
+  judged = @channels_judged
+  @watch_step(edit world)
+  is_idle = world.is_striking() and @channels_judged == judged
+  if is_idle { @solve(world.slab) }
+  @stalled_rounds = if is_idle and @has_field_to_follow(world.slab) { @stalled_rounds + 1 } else { 0 }
+  expect @stalled_rounds <= 30
 }
 
 pub fn Referee.watch_strike(edit self, edit world: World) {
@@ -58,13 +71,15 @@ fn Referee.judge_growth(edit self, before: Slab, world: World) {
   }
 }
 
-fn Referee.judge_ending(self, slab: Slab) {
+fn Referee.has_field_to_follow(self, slab: Slab) -> Bool {
   for channel in slab.live.channels {
     for step in Step.all {
       end = slab.grid.neighbor(channel.cell, step) else continue
-      expect @stress(slab, channel.cell, end) < 1.25
+      if not (@stress(slab, channel.cell, end) < 1.25) { return true }
     }
   }
+
+  false
 }
 
 // The field from a grounded cell to its neighbor, as a multiple of the strength there.

@@ -233,6 +233,35 @@ test "in any visit, channels extend only where the true field exceeds the streng
   }
 }
 
+// Up to three fingers drum, each at a pace of its own, which can be every round. A finger may creep
+// along an edge or across the face, or land anywhere.
+fn judge_drumming(seed: Int, grid: Grid) {
+  var rng = random.new(seed), world = World(grid, seed), referee = Referee(grid)
+  for _ in 0..2 + rng.below(5) { scribble(edit world, edit rng) }
+  world.cancel(1)
+  fingers = List.filled_by(1 + rng.below(3), _ => {
+    (1 + rng.below(20), any_place(grid, edit rng), any_place(grid, edit rng), rng.chance(0.3))
+  })
+
+  for round in 0..90 {
+    for (rounds_apart, from, to, is_wild) in fingers {
+      if round % rounds_apart != 0 { continue }
+      world.tap(if is_wild { any_place(grid, edit rng) } else { from.mix(to, F32(round) / 90) })
+    }
+
+    referee.time_step(edit world)
+  }
+
+  while world.is_striking() { referee.time_step(edit world) }
+}
+
+test "however fast the taps come, a strike goes on growing, and only where the true field allows" (
+  seed: u32,
+) {
+  set_time_limit(10m)
+  judge_drumming(seed, Grid { columns: 16 + Int(seed % 32), rows: 16 + Int(seed / 32 % 32) })
+}
+
 // ## The eraser
 
 const test_eraser = Brush { paint: none, radius: 10 }
