@@ -20,6 +20,7 @@ To run it:
 
 ## The rules
 - **A round's channels grow at once,** going by one field. If it were solved again after each, about 1 in 300 would be below the strength, and the odd one would have no field left at all.
+- **However fast the taps come, a strike goes on growing,** with no pause of over half a second while there's field to follow. Each tap's nail goes in at once, unless that very cell is already a live channel, and so grounded.
 - **A finished tree doesn't conduct,** so a second strike from the same place grows across the first.
 - **Charge painted onto a live channel stays in the slab,** since a channel picks up charge only as it opens.
 - **One pass of the eraser leaves no charge and no wall along its path,** which is as wide as its ring. A tap with it drives in a nail, and wipes nothing.
@@ -65,7 +66,9 @@ The charge and the trees are whole numbers in slab.stet and tree.stet, and no ot
 - **The true field exceeds the strength too.** The solver is approximate, and lags behind a growing tree. So the field at a cell counts for less while any potential near it is still changing. That allowance is an estimate and not a bound.
   - A referee with a solver of its own judges every round of 200 drawn visits on small slabs, with walls, rival nails, later strikes and painting during a strike. It also judges some of the rounds of each design, and of one on the largest slab. Each new channel has to beat the strength, and each step that the slab would have allowed has to beat it by a tenth. `stet test site/src/world.tests --for 10m` tries more visits.
   - A wipe weakens the field faster than the solver can follow. So the referee also judges 200 drawn visits that wipe during a strike, and the rounds just after a wipe in each design and on the largest slab. A longer search of 11,000 such strikes found no fault.
+  - A rival nail weakens it as suddenly. So the referee judges 200 drawn visits in which up to three fingers tap as often as every round, and the rounds just after some nails on the largest slab. In a longer search of 9,000 such visits, no step was allowed at less than 1.19 of the strength.
   - One longer search ran the solver to the end before every round, in 15,000 drawn visits and the seven designs at full size. Of its 5.7 million channels, none went through a field of less than 1.19 of the strength.
+- **Quick taps don't freeze a strike.** In those 200 visits, it may go no more than 30 rounds without growing while the true field is anywhere 1.25 of the strength. The longest pause in the longer search was 20.
 - The solver agrees with a slow, plain one, and with a textbook case. Each cycle about halves its error, around nails, straight and slanted channels, lattices and scattered cells.
 - Leading branches starve those behind them, and a strike ends when the field is spent, which is when it's nowhere much over 1.2 of the strength.
 - On a small slab, a full wall keeps a strike from the charge beyond, enough charge breaks a faint one, and a tougher one takes more.

@@ -57,16 +57,20 @@ test "on the largest slab too, they extend only where the true field exceeds the
   expect judge(:rivals, layout.grid_for(1920.0, 1080.0), 60).channels_judged > 100
 }
 
-// Wipes across a design's strike now and then, and judges the rounds in which the solver lags most.
-fn judge_wiping(design: Design, grid: Grid, seed: Int) -> Referee {
-  size = layout.size_of(grid)
-  var world = World(grid, seed), ghost = Ghost(design.acts(size))
-  var referee = Referee(grid), rng = random.new(seed)
+fn just_struck(design: Design, grid: Grid, seed: Int) -> World {
+  var world = World(grid, seed), ghost = Ghost(design.acts(layout.size_of(grid)))
   while not world.is_striking() {
     ghost.step(edit world)
     world.step()
   }
 
+  world
+}
+
+// Wipes across a design's strike now and then, and judges the rounds in which the solver lags most.
+fn judge_wiping(design: Design, grid: Grid, seed: Int) -> Referee {
+  size = layout.size_of(grid)
+  var world = just_struck(design, grid, seed), referee = Referee(grid), rng = random.new(seed)
   for _ in 0..3 {
     for _ in 0..20 { world.step() }
     radius = layout.shorter_side(grid) * F32(2 + rng.below(10)) * 0.02
@@ -87,4 +91,23 @@ test "just after a wipe too, channels extend only where the true field exceeds t
 test "on the largest slab, they don't extend on the field of charge that's just been wiped" {
   set_time_limit(5m)
   expect judge_wiping(:rivals, layout.grid_for(1920.0, 1080.0), 1).channels_judged > 20
+}
+
+// The referee judges the rounds in which the solver lags most, after every fourth nail.
+test "on the largest slab, a strike grows through ten taps a second, where the true field allows" {
+  set_time_limit(5m)
+  grid = layout.grid_for(1920.0, 1080.0)
+  var world = just_struck(:tree, grid, 1), referee = Referee(grid), rng = random.new(1)
+  for _ in 0..3 {
+    judged = referee.channels_judged
+    for round in 0..24 {
+      if round % 6 == 0 {
+        world.tap(layout.size_of(grid) * vec2(F32(rng.float()), F32(rng.float())))
+      }
+
+      if 18 <= round < 21 { referee.watch_step(edit world) } else { world.step() }
+    }
+
+    expect referee.channels_judged > judged
+  }
 }

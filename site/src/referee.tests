@@ -44,7 +44,12 @@ pub fn Referee.time_step(edit self, edit world: World) {
   @watch_step(edit world)
   is_idle = world.is_striking() and @channels_judged == judged
   if is_idle { @solve(world.slab) }
-  @stalled_rounds = if is_idle and @has_field_to_follow(world.slab) { @stalled_rounds + 1 } else { 0 }
+  @stalled_rounds = if is_idle and @has_field_to_follow(world.slab) {
+    @stalled_rounds + 1
+  } else {
+    0
+  }
+
   expect @stalled_rounds <= 30
 }
 

@@ -219,7 +219,7 @@ test "a strike grows through forty quick taps, each of which gets its nail" {
   expect session.world.slab.ledger().drained > 858_336 / 10
   while session.world.is_striking() { session.step() }
   present = session.world.slab.ledger()
-  expect present.left + present.drained == 858_336
+  expect present.left + present.drained == 858_336 and session.world.slab.scars.size == 1
 
   send(edit session, [:replay, :cue(:seek(session.world.history.size() - 1))])
   expect session.scene().revision is :past(_)

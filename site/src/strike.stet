@@ -23,7 +23,9 @@ const pace = 0.7
 // for.
 const cycles_per_round = 2
 
-// A new nail changes the whole field, so nothing grows until the solver has had this long.
+// A new nail changes the whole field, so a strike neither starts nor ends until the solver has had
+// this long. But a rival doesn't stop it growing, or quick taps would freeze it. That's as safe as
+// a wipe is, since `Field.surely_along` discounts a field that's still changing.
 const settling_rounds = 15
 
 // A tip that has just moved may pause while the solver catches up, so one quiet round isn't the
@@ -34,6 +36,7 @@ const quiet_rounds_to_end = 10
 pub type Strike {
   pub readonly field: Field,
   headings: List<Vec2<F64>> = [],
+  rounds_to_start: Size = 0,
   rounds_to_settle: Size = 0,
   quiet_rounds: Size = 0,
   rng: random.Rng,
@@ -59,6 +62,7 @@ pub fn Strike.ground(edit self, edit slab: Slab, cell: Size) {
   claim keeps_trees(slab, old slab) and gains_no_charge(slab, old slab)
   claim has_at_most_a_nail_more(slab, old slab) and not slab.live.channels.is_empty()
 
+  if slab.live.channels.is_empty() { @rounds_to_start = settling_rounds }
   if not slab.ground(cell) { return }
   @headings.push(inward(slab.grid, cell))
   (@rounds_to_settle, @quiet_rounds) = (settling_rounds, 0)
@@ -115,12 +119,14 @@ pub fn Strike.advance(edit self, edit slab: Slab) {
 
   if slab.live.channels.is_empty() { return }
   @field.solve(slab.charge, slab.is_live, cycles_per_round)
-  if @rounds_to_settle > 0 {
-    @rounds_to_settle -= 1
+  is_settling = @rounds_to_settle > 0
+  if is_settling { @rounds_to_settle -= 1 }
+  if @rounds_to_start > 0 {
+    @rounds_to_start -= 1
     return
   }
 
-  @quiet_rounds = if @grow(edit slab) { 0 } else { @quiet_rounds + 1 }
+  @quiet_rounds = if @grow(edit slab) or is_settling { 0 } else { @quiet_rounds + 1 }
   if @quiet_rounds == quiet_rounds_to_end {
     slab.cool()
     @headings.clear()
