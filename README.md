@@ -30,6 +30,7 @@ To run it:
 - **A slab is the visitor's only once they've added paint to it, wiped some or driven in a nail,** and that goes for Try again's too. No other slab ever pushes theirs out of Undo.
 - **A double click or a double tap on a design only chooses it.** For half a second, a press within 24 pixels of that place neither strikes nor paints, even if the Strike button is there.
 - **Strike picks the place on an edge with the most charge within reach, measuring the way round walls and not through them.** It tries seven places on each edge, and the middle of each stretch between walls. If all the charge is walled in, it goes by straight lines, and the bottom wins a tie.
+- **About always opens at its heading.**
 - **Nothing is saved over a reload, and Undo keeps one slab.**
 - **A replayed moment is exactly what the slab held then,** however you got to it, so its ledger and every branch add up. Round 0 is just before a strike's first nail, and the time between strikes is skipped.
 - **A replayed moment looks the same whenever and however you reach it,** apart from sparks, flicker and the drift of the field's lines. The growing tree is violet, and earlier ones are frosted.
@@ -81,7 +82,7 @@ The charge and the trees are whole numbers in slab.stet and tree.stet, and no ot
 - A replay's rounds are compared with plain copies, forward, backward and shuffled, and so are their nails and thicknesses. Its speeds, its field and its silence when paused are tested too, and the page's tests work it by mouse, finger and keyboard.
 - **What a replay draws.** Drawn visits on a small slab mix strikes, waits, replays, jumps, Try again and lost GPUs. In every frame, the segments that the GPU is given have to be the slab's channels, and exactly those that it got when that moment was first shown. The page's tests look at the picture itself in some rounds: at once and ten seconds later, in either of two strikes, after Undo and Try again, and on a phone.
 - **The slab stays put as a replay opens,** and every control has room, in 100 widths from 768 to 1,553 pixels. They're tried at two heights, with a mouse and with a touch screen, but in only one font.
-- The page's tests look in the picture for the charge, the walls, the flash and its glow, the frost and its thickness, the nail and its sparks, the field's lines, the brush and a traced branch. They also read the ledger and the captions, undo each way of replacing a slab, and work the slab by keyboard.
+- The page's tests look in the picture for the charge, the walls, the flash and its glow, the frost and its thickness, the nail and its sparks, the field's lines, the brush and a traced branch. They also read the ledger and the captions, undo each way of replacing a slab, see where About opens, and work the slab by keyboard.
 
 Indexes, sums and `require` lines that aren't proved are checked as the page runs, and panic if they fail.
 

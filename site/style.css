@@ -90,6 +90,7 @@ footer .timeline input[type="range"] { flex: 1; }
 .transport .name { position: absolute; width: 1px; height: 1px; overflow: hidden; clip-path: inset(50%); }
 
 .placard { width: min(36rem, 100vw - 2rem); user-select: text; }
+.placard h2:focus-visible { outline: none; }
 .placard p { color: inherit; }
 .placard .shortcuts { display: block; columns: 9rem; column-gap: 2rem; }
 

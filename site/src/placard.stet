@@ -3,7 +3,8 @@ import widgets/dialog
 
 pub view Placard(on.close, children: view()) {
   <dialog.Dialog class="placard" aria-label="About this exhibit" on.close={on.close()}>
-    <h2>"Lichtenberg figures"</h2>
+    // Otherwise the focus would start at Close, and scroll the placard to its end.
+    <h2 tabindex="-1" autofocus>"Lichtenberg figures"</h2>
     <p>
       "A beam of electrons can leave charge trapped in a block of clear plastic. Tap the block with "
       "a grounded nail, and the charge tears its way out in a fraction of a microsecond. Here that "
