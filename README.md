@@ -88,6 +88,15 @@ Indexes, sums and `require` lines that aren't proved are checked as the page run
 
 It has only been run on Chromium's software GPU. The crackle's samples are tested, but nobody has listened to them.
 
+## Limits
+- A press that's held on the rim is a tap, even with Erase.
+- A hold takes longer on a slow machine.
+- The caption may invite a tap when no charge is left.
+- Where trees overlap, Trace may pick the earlier one.
+- A replay's last round shows the field of what's left, as though the tree had cooled.
+- Next strike does nothing in the last strike, and so doesn't pause there.
+- A very short window leaves little room for the slab.
+
 ## Time and memory
 These are from a development build in Chromium, on the largest slab after twenty strikes, each freshly painted all over. That's 12,808 rounds and 543,458 channels. Drawing is left out.
 

@@ -1,5 +1,7 @@
 # Reviews
 
+All four bugs below have been fixed, and the owner has settled every question. README.md has the rules and limits that came of them.
+
 ## 2027-01-09, at 75a1f8b
 
 I worked the page in Chromium by mouse, finger and keyboard, in windows from 320 to 1,280 pixels wide. I tried replacing work and getting it back, Try again twice, Strike after a wipe, the eraser on the rim and at low frame rates, keys in the menu and in About, and losing the GPU in the middle of a wipe.
