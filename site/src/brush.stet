@@ -31,6 +31,8 @@ pub fn Brush.dab(self, edit slab: Slab, center: Vec2) -> ignorable Bool {
   var has_painted = false
   for row in middle_row - span..=middle_row + span {
     for column in middle_column - span..=middle_column + span {
+      invariant has_painted == (slab != old slab)
+
       cell = slab.grid.cell_at(column, row) else continue
       distance = (layout.center_of(slab.grid, cell) - center).length()
       share = smoothstep(@radius, @radius * 0.45, distance)
