@@ -96,6 +96,7 @@ It has only been run on Chromium's software GPU. The crackle's samples are teste
 - A replay's last round shows the field of what's left, as though the tree had cooled.
 - Next strike does nothing in the last strike, and so doesn't pause there.
 - A very short window leaves little room for the slab.
+- In a tall window, the second half of a double click on About's Close can strike the slab.
 
 ## Time and memory
 These are from a development build in Chromium, on the largest slab after twenty strikes, each freshly painted all over. That's 12,808 rounds and 543,458 channels. Drawing is left out.
