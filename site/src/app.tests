@@ -1,7 +1,7 @@
 import test_tabs { BrowserTab, becomes_true, css, open_tab, wait }
 import ./visitor {
   canvas, caption, color, draw, finish_strike, is_amber, is_dark, is_frost, is_teal, is_violet,
-  open_exhibit, open_page, point, scan, streaks_in, strike_a_figure, stroke, tap, totals,
+  open_on_tour, open_small_slab, point, scan, streaks_in, strike_a_figure, stroke, tap, totals,
   traced_sum,
 }
 
@@ -16,7 +16,7 @@ fn paint_cloud(tab: BrowserTab) {
 
 test "charge and toughness show where they're painted, and a new slab has neither" {
   set_time_limit(12m)
-  tab = open_exhibit()
+  tab = open_small_slab()
   stroke(tab, (0.2, 0.3), (0.5, 0.3))
   tab.click("Toughen")
   stroke(tab, (0.5, 0.7), (0.8, 0.7))
@@ -32,7 +32,7 @@ test "charge and toughness show where they're painted, and a new slab has neithe
 
 test "a tap on the edge flashes violet, and leaves a frosted tree where the charge was" {
   set_time_limit(12m)
-  tab = open_exhibit()
+  tab = open_small_slab()
   stroke(tab, (0.2, 0.5), (0.5, 0.5))
   tap(tab, (0.35, 0.98))
   wait(1.5s)
@@ -50,7 +50,7 @@ test "a tap on the edge flashes violet, and leaves a frosted tree where the char
 
 test "the frosted trunk is thicker than the twigs, and the charge that it drained is gone" {
   set_time_limit(12m)
-  tab = open_exhibit()
+  tab = open_small_slab()
   paint_cloud(tab)
   draw(tab)
   expect scan(tab, 0.4, 0.3, 0.7).count(is_teal) > 200
@@ -67,7 +67,7 @@ test "the frosted trunk is thicker than the twigs, and the charge that it draine
 
 test "a strong strike throws sparks from its nail, and its glow lights the clear slab" {
   set_time_limit(12m)
-  tab = open_exhibit()
+  tab = open_small_slab()
   paint_cloud(tab)
   tap(tab, (0.5, 0.98))
   wait(2.2s)
@@ -82,7 +82,7 @@ test "a strong strike throws sparks from its nail, and its glow lights the clear
 
 test "a second strike leaves a rose-colored tree, and the first stays as it was" {
   set_time_limit(12m)
-  tab = open_exhibit()
+  tab = open_small_slab()
   for x in [0.25, 0.68] {
     stroke(tab, (x, 0.7), (x + 0.07, 0.7))
     tap(tab, (x + 0.03, 0.98))
@@ -97,7 +97,7 @@ test "a second strike leaves a rose-colored tree, and the first stays as it was"
 
 test "the ledger adds up before, during and after a strike" {
   set_time_limit(12m)
-  tab = open_exhibit()
+  tab = open_small_slab()
   expect caption(tab) == "Drag across the slab to paint charge into it."
   stroke(tab, (0.3, 0.7), (0.5, 0.7))
   painted = totals(tab)[2]
@@ -116,7 +116,7 @@ test "the ledger adds up before, during and after a strike" {
 
 test "a larger brush paints more" {
   set_time_limit(12m)
-  tab = open_exhibit()
+  tab = open_small_slab()
   tab.type("Brush size", "1")
   stroke(tab, (0.3, 0.2), (0.7, 0.2))
   thin = totals(tab)[2]
@@ -127,7 +127,7 @@ test "a larger brush paints more" {
 
 test "a visitor's work outlives a lost GPU" {
   set_time_limit(12m)
-  tab = open_exhibit()
+  tab = open_small_slab()
   stroke(tab, (0.2, 0.3), (0.5, 0.3))
   tab.lose_gpu(missing_for: 1s)
   wait(3s)
@@ -137,7 +137,7 @@ test "a visitor's work outlives a lost GPU" {
 
 test "the page fits a phone" {
   set_time_limit(12m)
-  tab = open_page(width: 360, height: 700)
+  tab = open_on_tour(width: 360, height: 700)
   expect not tab.overflows_horizontally(css("html"))
   expect tab.bounding_box(css("canvas")).height > 400.0
 }
@@ -150,7 +150,7 @@ test "a browser without a GPU is told what's missing" {
 
 test "a nail sticks out of the edge that's tapped, and is pulled out afterward" {
   set_time_limit(12m)
-  tab = open_exhibit()
+  tab = open_small_slab()
   tap(tab, (0.4, 0.99))
   wait(1s)
   draw(tab)
@@ -162,7 +162,7 @@ test "a nail sticks out of the edge that's tapped, and is pulled out afterward" 
 
 test "lines of equal potential cross the clear slab during a strike, unless they're turned off" {
   set_time_limit(12m)
-  tab = open_exhibit()
+  tab = open_small_slab()
   stroke(tab, (0.2, 0.5), (0.35, 0.5))
   tap(tab, (0.25, 0.98))
   wait(800ms)
@@ -176,7 +176,7 @@ test "lines of equal potential cross the clear slab during a strike, unless they
 
 test "tracing a branch lights it in gold, spells out its sum, and paints nothing" {
   set_time_limit(12m)
-  tab = open_exhibit()
+  tab = open_small_slab()
   stroke(tab, (0.3, 0.6), (0.5, 0.6))
   tap(tab, (0.4, 0.98))
   finish_strike(tab)
@@ -195,7 +195,7 @@ test "tracing a branch lights it in gold, spells out its sum, and paints nothing
 
 test "the brush's outline follows the mouse" {
   set_time_limit(12m)
-  tab = open_exhibit()
+  tab = open_small_slab()
   point(tab, (0.3, 0.5))
   draw(tab)
   expect is_dark(color(tab, (0.3, 0.5))) and not scan(tab, 0.5, 0.33, 0.38).all(is_dark)
@@ -206,7 +206,7 @@ test "the brush's outline follows the mouse" {
 
 test "a design is painted into a new slab, and left for the visitor to strike" {
   set_time_limit(12m)
-  tab = open_exhibit()
+  tab = open_small_slab()
   tab.click("Designs")
   tab.click("Orchard")
   wait(3s)
@@ -217,7 +217,7 @@ test "a design is painted into a new slab, and left for the visitor to strike" {
 
 test "the page opens on a strike, and the tour goes on by itself until it's stopped" {
   set_time_limit(12m)
-  tab = open_page()
+  tab = open_on_tour()
   expect caption(tab).starts_with("One nail drains") and totals(tab)[2] > 500_000
   expect tab.attribute("Tour", "aria-pressed") == "true"
   expect becomes_true(30s, () => caption(tab).starts_with("A nail in the middle"))
@@ -231,7 +231,7 @@ test "the page opens on a strike, and the tour goes on by itself until it's stop
 
 test "for a visitor who wants less motion, the first slab waits to be struck" {
   set_time_limit(12m)
-  tab = open_page()
+  tab = open_on_tour()
   tab.set_reduced_motion(true)
   tab.reload()
   wait(1s)
@@ -240,7 +240,7 @@ test "for a visitor who wants less motion, the first slab waits to be struck" {
 
 test "a brush that's lifted while the GPU is away doesn't go on pouring" {
   set_time_limit(12m)
-  tab = open_exhibit()
+  tab = open_small_slab()
   point(tab, (0.5, 0.5))
   tab.pointer_down()
   wait(550ms)
@@ -254,7 +254,7 @@ test "a brush that's lifted while the GPU is away doesn't go on pouring" {
 
 test "sound is off until it's asked for" {
   set_time_limit(12m)
-  tab = open_page()
+  tab = open_on_tour()
   expect tab.attribute("Sound", "aria-pressed") == "false"
   tab.click("Sound")
   wait(500ms)
@@ -283,7 +283,7 @@ test "a key that's held down switches its control only once" {
 
 test "a visitor who presses Tour can get their figure back" {
   set_time_limit(12m)
-  tab = open_exhibit()
+  tab = open_small_slab()
   strike_a_figure(tab)
   (ledger, summary) = (totals(tab), caption(tab))
   wait(7s)
@@ -300,7 +300,7 @@ test "a visitor who presses Tour can get their figure back" {
 
 test "whatever replaces a visitor's slab, and however often, Undo brings it back" {
   set_time_limit(12m)
-  tab = open_exhibit()
+  tab = open_small_slab()
   stroke(tab, (0.3, 0.7), (0.4, 0.7))
   ledger = totals(tab)
   ways: List<List<Text>> = [["New slab"], ["Tour"], ["Designs", "Star"]]
@@ -326,7 +326,7 @@ fn press_keys(tab: BrowserTab, key: Str, times: Int) {
 
 test "a keyboard alone can paint charge" {
   set_time_limit(12m)
-  tab = open_exhibit()
+  tab = open_small_slab()
   tab.focus(canvas)
   tab.key_down("space")
   press_keys(tab, "left", 10)
@@ -337,7 +337,7 @@ test "a keyboard alone can paint charge" {
 
 test "a keyboard can do all that a mouse can on the slab, wherever its cursor is" {
   set_time_limit(12m)
-  tab = open_exhibit()
+  tab = open_small_slab()
   tab.focus(canvas)
 
   // Pour charge on the left, and draw a wall on the right.
@@ -371,7 +371,7 @@ test "a keyboard can do all that a mouse can on the slab, wherever its cursor is
 
 test "a key that's let go elsewhere doesn't go on pouring, or strike" {
   set_time_limit(12m)
-  tab = open_exhibit()
+  tab = open_small_slab()
   tab.focus(canvas)
   tab.key_down("space")
   wait(550ms)

@@ -1,15 +1,16 @@
 // A replay, as a visitor works it on the page.
 import test_tabs { BoundingBox, BrowserTab, becomes_true, css, wait }
 import ./visitor {
-  canvas, click, color, draw, finish_strike, is_dark, is_frost, is_teal, is_violet, open_exhibit,
-  open_page, point, position, press, scan, seek, strike_a_figure, stroke, tap, totals, traced_sum,
+  canvas, click, color, draw, expect_controls_within, finish_strike, is_dark, is_frost, is_teal,
+  is_violet, open_on_tour, open_small_slab, position, press, scan, seek, strike_a_figure, stroke,
+  tap, totals, traced_sum,
 }
 
 with test_tabs
 
 test "Replay waits for a finished strike, and plays it from the whole stroke to the last round" {
   set_time_limit(12m)
-  tab = open_exhibit()
+  tab = open_small_slab()
   expect tab.is_disabled("Replay")
   stroke(tab, (0.3, 0.6), (0.5, 0.6))
   expect tab.is_disabled("Replay")
@@ -39,7 +40,7 @@ test "Replay waits for a finished strike, and plays it from the whole stroke to 
 
 test "a paused strike stays violet, with its nail and its field, and a touch traces its sums" {
   set_time_limit(12m)
-  tab = open_exhibit()
+  tab = open_small_slab()
   stroke(tab, (0.2, 0.5), (0.35, 0.5))
   tap(tab, (0.25, 0.98))
   finish_strike(tab)
@@ -61,7 +62,7 @@ test "a paused strike stays violet, with its nail and its field, and a touch tra
 
 test "nothing done in a replay changes the slab or the tool, however it's left" {
   set_time_limit(12m)
-  tab = open_exhibit()
+  tab = open_small_slab()
   strike_a_figure(tab)
   (ledger, summary) = (totals(tab), visitor.caption(tab))
   press(tab, "t v")
@@ -95,7 +96,7 @@ test "nothing done in a replay changes the slab or the tool, however it's left" 
 
 test "a keyboard can work every control of a replay" {
   set_time_limit(12m)
-  tab = open_exhibit()
+  tab = open_small_slab()
   for _ in 0..2 {
     press(tab, "s")
     finish_strike(tab)
@@ -120,15 +121,13 @@ test "a keyboard can work every control of a replay" {
 
 test "a replay fits a phone, where a finger can work it, and tracing doesn't shift the slab" {
   set_time_limit(12m)
-  tab = open_page(width: 360, height: 700, has_touch: true)
+  tab = open_on_tour(width: 360, height: 700, has_touch: true)
   expect becomes_true(20s, () => tab.is_enabled("Replay"))
   tab.tap("Replay")
   wait(50ms)
   slab = tab.bounding_box(canvas)
   expect slab.height > 400.0 and not tab.overflows_horizontally(css("html"))
-  for box in tab.bounding_boxes(css("footer button, footer input")) {
-    expect box.x >= 0.0 and box.x + box.width <= 360.0 and box.y + box.height <= 700.0
-  }
+  expect_controls_within(tab, 360, 700)
 
   width = tab.bounding_box("Timeline").width
   tab.finger_down("Timeline", 8.0, 8.0)
@@ -149,22 +148,16 @@ test "a replay fits a phone, where a finger can work it, and tracing doesn't shi
 }
 
 // Opens the page on a slab that has had one short strike.
-fn open_struck(width: Int, has_touch: Bool = false) -> BrowserTab {
-  tab = open_page(width: width, height: 600, has_touch: has_touch)
+fn open_struck_slab(width: Int, has_touch: Bool = false) -> BrowserTab {
+  tab = open_on_tour(width: width, height: 600, has_touch: has_touch)
   press(tab, "n s")
   finish_strike(tab)
   tab
 }
 
-fn expect_controls_within(tab: BrowserTab, width: Int, height: Int) {
-  for box in tab.bounding_boxes(css("footer button, footer input, .timeline > span")) {
-    expect box.x >= 0.0 and box.x + box.width <= F64(width) and box.y + box.height <= F64(height)
-  }
-}
-
 test "opening and leaving a replay neither moves nor resizes the slab" {
   set_time_limit(12m)
-  tab = open_struck(800)
+  tab = open_struck_slab(800)
   for width in [768, 800, 900, 1024, 1280] {
     tab.resize(width, 600)
     slab = tab.bounding_box(canvas)
@@ -192,7 +185,7 @@ fn slab_in_window(tab: BrowserTab, width: Int, height: Int) -> BoundingBox {
 
 test "in any window from 768 pixels wide, with a mouse or a finger, a replay leaves the slab put" {
   set_time_limit(12m)
-  tab = open_struck(800, has_touch: each(false, true))
+  tab = open_struck_slab(800, has_touch: each(false, true))
   height = each(390, 600)
 
   // The styles change at whole rems, so these widths are on both sides of every change.
@@ -207,7 +200,7 @@ test "in any window from 768 pixels wide, with a mouse or a finger, a replay lea
 
 test "a finger can work a replay whose controls only just fit on one row" {
   set_time_limit(12m)
-  tab = open_struck(768, has_touch: true)
+  tab = open_struck_slab(768, has_touch: true)
   click(tab, "Replay")
   timeline = tab.bounding_box("Timeline")
   expect not timeline.overlaps(tab.bounding_box(css(".timeline > span")))
@@ -224,7 +217,7 @@ test "a finger can work a replay whose controls only just fit on one row" {
 
 test "Try again in the second of three strikes leaves one tree, and Undo brings back all three" {
   set_time_limit(12m)
-  tab = open_exhibit()
+  tab = open_small_slab()
   for x in [0.25, 0.68] { stroke(tab, (x, 0.7), (x + 0.07, 0.7)) }
   press(tab, "t")
   stroke(tab, (0.5, 0.02), (0.5, 0.98))

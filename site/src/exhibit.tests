@@ -2,16 +2,11 @@
 import test_tabs { BrowserTab, css, wait }
 import ./designs { Design }
 import ./visitor {
-  canvas, caption, click, color, draw, finish_strike, is_amber, open_phone, open_slab, paint_stroke,
-  stroke, stroke_totals, tap, totals,
+  canvas, caption, choose_design, click, color, draw, finish_strike, is_amber, open_desktop_slab,
+  open_phone_slab, paint_stroke, stroke, stroke_totals, tap, totals,
 }
 
 with test_tabs
-
-fn choose_design(tab: BrowserTab, title: Str) {
-  tab.click("Designs")
-  click(tab, title)
-}
 
 fn replace_and_undo(tab: BrowserTab) {
   click(tab, "New slab")
@@ -20,7 +15,7 @@ fn replace_and_undo(tab: BrowserTab) {
 
 test "a drag beside a design, even while it's being painted, leaves the visitor's slab in Undo" {
   set_time_limit(12m)
-  tab = open_slab()
+  tab = open_desktop_slab()
   paint_stroke(tab)
   choose_design(tab, "Tree")
   wait(each(3s, 100ms))
@@ -32,7 +27,7 @@ test "a drag beside a design, even while it's being painted, leaves the visitor'
 
 test "a wall on a design makes it the visitor's, and Undo brings back both" {
   set_time_limit(12m)
-  tab = open_slab()
+  tab = open_desktop_slab()
   paint_stroke(tab)
   choose_design(tab, "Tree")
   wait(3s)
@@ -45,7 +40,7 @@ test "a wall on a design makes it the visitor's, and Undo brings back both" {
 
 test "a touch that the browser cancels leaves the visitor's slab in Undo" {
   set_time_limit(12m)
-  tab = open_phone()
+  tab = open_phone_slab()
   paint_stroke(tab)
   noted = totals(tab)
   click(tab, "New slab")
@@ -65,7 +60,7 @@ fn strike_at(tab: BrowserTab, y: F64) -> List<Int> {
 
 test "Try again's slab is only kept for Undo once the visitor has changed it" {
   set_time_limit(12m)
-  tab = open_slab()
+  tab = open_desktop_slab()
   paint_stroke(tab)
   one_tree = strike_at(tab, 0.97)
   two_trees = strike_at(tab, 0.03)
@@ -114,7 +109,7 @@ fn pick_twice(tab: BrowserTab, title: Str, gap: Duration, by_finger: Bool) {
 
 test "a double click on a design doesn't strike it, but a click a second later does" {
   set_time_limit(12m)
-  tab = open_slab()
+  tab = open_desktop_slab()
   paint_stroke(tab)
   pick_twice(tab, "Star", 120ms, false)
   wait(3s)
@@ -129,7 +124,7 @@ test "a double click on a design doesn't strike it, but a click a second later d
 // On a phone, Star is over the slab, and Islands is over the Strike button.
 test "a double tap on a design leaves no nail" {
   set_time_limit(12m)
-  tab = open_phone()
+  tab = open_phone_slab()
   pick_twice(tab, each("Star", "Islands"), 120ms, true)
   expect caption(tab).starts_with("Tap an edge")
 }
@@ -138,7 +133,7 @@ test "a double tap on a design leaves no nail" {
 test "whatever lies under a design, a second press there does nothing, however it's timed or ended" {
   set_time_limit(12m)
   by_finger = each(false, true)
-  tab = if by_finger { open_phone() } else { open_slab() }
+  tab = if by_finger { open_phone_slab() } else { open_desktop_slab() }
   paint_stroke(tab)
   noted = totals(tab)
   for k, design in Design.all {
@@ -161,7 +156,7 @@ test "whatever lies under a design, a second press there does nothing, however i
 
 test "just after a design is chosen, a press that's elsewhere or later still strikes" {
   set_time_limit(12m)
-  tab = open_phone()
+  tab = open_phone_slab()
   for title in ["Star", "Islands"] {
     for (gap, aside) in [(100ms, 36.0), (520ms, 0.0)] {
       (x, y) = pick(tab, title, 0.9, true)

@@ -1,16 +1,9 @@
-import test_tabs { BrowserTab, css, open_blank_tab, wait }
+import test_tabs { BrowserTab, css, wait }
+import ./visitor { click, open_without_gpu, tap }
 
 with test_tabs
 
 const placard = css(".placard")
-
-fn open_window(width: Int, height: Int, has_touch: Bool = false) -> BrowserTab {
-  tab = open_blank_tab()
-  if has_touch { tab.add_touch_screen() }
-  tab.resize(width, height)
-  tab.visit("/")
-  tab
-}
 
 // Whether all of something is in the part of the placard that shows.
 fn is_in_view(tab: BrowserTab, target: Str) -> Bool {
@@ -38,7 +31,12 @@ fn open_about(tab: BrowserTab, way: Way) {
 test "About opens at its heading, even if it was closed at its end" {
   set_time_limit(5m)
   way = each(Way.all)
-  tab = if way == :tap { open_window(360, 700, has_touch: true) } else { open_window(800, 600) }
+  tab = if way == :tap {
+    open_without_gpu(360, 700, has_touch: true)
+  } else {
+    open_without_gpu(800, 600)
+  }
+
   open_about(tab, way)
   expect shows_start(tab)
   tab.scroll_by(placard, 0.0, 5000.0)
@@ -51,7 +49,7 @@ test "About opens at its heading, even if it was closed at its end" {
 
 test "a keyboard can scroll About, reach Close, and close it with Escape" {
   set_time_limit(5m)
-  tab = open_window(800, 600)
+  tab = open_without_gpu(800, 600)
   open_about(tab, :key)
   tab.press("end")
   expect is_in_view(tab, "Close") and not shows_start(tab)

@@ -1,8 +1,8 @@
 // What the picture shows of a replay, after all that the renderer has drawn before.
 import test_tabs { BrowserTab, TestColor, becomes_true, wait }
 import ./visitor {
-  click, color, draw, finish_strike, is_dark, is_frost, is_teal, is_violet, open_page, position,
-  scan, seek, stroke, tap,
+  click, color, draw, finish_strike, is_dark, is_frost, is_teal, is_violet, open_desktop_slab,
+  open_on_tour, paint_stroke, position, scan, seek, stroke, tap,
 }
 
 with test_tabs
@@ -32,8 +32,12 @@ fn is_black(pixel: TestColor) -> Bool { pixel.b == 0 }
 
 fn is_rose(pixel: TestColor) -> Bool { pixel.r > 150 and pixel.r >= pixel.b > pixel.g }
 
-// A mote in the charge can be white for a moment, but it's never as blue as it's green.
-fn is_channel(pixel: TestColor) -> Bool { pixel.b > 170 and pixel.b > pixel.g }
+// A mote that twinkles in the charge is cyan, and the mist behind it can tip that just toward blue.
+fn is_mote(pixel: TestColor) -> Bool { pixel.g > pixel.r + 60 and pixel.b <= pixel.g + 4 }
+
+fn is_channel(pixel: TestColor) -> Bool {
+  pixel.b > 170 and pixel.b > pixel.g and not is_mote(pixel)
+}
 
 fn is_clear(line: [TestColor]) -> Bool { line.all(pixel => is_dark(pixel) and not is_black(pixel)) }
 
@@ -54,10 +58,9 @@ fn expect_alike(first: Picture, second: Picture) {
 
 // The field's lines drift, so they're turned off.
 fn strike_from_bottom() -> BrowserTab {
-  tab = open_page(width: 800, height: 600)
-  click(tab, "New slab")
+  tab = open_desktop_slab()
   click(tab, "Field")
-  stroke(tab, (0.2, 0.5), (0.8, 0.5))
+  paint_stroke(tab)
   tap(tab, (0.5, 0.98))
   finish_strike(tab)
   tab
@@ -161,7 +164,7 @@ test "after Try again, a replay grows the new tree, and has nothing of the one t
 
 test "on a phone, the tour's Tree grows from the bottom edge when it's replayed seven seconds on" {
   set_time_limit(20m)
-  tab = open_page(width: 360, height: 700)
+  tab = open_on_tour(width: 360, height: 700)
   expect becomes_true(20s, () => tab.is_enabled("Replay"))
   wait(7s)
   click(tab, "Replay")

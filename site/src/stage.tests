@@ -1,16 +1,12 @@
 // The eraser, as a visitor works it on the page.
 import test_tabs { BrowserTab, css, wait }
 import ./visitor {
-  canvas, caption, click, color, draw, finish_strike, is_amber, is_dark, is_frost, is_teal,
-  open_page, open_slab, point, press, scan, stroke, tap, totals,
+  canvas, caption, choose_tool, click, color, draw, expect_controls_within, finish_strike, is_amber,
+  is_dark, is_frost, is_teal, open_desktop_slab, open_on_tour, open_phone_slab, paint_stroke, point,
+  press, scan, stroke, tap, totals,
 }
 
 with test_tabs
-
-fn choose(tab: BrowserTab, tool: Str, size: Int) {
-  tab.type("Brush size", "{size}")
-  click(tab, tool)
-}
 
 // The pointer is moved away first, since its ring would be in the picture.
 fn look(tab: BrowserTab) {
@@ -20,14 +16,14 @@ fn look(tab: BrowserTab) {
 
 test "one quick pass wipes a thick stroke, and leaves another stroke as it was" {
   set_time_limit(12m)
-  tab = open_slab()
+  tab = open_desktop_slab()
   stroke(tab, (0.17, 0.4), (0.17, 0.6))
   ledger = totals(tab)
   for _ in 0..3 { stroke(tab, (0.8, 0.4), (0.8, 0.6)) }
   draw(tab)
   expect is_teal(color(tab, (0.8, 0.5))) and totals(tab)[2] > ledger[2]
 
-  choose(tab, "Erase", 10)
+  choose_tool(tab, "Erase", 10)
   stroke(tab, (0.8, 0.4), (0.8, 0.6))
   look(tab)
   for y in [0.33, 0.5, 0.67] { expect scan(tab, y, 0.72, 0.88).all(is_dark) }
@@ -36,14 +32,14 @@ test "one quick pass wipes a thick stroke, and leaves another stroke as it was" 
 
 test "a wiped stroke doesn't count as painted, and can be painted again" {
   set_time_limit(12m)
-  tab = open_slab()
-  stroke(tab, (0.2, 0.5), (0.8, 0.5))
+  tab = open_desktop_slab()
+  paint_stroke(tab)
   ledger = totals(tab)
-  choose(tab, "Erase", 10)
-  stroke(tab, (0.2, 0.5), (0.8, 0.5))
+  choose_tool(tab, "Erase", 10)
+  paint_stroke(tab)
   expect totals(tab) == [0, 0, 0] and caption(tab).starts_with("Drag across")
-  choose(tab, "Charge", 6)
-  stroke(tab, (0.2, 0.5), (0.8, 0.5))
+  choose_tool(tab, "Charge", 6)
+  paint_stroke(tab)
   expect totals(tab) == ledger and ledger[2] > 0
 }
 
@@ -59,7 +55,7 @@ fn gap_in_wall(tab: BrowserTab) -> (Int, Int) {
 
 test "a gap that's wiped in a wall is as wide as the ring, and lets a strike through" {
   set_time_limit(12m)
-  tab = open_slab()
+  tab = open_desktop_slab()
   stroke(tab, (0.2, 0.36), (0.8, 0.36))
   click(tab, "Toughen")
   for _ in 0..3 { stroke(tab, (0.03, 0.64), (0.97, 0.64)) }
@@ -86,7 +82,7 @@ test "a gap that's wiped in a wall is as wide as the ring, and lets a strike thr
 
 test "Strike finds the charge above a wall whose only gap is far away" {
   set_time_limit(12m)
-  tab = open_slab()
+  tab = open_desktop_slab()
   stroke(tab, (0.3, 0.62), (0.45, 0.62))
   click(tab, "Toughen")
   for _ in 0..3 { stroke(tab, (0.03, 0.78), (0.97, 0.78)) }
@@ -99,8 +95,8 @@ test "Strike finds the charge above a wall whose only gap is far away" {
 
 test "a tap with the eraser strikes, and wipes nothing" {
   set_time_limit(12m)
-  tab = open_slab()
-  stroke(tab, (0.2, 0.5), (0.8, 0.5))
+  tab = open_desktop_slab()
+  paint_stroke(tab)
   painted = totals(tab)[2]
   click(tab, "Erase")
   tap(tab, (0.5, each(0.92, 0.5)))
@@ -109,8 +105,8 @@ test "a tap with the eraser strikes, and wipes nothing" {
 
 test "holding Space with the eraser wipes a round hole at the cursor" {
   set_time_limit(12m)
-  tab = open_slab()
-  stroke(tab, (0.2, 0.5), (0.8, 0.5))
+  tab = open_desktop_slab()
+  paint_stroke(tab)
   painted = totals(tab)[2]
   tab.focus("Charge")
   press(tab, "shift+tab e")
@@ -133,7 +129,7 @@ test "holding Space with the eraser wipes a round hole at the cursor" {
 
 test "a design that's been wiped is the visitor's, and Undo brings it back with its wipe" {
   set_time_limit(12m)
-  tab = open_slab()
+  tab = open_desktop_slab()
   tab.click("Designs")
   tab.click("Tree")
   wait(3s)
@@ -151,7 +147,7 @@ test "a design that's been wiped is the visitor's, and Undo brings it back with 
 
 test "wiping a clear slab, and off each of its edges, does nothing" {
   set_time_limit(12m)
-  tab = open_slab()
+  tab = open_desktop_slab()
   click(tab, "Erase")
   for share in [0.1, 0.3, 0.5, 0.7, 0.9] {
     for x in [0.0, 0.999] { stroke(tab, (0.5, share), (x, share)) }
@@ -167,15 +163,11 @@ test "wiping a clear slab, and off each of its edges, does nothing" {
 
 test "on a phone, all four tools fit beside a slab as large as ever, and two fingers wipe at once" {
   set_time_limit(12m)
-  tab = open_page(width: 360, height: 700, has_touch: true)
-  tab.tap("New slab")
-  wait(400ms)
+  tab = open_phone_slab()
   slab = tab.bounding_box(canvas)
   expect slab.width == 360.0 and slab.height >= 479.0
   expect tab.texts(css(".segmented button")) == ["Charge", "Toughen", "Erase", "Trace"]
-  for box in tab.bounding_boxes(css("footer button, footer input")) {
-    expect box.x >= 0.0 and box.x + box.width <= 360.0 and box.y + box.height <= 700.0
-  }
+  expect_controls_within(tab, 360, 700)
 
   fingers = [(1, 120.0), (2, 360.0)]
   for (_, y) in fingers {
@@ -205,18 +197,18 @@ fn ring_radius(tab: BrowserTab) -> Int {
 
 test "the eraser's ring is as large as the Charge brush's" {
   set_time_limit(12m)
-  tab = open_slab()
+  tab = open_desktop_slab()
   for (size, radius) in [(1, 13), (6, 45), (10, 71)] {
-    choose(tab, "Charge", size)
+    choose_tool(tab, "Charge", size)
     charge_ring = ring_radius(tab)
-    choose(tab, "Erase", size)
+    choose_tool(tab, "Erase", size)
     expect ring_radius(tab) == charge_ring and (charge_ring - radius).abs() <= 1
   }
 }
 
 test "choosing the eraser stops the tour, and wiping leaves a finished tree alone" {
   set_time_limit(12m)
-  tab = open_page()
+  tab = open_on_tour()
   press(tab, "e")
   expect tab.attribute("Tour", "aria-pressed") == "false"
   finish_strike(tab)

@@ -6,43 +6,61 @@ pub const canvas = css("canvas")
 // A place in the canvas, from (0, 0) to (1, 1).
 pub type Spot = (F64, F64)
 
-// The GPU is drawn in software, so it only draws when a test is about to look.
-pub fn open_page(width: Int = 560, height: Int = 440, has_touch: Bool = false) -> BrowserTab {
+// ## Opening the page
+
+fn blank_window(width: Int, height: Int, has_touch: Bool) -> BrowserTab {
   tab = open_blank_tab()
-  tab.add_gpu()
   if has_touch { tab.add_touch_screen() }
   tab.resize(width, height)
+  tab
+}
+
+// There's no slab, but the rest of the page is laid out as usual.
+pub fn open_without_gpu(width: Int, height: Int, has_touch: Bool = false) -> BrowserTab {
+  tab = blank_window(width, height, has_touch)
+  tab.visit("/")
+  tab
+}
+
+// The page as a visitor finds it. The GPU is drawn in software, so it only draws when a test is
+// about to look.
+pub fn open_on_tour(width: Int = 560, height: Int = 440, has_touch: Bool = false) -> BrowserTab {
+  tab = blank_window(width, height, has_touch)
+  tab.add_gpu()
   tab.set_gpu_drawing(false)
   tab.visit("/")
   wait(100ms)
   tab
 }
 
-// Opens a clear slab on a canvas of 560 by 240 pixels, however much room the controls take. The
-// slab then runs from about 0.18 to 0.82 across the canvas, and from 0.08 to 0.92 down it.
-pub fn open_exhibit() -> BrowserTab {
-  tab = open_page()
+// A clear slab on a canvas of 560 by 240 pixels, however much room the controls take, which is
+// quick to draw. It runs from about 0.18 to 0.82 across the canvas, and from 0.08 to 0.92 down it.
+pub fn open_small_slab() -> BrowserTab {
+  tab = open_on_tour()
   tab.resize(560, 440 + 240 - tab.bounding_box(canvas).height.to_int_clamped(0, 440))
   tab.click("New slab")
   wait(400ms)
   tab
 }
 
-// The slab runs from about 0.08 to 0.92 of the canvas, each way. The ring is 92 pixels across at
-// size 6, and 144 at size 10.
-pub fn open_slab() -> BrowserTab {
-  tab = open_page(width: 800, height: 600)
+// A clear slab in a window of 800 by 600. It runs from about 0.08 to 0.92 of the canvas, each way.
+// The ring is 92 pixels across at size 6, and 144 at size 10.
+pub fn open_desktop_slab() -> BrowserTab {
+  tab = open_on_tour(width: 800, height: 600)
   tab.click("New slab")
   wait(400ms)
   tab
 }
 
-pub fn open_phone() -> BrowserTab {
-  tab = open_page(width: 360, height: 700, has_touch: true)
+// A clear slab on a touch screen of 360 by 700.
+pub fn open_phone_slab() -> BrowserTab {
+  tab = open_on_tour(width: 360, height: 700, has_touch: true)
   tab.tap("New slab")
   wait(400ms)
   tab
 }
+
+// ## Working it and looking at it
 
 pub fn draw(tab: BrowserTab) {
   tab.set_gpu_drawing(true)
@@ -65,7 +83,7 @@ pub fn stroke(tab: BrowserTab, from: Spot, to: Spot) {
 
 pub fn tap(tab: BrowserTab, spot: Spot) { stroke(tab, spot, spot) }
 
-// The ledger of `paint_stroke` on the slab of `open_slab`.
+// The ledger of `paint_stroke` on the slab of `open_desktop_slab`.
 pub const stroke_totals: List<Int> = [858_336, 0, 858_336]
 
 pub fn paint_stroke(tab: BrowserTab) { stroke(tab, (0.2, 0.5), (0.8, 0.5)) }
@@ -103,6 +121,16 @@ pub fn click(tab: BrowserTab, label: Str) {
   wait(50ms)
 }
 
+pub fn choose_tool(tab: BrowserTab, tool: Str, size: Int) {
+  tab.type("Brush size", "{size}")
+  click(tab, tool)
+}
+
+pub fn choose_design(tab: BrowserTab, title: Str) {
+  tab.click("Designs")
+  click(tab, title)
+}
+
 pub fn press(tab: BrowserTab, keys: Str) {
   for key in keys.split(' ') {
     tab.press(key)
@@ -113,6 +141,12 @@ pub fn press(tab: BrowserTab, keys: Str) {
 pub fn seek(tab: BrowserTab, moment: Int) {
   tab.type("Timeline", "{moment}")
   wait(50ms)
+}
+
+pub fn expect_controls_within(tab: BrowserTab, width: Int, height: Int) {
+  for box in tab.bounding_boxes(css("footer button, footer input, .timeline > span")) {
+    expect box.x >= 0.0 and box.x + box.width <= F64(width) and box.y + box.height <= F64(height)
+  }
 }
 
 pub fn color(tab: BrowserTab, spot: Spot) -> TestColor {
