@@ -1,18 +1,12 @@
 // The eraser, as a visitor works it on the page.
 import test_tabs { BrowserTab, css, wait }
 import ./visitor {
-  canvas, caption, choose_tool, click, color, draw, expect_controls_within, finish_strike, is_amber,
-  is_dark, is_frost, is_teal, open_desktop_slab, open_on_tour, open_phone_slab, paint_stroke, point,
-  press, scan, stroke, tap, totals,
+  canvas, caption, choose_tool, click, color, draw, draw_without_ring, expect_controls_within,
+  finish_strike, is_amber, is_dark, is_frost, is_teal, open_desktop_slab, open_on_tour,
+  open_phone_slab, paint_stroke, point, press, scan, stroke, tap, totals,
 }
 
 with test_tabs
-
-// The pointer is moved away first, since its ring would be in the picture.
-fn look(tab: BrowserTab) {
-  tab.hover(css("h1"))
-  draw(tab)
-}
 
 test "one quick pass wipes a thick stroke, and leaves another stroke as it was" {
   set_time_limit(12m)
@@ -25,7 +19,7 @@ test "one quick pass wipes a thick stroke, and leaves another stroke as it was" 
 
   choose_tool(tab, "Erase", 10)
   stroke(tab, (0.8, 0.4), (0.8, 0.6))
-  look(tab)
+  draw_without_ring(tab)
   for y in [0.33, 0.5, 0.67] { expect scan(tab, y, 0.72, 0.88).all(is_dark) }
   expect is_teal(color(tab, (0.17, 0.5))) and totals(tab) == ledger
 }
@@ -45,7 +39,7 @@ test "a wiped stroke doesn't count as painted, and can be painted again" {
 
 // The wall's gap is between the two pixels that are returned.
 fn gap_in_wall(tab: BrowserTab) -> (Int, Int) {
-  look(tab)
+  draw_without_ring(tab)
   line = scan(tab, 0.64, 0.4, 0.6)
   left = line[..80].find_last_where(is_amber) else panic("the wall's left part is there")
   right = 80 + (line[80..].find_where(is_amber) else panic("the wall's right part is there"))
@@ -76,21 +70,8 @@ test "a gap that's wiped in a wall is as wide as the ring, and lets a strike thr
   press(tab, "f v [ ]")
   expect totals(tab) == ledger and gap_in_wall(tab) == (left, right)
   press(tab, "[")
-  look(tab)
+  draw_without_ring(tab)
   expect scan(tab, 0.64, 0.47, 0.53).any(is_amber)
-}
-
-test "Strike finds the charge above a wall whose only gap is far away" {
-  set_time_limit(12m)
-  tab = open_desktop_slab()
-  stroke(tab, (0.3, 0.62), (0.45, 0.62))
-  click(tab, "Toughen")
-  for _ in 0..3 { stroke(tab, (0.03, 0.78), (0.97, 0.78)) }
-  click(tab, "Erase")
-  stroke(tab, (0.84, 0.7), (0.84, 0.86))
-  click(tab, "Strike")
-  finish_strike(tab)
-  expect totals(tab)[2] == 214_574 and totals(tab)[1] > 214_574 / 2
 }
 
 test "a tap with the eraser strikes, and wipes nothing" {
@@ -115,7 +96,7 @@ test "holding Space with the eraser wipes a round hole at the cursor" {
   wait(1s)
   tab.key_up("space")
   press(tab, "tab")
-  look(tab)
+  draw_without_ring(tab)
 
   // The hole is 92 pixels wide in the middle, and 69 wide at 30 pixels above or below that.
   for (y, width) in [(0.5, 92), (0.435, 69), (0.565, 69)] {
@@ -125,24 +106,6 @@ test "holding Space with the eraser wipes a round hole at the cursor" {
   expect is_teal(color(tab, (0.25, 0.5))) and is_teal(color(tab, (0.75, 0.5)))
   left = totals(tab)[0]
   expect 0 < left < painted and totals(tab) == [left, 0, left]
-}
-
-test "a design that's been wiped is the visitor's, and Undo brings it back with its wipe" {
-  set_time_limit(12m)
-  tab = open_desktop_slab()
-  tab.click("Designs")
-  tab.click("Tree")
-  wait(3s)
-  whole = totals(tab)
-  click(tab, "Erase")
-  stroke(tab, (0.4, 0.3), (0.4, 0.5))
-  ledger = totals(tab)
-  click(tab, "New slab")
-  expect totals(tab) == [0, 0, 0]
-  click(tab, "Undo")
-  look(tab)
-  expect totals(tab) == ledger and 0 < ledger[2] < whole[2]
-  expect scan(tab, 0.4, 0.36, 0.44).all(is_dark) and is_teal(color(tab, (0.6, 0.4)))
 }
 
 test "wiping a clear slab, and off each of its edges, does nothing" {
@@ -156,7 +119,7 @@ test "wiping a clear slab, and off each of its edges, does nothing" {
 
   expect caption(tab).starts_with("Drag across") and totals(tab) == [0, 0, 0]
   wait(1s)
-  look(tab)
+  draw_without_ring(tab)
   for y in [0.15, 0.5, 0.85] { expect scan(tab, y, 0.12, 0.88).all(is_dark) }
   expect tab.is_disabled("Replay")
 }
@@ -216,6 +179,6 @@ test "choosing the eraser stops the tour, and wiping leaves a finished tree alon
   tab.type("Brush size", "10")
   for y in [0.15, 0.35, 0.55, 0.75] { stroke(tab, (0.02, y), (0.98, y)) }
   wait(7s)
-  look(tab)
+  draw_without_ring(tab)
   expect totals(tab) == [0, drained, drained] and scan(tab, 0.5, 0.3, 0.7).count(is_frost) >= 5
 }

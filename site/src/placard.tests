@@ -1,9 +1,20 @@
-import test_tabs { BrowserTab, css, wait }
+import test_tabs { BrowserTab, css, open_tab, wait }
 import ./visitor { click, open_without_gpu, tap }
 
 with test_tabs
 
 const placard = css(".placard")
+
+test "the placard explains the exhibit and lists its keys" {
+  tab = open_tab("/")
+  tab.click("About")
+  expect tab.is_visible("Lichtenberg figures") and tab.has_text(css(".shortcuts"), "Toughen")
+  expect tab.has_text(css(".placard"), "Replay plays") and tab.has_text(css(".shortcuts"), "Replay")
+  expect tab.has_text(css(".placard"), "Erase wipes")
+  expect tab.texts(css(".shortcuts")).join("").replace(" ", "").contains("EraseE")
+  tab.click("Close")
+  expect not tab.is_visible("Lichtenberg figures")
+}
 
 // Whether all of something is in the part of the placard that shows.
 fn is_in_view(tab: BrowserTab, target: Str) -> Bool {

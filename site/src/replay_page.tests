@@ -1,9 +1,9 @@
 // A replay, as a visitor works it on the page.
 import test_tabs { BoundingBox, BrowserTab, becomes_true, css, wait }
 import ./visitor {
-  canvas, click, color, draw, expect_controls_within, finish_strike, is_dark, is_frost, is_teal,
-  is_violet, open_on_tour, open_small_slab, position, press, scan, seek, strike_a_figure, stroke,
-  tap, totals, traced_sum,
+  canvas, caption, click, color, draw, expect_controls_within, finish_strike, is_dark, is_frost,
+  is_teal, is_violet, open_on_tour, open_small_slab, position, press, scan, seek, strike_a_figure,
+  stroke, tap, totals, traced_sum,
 }
 
 with test_tabs
@@ -57,14 +57,14 @@ test "a paused strike stays violet, with its nail and its field, and a touch tra
 
   tap(tab, (0.25, 0.93))
   expect traced_sum(tab)[0] == totals(tab)[1] and 0 < totals(tab)[1] < drained
-  expect visitor.caption(tab).ends_with("no field was needed.")
+  expect caption(tab).ends_with("no field was needed.")
 }
 
 test "nothing done in a replay changes the slab or the tool, however it's left" {
   set_time_limit(12m)
   tab = open_small_slab()
   strike_a_figure(tab)
-  (ledger, summary) = (totals(tab), visitor.caption(tab))
+  (ledger, summary) = (totals(tab), caption(tab))
   press(tab, "t v")
   seek(tab, 40)
   stroke(tab, (0.5, 0.3), (0.7, 0.3))
@@ -81,7 +81,7 @@ test "nothing done in a replay changes the slab or the tool, however it's left" 
   wait(1s)
   press(tab, "escape")
   draw(tab)
-  expect totals(tab) == ledger and visitor.caption(tab) == summary
+  expect totals(tab) == ledger and caption(tab) == summary
   expect is_dark(color(tab, (0.6, 0.3))) and tab.attribute("Toughen", "aria-pressed") == "true"
 
   for key in ["n", "p"] {
@@ -144,7 +144,7 @@ test "a replay fits a phone, where a finger can work it, and tracing doesn't shi
   tab.finger_up()
   wait(50ms)
   expect position(tab)[2] == round + 1 and tab.bounding_box(canvas) == slab
-  expect visitor.caption(tab).ends_with("against a strength of 120.")
+  expect caption(tab).ends_with("against a strength of 120.")
 }
 
 // Opens the page on a slab that has had one short strike.
@@ -246,7 +246,7 @@ test "Try again in the second of three strikes leaves one tree, and Undo brings 
   press(tab, "a")
   wait(400ms)
   draw(tab)
-  expect totals(tab) == ledgers[0] and visitor.caption(tab).starts_with("Tap an edge")
+  expect totals(tab) == ledgers[0] and caption(tab).starts_with("Tap an edge")
   expect scan(tab, 0.75, 0.23, 0.35).any(is_frost) and scan(tab, 0.88, 0.6, 0.78).all(is_dark)
   click(tab, "Replay")
   expect position(tab)[..2] == [1, 1]

@@ -68,6 +68,12 @@ pub fn draw(tab: BrowserTab) {
   tab.set_gpu_drawing(false)
 }
 
+// Moves the pointer off the canvas first, since its ring would be in the picture.
+pub fn draw_without_ring(tab: BrowserTab) {
+  tab.hover(css("h1"))
+  draw(tab)
+}
+
 pub fn point(tab: BrowserTab, spot: Spot) {
   box = tab.bounding_box(canvas)
   tab.point_at(canvas, spot.0 * box.width, spot.1 * box.height)
@@ -129,6 +135,11 @@ pub fn choose_tool(tab: BrowserTab, tool: Str, size: Int) {
 pub fn choose_design(tab: BrowserTab, title: Str) {
   tab.click("Designs")
   click(tab, title)
+}
+
+pub fn replace_and_undo(tab: BrowserTab) {
+  click(tab, "New slab")
+  click(tab, "Undo")
 }
 
 pub fn press(tab: BrowserTab, keys: Str) {
