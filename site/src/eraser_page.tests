@@ -3,7 +3,7 @@ import test_tabs { BrowserTab, css, wait }
 import ./visitor {
   canvas, caption, choose_tool, click, color, draw, draw_without_ring, expect_controls_within,
   finish_strike, is_amber, is_dark, is_frost, is_teal, open_desktop_slab, open_on_tour,
-  open_phone_slab, paint_stroke, point, press, scan, stroke, tap, totals,
+  open_phone_slab, paint_stroke, point, press, scan, stroke, stroke_totals, tap, totals,
 }
 
 with test_tabs
@@ -72,6 +72,42 @@ test "a gap that's wiped in a wall is as wide as the ring, and lets a strike thr
   press(tab, "[")
   draw_without_ring(tab)
   expect scan(tab, 0.64, 0.47, 0.53).any(is_amber)
+}
+
+// Drags along the line of `paint_stroke`, and presses a key halfway without lifting.
+fn stroke_with_key(tab: BrowserTab, key: Str) {
+  point(tab, (0.2, 0.5))
+  tab.pointer_down()
+  point(tab, (0.5, 0.5))
+  wait(35ms)
+  press(tab, key)
+  point(tab, (0.8, 0.5))
+  tab.pointer_up()
+  wait(35ms)
+}
+
+test "a drag goes on painting or wiping as it began, though another tool is chosen halfway" {
+  set_time_limit(12m)
+  tab = open_desktop_slab()
+  stroke_with_key(tab, "e")
+  expect tab.attribute("Erase", "aria-pressed") == "true" and totals(tab) == stroke_totals
+  tab.type("Brush size", "10")
+  stroke_with_key(tab, "c")
+  expect tab.attribute("Charge", "aria-pressed") == "true" and totals(tab) == [0, 0, 0]
+}
+
+test "an eraser that's held just beside the slab wipes nothing, and strikes when it's lifted" {
+  set_time_limit(12m)
+  tab = open_desktop_slab()
+  paint_stroke(tab)
+  choose_tool(tab, "Erase", 10)
+  point(tab, (0.06, 0.5))
+  tab.pointer_down()
+  wait(2s)
+  expect totals(tab) == stroke_totals and caption(tab).starts_with("Tap an edge")
+  tab.pointer_up()
+  wait(35ms)
+  expect caption(tab).starts_with("The channels race") and totals(tab)[2] == stroke_totals[2]
 }
 
 test "a tap with the eraser strikes, and wipes nothing" {

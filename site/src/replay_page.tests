@@ -2,8 +2,8 @@
 import test_tabs { BoundingBox, BrowserTab, becomes_true, css, wait }
 import ./visitor {
   canvas, caption, click, color, draw, expect_controls_within, finish_strike, is_dark, is_frost,
-  is_teal, is_violet, open_on_tour, open_small_slab, position, press, scan, seek, strike_a_figure,
-  stroke, tap, totals, traced_sum,
+  is_teal, is_violet, open_desktop_slab, open_on_tour, open_small_slab, paint_stroke, position,
+  press, scan, seek, strike_a_figure, stroke, stroke_totals, tap, totals, traced_sum,
 }
 
 with test_tabs
@@ -261,4 +261,27 @@ test "Try again in the second of three strikes leaves one tree, and Undo brings 
   expect position(tab)[..2] == [3, 3]
   click(tab, "Try again")
   expect totals(tab) == ledgers[1] and position(tab).is_empty()
+}
+
+// A wide slab only fills a band across the middle of a tall canvas. Even a clear slab is a little
+// blue, and the room around it is black.
+fn is_slab_tall(tab: BrowserTab) -> Bool {
+  wait(400ms)
+  draw(tab)
+  expect color(tab, (0.5, 0.4)).b > 6
+  color(tab, (0.5, 0.15)).b > 6
+}
+
+test "Try again keeps a slab's shape when the window has changed, and New slab takes the window's" {
+  set_time_limit(12m)
+  tab = open_desktop_slab()
+  paint_stroke(tab)
+  tap(tab, (0.5, 0.97))
+  finish_strike(tab)
+  tab.resize(360, 700)
+  click(tab, "Replay")
+  click(tab, "Try again")
+  expect not is_slab_tall(tab) and totals(tab) == stroke_totals
+  click(tab, "New slab")
+  expect is_slab_tall(tab)
 }

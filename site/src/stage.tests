@@ -2,7 +2,7 @@
 import test_tabs { BrowserTab, wait }
 import ./visitor {
   canvas, caption, color, draw, finish_strike, is_amber, is_dark, is_frost, is_teal,
-  open_small_slab, point, scan, totals, traced_sum,
+  open_desktop_slab, open_small_slab, paint_stroke, point, scan, stroke_totals, totals, traced_sum,
 }
 
 with test_tabs
@@ -16,6 +16,16 @@ test "the brush's outline follows the mouse" {
   point(tab, (0.7, 0.5))
   draw(tab)
   expect scan(tab, 0.5, 0.33, 0.38).all(is_dark)
+}
+
+test "a right click neither strikes nor paints" {
+  set_time_limit(12m)
+  tab = open_desktop_slab()
+  paint_stroke(tab)
+  tab.right_click(canvas)
+  wait(1s)
+  expect totals(tab) == stroke_totals and caption(tab).starts_with("Tap an edge")
+  expect tab.is_disabled("Replay")
 }
 
 fn press_keys(tab: BrowserTab, key: Str, times: Int) {
@@ -32,6 +42,18 @@ test "a keyboard alone can paint charge" {
   tab.key_up("space")
   wait(35ms)
   expect totals(tab)[2] > 10_000 and caption(tab).starts_with("Tap an edge")
+}
+
+test "fifty fine steps of the cursor paint as much as ten plain ones" {
+  set_time_limit(12m)
+  tab = open_desktop_slab()
+  (key, times) = each(("right", 10), ("shift+right", 50))
+  tab.focus(canvas)
+  tab.key_down("space")
+  press_keys(tab, key, times)
+  tab.key_up("space")
+  wait(35ms)
+  expect totals(tab) == [190_714, 0, 190_714]
 }
 
 test "a keyboard can do all that a mouse can on the slab, wherever its cursor is" {

@@ -3,7 +3,7 @@ import test_tabs { BrowserTab, wait }
 import ./visitor {
   canvas, caption, choose_design, click, color, draw, draw_without_ring, finish_strike, is_amber,
   is_dark, is_frost, is_teal, open_desktop_slab, open_phone_slab, open_small_slab, paint_stroke,
-  replace_and_undo, scan, strike_a_figure, stroke, stroke_totals, tap, totals,
+  point, replace_and_undo, scan, strike_a_figure, stroke, stroke_totals, tap, totals,
 }
 
 with test_tabs
@@ -69,6 +69,25 @@ test "a wall on a design makes it the visitor's, and Undo brings back both" {
   replace_and_undo(tab)
   draw(tab)
   expect totals(tab) == [3_863_529, 0, 3_863_529] and is_amber(color(tab, (0.45, 0.5)))
+}
+
+test "a wall that's poured while a design is being painted makes it the visitor's, and it's finished" {
+  set_time_limit(12m)
+  tab = open_desktop_slab()
+  paint_stroke(tab)
+  click(tab, "Toughen")
+  choose_design(tab, "Star")
+  point(tab, (0.15, 0.2))
+  tab.pointer_down()
+  wait(1s)
+  tab.pointer_up()
+  wait(2s)
+  star: List<Int> = [4_587_179, 0, 4_587_179]
+  expect totals(tab) == star
+
+  replace_and_undo(tab)
+  draw_without_ring(tab)
+  expect totals(tab) == star and is_amber(color(tab, (0.15, 0.2)))
 }
 
 test "a design that's been wiped is the visitor's, and Undo brings it back with its wipe" {
