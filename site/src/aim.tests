@@ -4,7 +4,7 @@ import ./designs { Design }
 import ./desk
 import ./grid { Grid }
 import ./session { Session }
-import ./strike { Strike }
+import ./strike { Strike, play_out }
 
 test "it aims at the edge that's nearest the charge, or at the bottom if there's none" {
   var slab = Slab(Grid { columns: 160, rows: 80 })
@@ -69,7 +69,7 @@ test "wherever walls divide a slab, one strike for each bay drains them all" (se
 
   for _ in 0..bay_count {
     strike.ground(edit slab, layout.cell_to_ground(grid, best_edge(slab)))
-    while not slab.live.channels.is_empty() { strike.advance(edit slab) }
+    play_out(edit strike, edit slab)
   }
 
   var left = List.filled(bay_count, 0)

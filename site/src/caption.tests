@@ -1,25 +1,21 @@
 import shading { vec2 }
 import ./brush { Brush }
 import ./grid { Grid }
+import ./rig { finish_strike, sweep }
 import ./tree { Breach }
-
-fn paint(edit world: World) {
-  world.press(1, vec2(10, 10), Brush { paint: :charge, radius: 8 })
-  world.drag(1, vec2(30, 10))
-  world.release(1)
-}
 
 fn strike(edit world: World) {
   world.tap(vec2(20, 30))
   expect of(world).starts_with("The channels race")
-  while world.is_striking() { world.step() }
+  finish_strike(edit world)
 }
 
 test "the caption follows a visitor from painting to striking and back" {
+  brush = Brush { paint: :charge, radius: 8 }
   var world = World(Grid { columns: 40, rows: 30 }, 1)
   strike(edit world)
   expect of(world).starts_with("Drag across")
-  paint(edit world)
+  sweep(edit world, brush, vec2(10, 10), vec2(30, 10))
   expect of(world).starts_with("Tap an edge")
 
   strike(edit world)
@@ -27,43 +23,40 @@ test "the caption follows a visitor from painting to striking and back" {
   expect of(world)
     .starts_with("{scar.channels.size} channels drained {scar.drained.with_commas()} nC.")
 
-  world.press(1, vec2(0, 29), Brush { paint: :toughness, radius: 6 })
-  world.drag(1, vec2(40, 29))
-  world.release(1)
+  sweep(edit world, Brush { paint: :toughness, radius: 6 }, vec2(0, 29), vec2(40, 29))
   strike(edit world)
   expect of(world).starts_with("The field there was too weak.")
-  paint(edit world)
+  sweep(edit world, brush, vec2(10, 10), vec2(30, 10))
   expect of(world).starts_with("Tap an edge")
 }
 
-fn sweep(edit world: World, brush: Brush, x: F32) {
-  world.press(1, vec2(x, -5), brush)
-  world.drag(1, vec2(x, 35))
-  world.release(1)
+// Crosses the slab from top to bottom.
+fn stripe(edit world: World, brush: Brush, x: F32) {
+  sweep(edit world, brush, vec2(x, -5), vec2(x, 35))
 }
 
 test "the caption invites a tap while there's fresh charge, however much else has been wiped" {
   (brush, eraser) = (Brush { paint: :charge, radius: 4 }, Brush { paint: none, radius: 6 })
   var world = World(Grid { columns: 90, rows: 30 }, 1)
-  sweep(edit world, brush, 20)
-  sweep(edit world, eraser, 20)
+  stripe(edit world, brush, 20)
+  stripe(edit world, eraser, 20)
   expect of(world).starts_with("Drag across")
 
   // The strike drains the first of these, and a wall keeps it from the rest.
-  for x in [F32(20), 55, 55, 70, 70] { sweep(edit world, brush, x) }
-  sweep(edit world, Brush { paint: :toughness, radius: 4 }, 40)
+  for x in [F32(20), 55, 55, 70, 70] { stripe(edit world, brush, x) }
+  stripe(edit world, Brush { paint: :toughness, radius: 4 }, 40)
   strike(edit world)
   summary = of(world)
   expect world.slab.ledger().left > world.slab.painted * 3 / 4
-  sweep(edit world, eraser, 55)
+  stripe(edit world, eraser, 55)
   expect of(world) == summary and not summary.starts_with("Tap an edge")
 
   x = each(F32(20), 55, 85)
-  sweep(edit world, brush, x)
+  stripe(edit world, brush, x)
   expect of(world).starts_with("Tap an edge")
-  sweep(edit world, eraser, 70)
+  stripe(edit world, eraser, 70)
   expect of(world).starts_with("Tap an edge")
-  sweep(edit world, eraser, x)
+  stripe(edit world, eraser, x)
   expect of(world) == summary
 }
 

@@ -4,6 +4,7 @@ import ./designs { Design }
 import ./grid { Grid }
 import ./layout
 import ./referee { Referee }
+import ./rig { run }
 
 fn act_out(grid: Grid, acts: List<Act>) -> World {
   var world = World(grid, 1), ghost = Ghost(acts)
@@ -72,7 +73,7 @@ fn judge_wiping(design: Design, grid: Grid, seed: Int) -> Referee {
   size = layout.size_of(grid)
   var world = just_struck(design, grid, seed), referee = Referee(grid), rng = random.new(seed)
   for _ in 0..3 {
-    for _ in 0..20 { world.step() }
+    run(edit world, 20)
     radius = layout.shorter_side(grid) * F32(2 + rng.below(10)) * 0.02
     world.press(1, size * vec2(F32(rng.float()), F32(rng.float())), Brush { paint: none, radius })
     world.drag(1, size * vec2(F32(rng.float()), F32(rng.float())))

@@ -1,5 +1,6 @@
 import shading { vec2 }
 import ./brush { Brush }
+import ./rig { sweep }
 import ./witness { Witness, eventful_strike, second_nail, three_strikes }
 
 test "a rival, a stroke and a wall are absent from the rounds before they came" {
@@ -19,9 +20,7 @@ test "a wipe is absent from the rounds before it came, and shows in all the rest
   seen.stroke(:toughness, vec2(34, 0), vec2(34, 28))
   seen.tap(vec2(8, 28))
   seen.run(20)
-  seen.world.press(1, vec2(34, 0), Brush { paint: none, radius: 6 })
-  seen.world.drag(1, vec2(34, 28))
-  seen.world.release(1)
+  sweep(edit seen.world, Brush { paint: none, radius: 6 }, vec2(34, 0), vec2(34, 28))
   seen.finish_strike()
   for round, note in seen.notes {
     then = seen.world.history.slab_at(round)

@@ -14,10 +14,15 @@ fn charged_where(is_charged: fn(Int, Int) -> Bool, amount: u8 = 150) -> Slab {
   slab
 }
 
+// Finishes a strike on a slab that has no world around it.
+pub fn play_out(edit strike: Strike, edit slab: Slab) {
+  while not slab.live.channels.is_empty() { strike.advance(edit slab) }
+}
+
 fn discharge(edit slab: Slab, nails: [Size], seed: Int = 1) {
   var strike = Strike(slab.grid, seed)
   for nail in nails { strike.ground(edit slab, nail) }
-  while not slab.live.channels.is_empty() { strike.advance(edit slab) }
+  play_out(edit strike, edit slab)
 }
 
 fn step_between(from: Size, to: Size) -> Step {
@@ -44,7 +49,7 @@ test "charge that's painted in a strike's very last round keeps it going" {
   strike.ground(edit slab, bottom_middle)
   while strike.quiet_rounds < quiet_rounds_to_end - 1 { strike.advance(edit slab) }
   for cell in 0..72 { slab.add_charge(cell, 50) }
-  while not slab.live.channels.is_empty() { strike.advance(edit slab) }
+  play_out(edit strike, edit slab)
   expect slab.scars[0].channels.any(channel => test_grid.row_of(channel.cell) <= 1)
 }
 
@@ -99,7 +104,7 @@ test "the leaders reach the far side long before the gaps behind them fill in" {
   }
 
   leaders = slab.live.channels.size
-  while not slab.live.channels.is_empty() { strike.advance(edit slab) }
+  play_out(edit strike, edit slab)
   expect leaders * 3 < slab.scars[0].channels.size
 }
 
@@ -130,7 +135,7 @@ test "a faint strike doesn't give up while the field could still extend it" {
   var slab = charged_where((_, row) => row < 8, amount: each(5, 10))
   var strike = Strike(test_grid, each(1..4)), solved = Field(test_grid)
   strike.ground(edit slab, bottom_middle)
-  while not slab.live.channels.is_empty() { strike.advance(edit slab) }
+  play_out(edit strike, edit slab)
 
   var is_burned = List.filled(test_grid.size(), false)
   for channel in slab.scars[0].channels { is_burned[channel.cell] = true }

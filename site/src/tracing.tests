@@ -1,15 +1,14 @@
 import shading { vec2 }
 import ./brush { Brush }
 import ./grid { Grid }
+import ./rig { finish_strike, sweep }
 import ./world { World }
 
 fn struck_world() -> World {
   var world = World(Grid { columns: 90, rows: 50 }, 1)
-  world.press(1, vec2(5, 20), Brush { paint: :charge, radius: 14 })
-  world.drag(1, vec2(45, 20))
-  world.release(1)
+  sweep(edit world, Brush { paint: :charge, radius: 14 }, vec2(5, 20), vec2(45, 20))
   world.tap(vec2(25, 50))
-  while world.is_striking() { world.step() }
+  finish_strike(edit world)
   world
 }
 

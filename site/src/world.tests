@@ -3,16 +3,10 @@ import shading { vec2 }
 import ./aim
 import ./brush { Paint }
 import ./referee { Referee }
-
-const test_grid = Grid { columns: 90, rows: 60 }
-const charge_brush = Brush { paint: :charge, radius: 12 }
-
-fn run(edit world: World, steps: Int) {
-  for _ in 0..steps { world.step() }
-}
+import ./rig { charge_brush, charged_world, finish_strike, rig_grid, run, sweep }
 
 test "a brush that's held still begins to pour after a moment" {
-  var world = World(test_grid, 1)
+  var world = World(rig_grid, 1)
   world.press(1, vec2(40, 30), charge_brush)
   run(edit world, 20)
   expect world.slab.painted == 0
@@ -21,7 +15,7 @@ test "a brush that's held still begins to pour after a moment" {
 }
 
 test "two fingers paint at once, each with its own brush" {
-  var world = World(test_grid, 1)
+  var world = World(rig_grid, 1)
   world.press(1, vec2(10, 15), charge_brush)
   world.press(2, vec2(10, 45), Brush { paint: :toughness, radius: 5 })
   for x in 11..80 {
@@ -33,18 +27,6 @@ test "two fingers paint at once, each with its own brush" {
   expect world.slab.charge[15 * 90 + 40] > 100 and world.slab.toughness[15 * 90 + 40] == 0
   expect world.slab.charge[45 * 90 + 40] == 0 and world.slab.toughness[45 * 90 + 40] == 255
   expect world.slab.charge[30 * 90 + 40] == 0
-}
-
-fn charged_world() -> World {
-  var world = World(test_grid, 1)
-  world.press(1, vec2(10, 25), charge_brush)
-  world.drag(1, vec2(80, 25))
-  world.release(1)
-  world
-}
-
-fn finish_strike(edit world: World) {
-  while world.is_striking() { world.step() }
 }
 
 test "a tap strikes even if it wobbles, but a stroke or a canceled touch doesn't" {
@@ -63,10 +45,8 @@ test "a tap strikes even if it wobbles, but a stroke or a canceled touch doesn't
 }
 
 test "a short flick of a wide brush paints" {
-  var world = World(test_grid, 1)
-  world.press(1, vec2(40, 30), Brush { paint: :charge, radius: 24 })
-  world.drag(1, vec2(45, 30))
-  world.release(1)
+  var world = World(rig_grid, 1)
+  sweep(edit world, Brush { paint: :charge, radius: 24 }, vec2(40, 30), vec2(45, 30))
   expect world.slab.charge[30 * 90 + 42] > 0 and not world.is_striking()
 }
 
@@ -75,7 +55,7 @@ test "any touch on the slab either strikes or paints, and never both" (
   radius: u8,
   moves: List<(u8, u8, u8)>,
 ) {
-  var world = World(test_grid, 1), at = vec2(45.5, 30.5)
+  var world = World(rig_grid, 1), at = vec2(45.5, 30.5)
   world.press(1, at, Brush { paint, radius: 2.5 + F32(radius) / 5 })
   for (across, down, steps) in moves[..min(moves.size, 4)] {
     run(edit world, Int(steps % 16))
@@ -135,9 +115,7 @@ test "a finished figure keeps its shape and its thickness while a later strike c
   run(edit world, 6 * 60 + 10)
   first = copy world.figures[0].segments
 
-  world.press(1, vec2(10, 25), charge_brush)
-  world.drag(1, vec2(80, 25))
-  world.release(1)
+  sweep(edit world, charge_brush, vec2(10, 25), vec2(80, 25))
   world.tap(vec2(45, 0))
   finish_strike(edit world)
   (earlier, later) = (world.slab.scars[0].channels[..], world.slab.scars[1].channels[..])
@@ -266,12 +244,6 @@ test "however fast the taps come, a strike goes on growing, and only where the t
 
 const test_eraser = Brush { paint: none, radius: 10 }
 
-fn sweep(edit world: World, brush: Brush, from: Vec2, to: Vec2) {
-  world.press(1, from, brush)
-  world.drag(1, to)
-  world.release(1)
-}
-
 test "a tap with the eraser drives in a nail and wipes nothing, even if it wobbles" {
   var world = charged_world(), untouched = charged_world()
   world.press(1, vec2(45, 25), test_eraser)
@@ -297,7 +269,7 @@ test "a slab whose slips have been wiped is one that never had them, and takes p
 }
 
 test "two erasers and a brush work at once, and each does only its own job" {
-  var world = charged_world(), expected = World(test_grid, 1)
+  var world = charged_world(), expected = World(rig_grid, 1)
   world.press(1, vec2(0, 19), test_eraser)
   world.press(2, vec2(90, 31), test_eraser)
   world.press(3, vec2(0, 52), charge_brush)
@@ -331,13 +303,13 @@ fn fingerprint(amounts: [u8]) -> Int {
 
 // These numbers are from before there was an eraser.
 test "Charge and Toughen paint as they always have, whether they wobble, race or rest" {
-  var world = World(test_grid, 1), rng = random.new(7)
+  var world = World(rig_grid, 1), rng = random.new(7)
   for number in 0..12 {
     paint: Paint = if number % 3 == 2 { :toughness } else { :charge }
-    start = any_place(test_grid, edit rng)
+    start = any_place(rig_grid, edit rng)
     world.press(1, start, Brush { paint, radius: 2.5 + F32(number) })
     for nudge in [vec2(0, 2), vec2(-3, 1), vec2(4, 2)] { world.drag(1, start + nudge) }
-    world.drag(1, any_place(test_grid, edit rng))
+    world.drag(1, any_place(rig_grid, edit rng))
     run(edit world, number * 4)
     world.release(1)
   }

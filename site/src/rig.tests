@@ -1,0 +1,29 @@
+// How the tests work a bare world. Places are in cells.
+import shading { Vec2, vec2 }
+import ./brush { Brush }
+import ./grid { Grid }
+import ./world { World }
+
+pub const rig_grid = Grid { columns: 90, rows: 60 }
+pub const charge_brush = Brush { paint: :charge, radius: 12 }
+
+pub fn sweep(edit world: World, brush: Brush, from: Vec2, to: Vec2) {
+  world.press(1, from, brush)
+  world.drag(1, to)
+  world.release(1)
+}
+
+pub fn run(edit world: World, steps: Int) {
+  for _ in 0..steps { world.step() }
+}
+
+pub fn finish_strike(edit world: World) {
+  while world.is_striking() { world.step() }
+}
+
+// A world with one stroke of charge across it.
+pub fn charged_world() -> World {
+  var world = World(rig_grid, 1)
+  sweep(edit world, charge_brush, vec2(10, 25), vec2(80, 25))
+  world
+}
