@@ -1,7 +1,7 @@
 import random
 import ./brush { Brush }
 import ./designs { Design }
-import ./desk
+import ./desk { finish_strike }
 import ./grid { Grid }
 import ./session { Session }
 import ./strike { Strike, play_out }
@@ -13,15 +13,21 @@ test "it aims at the edge that's nearest the charge, or at the bottom if there's
   expect best_edge(slab) == vec2(160, 30)
 }
 
+// Presses Strike, and returns the column and the row of its nail, and what it drained.
+fn press_strike(edit session: Session) -> (Int, Int, Int) {
+  session.apply(:strike, none, 1)
+  finish_strike(edit session)
+  slab = session.world.slab
+  scar = slab.scars[slab.scars.size - 1]
+  nail = scar.channels[0].cell
+  (slab.grid.column_of(nail), slab.grid.row_of(nail), scar.drained)
+}
+
 // The share of a design's charge that some presses of Strike drain, in percent.
 fn percent_drained(design: Design, grid: Grid, presses: Int) -> Int {
   var session = Session(grid, 1, :design(design))
   session.skip_painting()
-  for _ in 0..presses {
-    session.apply(:strike, none, 1)
-    while session.world.is_striking() { session.step() }
-  }
-
+  for _ in 0..presses { _ = press_strike(edit session) }
   100 * session.world.slab.ledger().drained / session.world.slab.painted
 }
 
@@ -118,19 +124,9 @@ test "a gap in a wall that lines the edges is found, wherever it is" (place: u8)
 
 // ## Going round walls
 
-// Presses Strike, and returns the column and the row of its nail, and what it drained.
-fn press_strike(edit session: Session) -> (Int, Int, Int) {
-  session.apply(:strike, none, 1)
-  while session.world.is_striking() { session.step() }
-  slab = session.world.slab
-  scar = slab.scars[slab.scars.size - 1]
-  nail = scar.channels[0].cell
-  (slab.grid.column_of(nail), slab.grid.row_of(nail), scar.drained)
-}
-
 fn build_wall(edit session: Session, y: F32, from: F32, to: F32) {
   for _ in 0..3 {
-    desk.stroke(edit session, :toughness, vec2(from, y), vec2(to, y))
+    desk.stroke(edit session, :toughen, vec2(from, y), vec2(to, y))
   }
 }
 
@@ -139,7 +135,7 @@ test "Strike doesn't aim behind a wall that has a gap at its far end" {
   var session = desk.new_slab(1)
   desk.stroke(edit session, :charge, vec2(0.3, 0.62), vec2(0.45, 0.62))
   build_wall(edit session, 0.78, 0.03, 0.97)
-  desk.stroke(edit session, none, vec2(0.84, 0.7), vec2(0.84, 0.86))
+  desk.stroke(edit session, :erase, vec2(0.84, 0.7), vec2(0.84, 0.86))
   expect session.world.slab.painted == 214_574
 
   (_, row, drained) = press_strike(edit session)

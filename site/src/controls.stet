@@ -10,6 +10,7 @@ import ./placard { Placard }
 import ./replay { Playhead }
 import ./settings
 import ./speaker
+import ./tool { Tool }
 
 table Control     | label: Str        | keys: Literal | tip: Str {
   charge          | "Charge"          | "c"           | "Drag to paint charge, or hold still to pour it"
@@ -81,7 +82,7 @@ fn use(control: Control) {
 }
 
 // A visitor who picks up a tool wants this slab to stay.
-fn choose(tool: settings.Tool) {
+fn choose(tool: Tool) {
   settings.choose(tool)
   exhibit.send(:stop_tour)
 }

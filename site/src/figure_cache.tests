@@ -1,5 +1,5 @@
 import shading { vec2 }
-import ./brush { Brush }
+import ./desk { send }
 import ./grid { Grid }
 import ./layout
 import ./replay { Cue }
@@ -20,12 +20,6 @@ data Visit {
   session: Session,
   cache: FigureCache = FigureCache(),
   first_sights: Map<Int, List<Drawn>> = Map(),
-}
-
-fn Visit.send(edit self, inputs: [Input]) {
-  for input in inputs {
-    @session.apply(input, Brush { paint: :charge, radius: 5 }, 1.4)
-  }
 }
 
 // Plays a frame, which has to draw the channels of the slab on show, and no others.
@@ -59,7 +53,8 @@ fn Visit.run(edit self, frames: Int) {
 // Paints from the middle out to a spot, and strikes there.
 fn Visit.strike(edit self, x: u8, y: u8) {
   spot = vec2(F32(x), F32(y)) / 255
-  @send([:press(1, vec2(0.5, 0.5)), :move(1, spot), :release(1), :press(1, spot), :release(1)])
+  send(edit @session, [:press(1, vec2(0.5, 0.5)), :move(1, spot), :release(1)], aspect: 1.4)
+  send(edit @session, [:press(1, spot), :release(1)], aspect: 1.4)
   @frame()
   while @session.world.is_striking() { @frame() }
 }
@@ -80,15 +75,16 @@ type Acts = List<Act> where it.size <= 16
 fn Visit.act(edit self, act: Act) {
   match act {
     :strike(x, y) => {
-      @send([:end_replay])
+      send(edit @session, [:end_replay])
       @strike(x, y)
     }
     :wait(frames) => @run(frames)
     :let_cool => @run(370)
-    :replay => @send([:replay])
-    :cue(cue) => @send([:replay, :cue(cue)])
-    :jump(back) => @send([:replay, :cue(:seek(@session.world.history.size() - 1 - back))])
-    :done => @send([:end_replay])
+    :replay => send(edit @session, [:replay])
+    :cue(cue) => send(edit @session, [:replay, :cue(cue)])
+    :jump(back) =>
+      send(edit @session, [:replay, :cue(:seek(@session.world.history.size() - 1 - back))])
+    :done => send(edit @session, [:end_replay])
     :try_again => if @session.retry(2) is some(session) { self = Visit { session } }
     :lose_gpu => @cache = FigureCache()
   }

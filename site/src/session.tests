@@ -1,73 +1,62 @@
 import random
 import shading { vec2 }
 import ./brush { Paint }
-import ./desk
+import ./desk { finish_strike, run, run_until_replayable, send, small_brush, steps_per_second }
 import ./slab { Slab }
 
 const test_grid = Grid { columns: 72, rows: 40 }
-const test_brush = Brush { paint: :charge, radius: 5 }
-
-fn run(edit session: Session, seconds: Int) {
-  for _ in 0..seconds * 60 { session.step() }
-}
 
 test "the tour shows its figure for a while, and then dims the lights and moves on" {
   var session = Session(test_grid, 1, :tour(:islands))
-  while session.world.slab.scars.is_empty() { session.step() }
-  run(edit session, 7)
+  run_until_replayable(edit session)
+  run(edit session, 7 * steps_per_second)
   expect session.sequel() is none and session.lighting() == 1
-  run(edit session, 2)
+  run(edit session, 2 * steps_per_second)
   expect session.sequel() == some(Opening.tour(:tree)) and session.lighting() == 0
 }
 
 test "a visitor who takes over keeps the slab, and the ghost lets go of it" {
   var session = Session(test_grid, 1, :tour(:tree))
-  for _ in 0..8 { session.step() }
-  session.apply(each(Input.press(1, vec2(0.5, 0.5)), :strike, :stop_tour), test_brush, 1.8)
-  session.apply(:cancel(1), test_brush, 1.8)
+  run(edit session, 8)
+  send(edit session, [each(Input.press(1, vec2(0.5, 0.5)), :strike, :stop_tour), :cancel(1)])
   painted = session.world.slab.painted
-  run(edit session, 20)
+  run(edit session, 20 * steps_per_second)
   expect session.world.slab.painted == painted > 0
   expect session.sequel() is none and session.lighting() == 1
 }
 
 test "only moving the mouse doesn't stop the tour" {
   var session = Session(test_grid, 1, :tour(:tree))
-  session.apply(:move(1, vec2(0.5, 0.5)), test_brush, 1.8)
+  send(edit session, [:move(1, vec2(0.5, 0.5))])
   expect session.touring == some(Design.tree)
 }
 
 test "a touch that the browser takes away leaves no outline behind" {
   var session = Session(test_grid, 1, :blank)
-  session.apply(:press(1, vec2(0.5, 0.5)), test_brush, 1.8)
-  expect session.overlay(test_brush, false).outlines.size == 1
-  session.apply(:cancel(1), test_brush, 1.8)
-  expect session.overlay(test_brush, false).outlines.is_empty()
+  send(edit session, [:press(1, vec2(0.5, 0.5))])
+  expect session.overlay(small_brush, false).outlines.size == 1
+  send(edit session, [:cancel(1)])
+  expect session.overlay(small_brush, false).outlines.is_empty()
 }
 
 test "however a touch ends, and whichever tool it had, no brush is outlined afterward" {
   var session = Session(test_grid, 1, :blank)
-  session.apply(:strike, none, 1.8)
-  run(edit session, 1)
-  (tool, nail) = (each(some(test_brush), none), vec2(0.5, 0.92))
-  session.apply(:press(1, nail), tool, 1.8)
-  session.apply(each(Input.release(1), :cancel(1)), tool, 1.8)
-  expect session.overlay(test_brush, false).outlines.is_empty()
+  send(edit session, [:strike], holding: none)
+  run(edit session, steps_per_second)
+  (tool, nail) = (each(some(small_brush), none), vec2(0.5, 0.92))
+  send(edit session, [:press(1, nail), each(Input.release(1), :cancel(1))], holding: tool)
+  expect session.overlay(small_brush, false).outlines.is_empty()
   if tool is none { expect session.overlay(none, false).branch is not none }
 
-  session.apply(:move(2, nail), test_brush, 1.8)
-  expect session.overlay(test_brush, false).outlines.size == 1
+  send(edit session, [:move(2, nail)])
+  expect session.overlay(small_brush, false).outlines.size == 1
 }
 
 // ## Replays
 
-fn send(edit session: Session, inputs: [Input]) {
-  for input in inputs { session.apply(input, test_brush, 1.8) }
-}
-
 fn finished_tour() -> Session {
   var session = Session(test_grid, 1, :tour(:star))
-  while session.world.slab.scars.is_empty() { session.step() }
+  run_until_replayable(edit session)
   session
 }
 
@@ -75,21 +64,21 @@ test "a replay needs a finished strike, and none under way" {
   var session = Session(test_grid, 1, :blank)
   send(edit session, [:replay, :strike, :replay])
   expect session.replay is none
-  run(edit session, 1)
+  run(edit session, steps_per_second)
   send(edit session, [:strike, :replay])
   expect session.replay is none
-  run(edit session, 1)
+  run(edit session, steps_per_second)
   send(edit session, [:replay])
   expect session.replay?.playhead.place.strike == 1
 }
 
 test "a replay stops the tour, even between two strikes of a design" {
   var session = Session(test_grid, 1, :tour(:orchard))
-  while not session.can_replay() { session.step() }
+  run_until_replayable(edit session)
   send(edit session, [:replay])
-  run(edit session, 60)
+  run(edit session, 60 * steps_per_second)
   send(edit session, [:end_replay])
-  run(edit session, 10)
+  run(edit session, 10 * steps_per_second)
   expect session.sequel() is none and session.lighting() == 1
   expect session.world.history.starts.size == 1
 }
@@ -100,13 +89,13 @@ test "a replay lifts a brush without a tap, and nothing done in it paints or str
   send(edit session, [:press(1, middle), :press(2, middle), :replay, :release(1), :cue(:seek(30))])
   send(edit session, [:press(3, middle), :move(3, vec2(0.3, 0.3)), :release(3), :strike])
   send(edit session, [:press(3, middle), :release(3), :press(3, middle)])
-  run(edit session, 2)
-  overlay = session.overlay(test_brush, false)
+  run(edit session, 2 * steps_per_second)
+  overlay = session.overlay(small_brush, false)
   expect overlay.outlines.is_empty()
   expect 0 < (overlay.branch?.through else 0) <= session.scene().slab.live.drained
 
   send(edit session, [:end_replay, :release(2), :release(3)])
-  run(edit session, 1)
+  run(edit session, steps_per_second)
   expect session.scene().slab == before
 }
 
@@ -114,11 +103,9 @@ test "a replay lifts an eraser too, and nothing done in it wipes" {
   var session = finished_tour()
   (before, eraser) = (copy session.world.slab, Brush { paint: none, radius: 60 })
   middle = vec2(0.5, 0.5)
-  for input in [Input.press(1, middle), :replay, :press(2, middle), :move(2, vec2(0.2, 0.2))] {
-    session.apply(input, eraser, 1.8)
-  }
-
-  run(edit session, 1)
+  send(edit session, [:press(1, middle), :replay], holding: eraser)
+  send(edit session, [:press(2, middle), :move(2, vec2(0.2, 0.2))], holding: eraser)
+  run(edit session, steps_per_second)
   send(edit session, [:end_replay, :move(1, vec2(0.8, 0.8)), :release(1), :release(2)])
   expect session.world.slab == before and before.ledger().left > 0 and not session.is_visitors
 }
@@ -138,11 +125,11 @@ fn retry_of_full_slab(grid: Grid) -> Session {
   var session = Session(grid, 1, :blank)
   for paint in Paint.all {
     session.apply(:press(1, vec2(0.5, 0.5)), Brush { paint, radius: 99 }, 1.5)
-    run(edit session, 2)
+    run(edit session, 2 * steps_per_second)
   }
 
   send(edit session, [:cancel(1), :strike])
-  while session.world.is_striking() { session.step() }
+  finish_strike(edit session)
   send(edit session, [:replay])
   session.retry(2) else panic("a replay is on")
 }
@@ -211,13 +198,13 @@ test "a strike grows through forty quick taps, each of which gets its nail" {
   var session = desk.new_slab(each(1..4))
   desk.stroke(edit session, :charge, vec2(0.2, 0.5), vec2(0.8, 0.5))
   for k in 0..40 {
-    for _ in 0..rounds_apart { session.step() }
+    run(edit session, rounds_apart)
     desk.tap(edit session, vec2(0.2 + 0.015 * F32(k), 0.97))
     expect nails_in(session.world.slab) == k + 1
   }
 
   expect session.world.slab.ledger().drained > 858_336 / 10
-  while session.world.is_striking() { session.step() }
+  finish_strike(edit session)
   present = session.world.slab.ledger()
   expect present.left + present.drained == 858_336 and session.world.slab.scars.size == 1
 
