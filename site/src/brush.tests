@@ -1,5 +1,8 @@
+import random
 import shading { vec2 }
 import ./grid { Grid }
+import ./rig { any_place, rig_grid, run }
+import ./world { World }
 
 const test_grid = Grid { columns: 100, rows: 40 }
 
@@ -27,4 +30,28 @@ test "one pass of the tough brush makes a full wall, even where it hangs over th
   _ = Brush { paint: :toughness, radius: 6 }.drag(edit slab, vec2(2, -20), vec2(2, 60))
   expect slab.toughness.chunks(100).all(row => row[2] == 255 and row[99] == 0)
   expect slab.painted == 0
+}
+
+fn fingerprint(amounts: [u8]) -> Int {
+  var total = 0
+  for amount in amounts { total = (total * 257 + amount) % 1_000_000_007 }
+  total
+}
+
+// These numbers are from before there was an eraser.
+test "Charge and Toughen paint as they always have, whether they wobble, race or rest" {
+  var world = World(rig_grid, 1), rng = random.new(7)
+  for number in 0..12 {
+    paint: Paint = if number % 3 == 2 { :toughness } else { :charge }
+    start = any_place(rig_grid, edit rng)
+    world.press(1, start, Brush { paint, radius: 2.5 + F32(number) })
+    for nudge in [vec2(0, 2), vec2(-3, 1), vec2(4, 2)] { world.drag(1, start + nudge) }
+    world.drag(1, any_place(rig_grid, edit rng))
+    run(edit world, number * 4)
+    world.release(1)
+  }
+
+  slab = world.slab
+  expect (slab.painted, fingerprint(slab.charge), fingerprint(slab.toughness))
+    == (542859, 312054784, 537585415)
 }

@@ -1,7 +1,9 @@
 // How the tests work a bare world. Places are in cells.
+import random
 import shading { Vec2, vec2 }
 import ./brush { Brush }
 import ./grid { Grid }
+import ./layout
 import ./world { World }
 
 pub const rig_grid = Grid { columns: 90, rows: 60 }
@@ -26,4 +28,9 @@ pub fn charged_world() -> World {
   var world = World(rig_grid, 1)
   sweep(edit world, charge_brush, vec2(10, 25), vec2(80, 25))
   world
+}
+
+// A place on the slab, or just beside it.
+pub fn any_place(grid: Grid, edit rng: random.Rng) -> Vec2 {
+  (layout.size_of(grid) + vec2(8, 8)) * vec2(F32(rng.float()), F32(rng.float())) - vec2(4, 4)
 }

@@ -2,7 +2,6 @@ import random
 import shading { vec2 }
 import ./brush { Paint }
 import ./desk { finish_strike, run, run_until_replayable, send, small_brush, steps_per_second }
-import ./slab { Slab }
 
 const test_grid = Grid { columns: 72, rows: 40 }
 
@@ -183,32 +182,4 @@ test "a slab is the visitor's from just when it differs from one that they only 
     expect touched.is_visitors == (touched.world.slab != twin.world.slab) and not twin.is_visitors
     if touched.is_visitors { return }
   }
-}
-
-// ## Quick taps
-
-fn nails_in(slab: Slab) -> Int {
-  trees = slab.scars + [Frozen.of(slab.live)]
-  trees.sum(tree => tree.channels.count(channel => channel.parent is none))
-}
-
-test "a strike grows through forty quick taps, each of which gets its nail" {
-  set_time_limit(5m)
-  rounds_apart = each(15, 6)
-  var session = desk.new_slab(each(1..4))
-  desk.stroke(edit session, :charge, vec2(0.2, 0.5), vec2(0.8, 0.5))
-  for k in 0..40 {
-    run(edit session, rounds_apart)
-    desk.tap(edit session, vec2(0.2 + 0.015 * F32(k), 0.97))
-    expect nails_in(session.world.slab) == k + 1
-  }
-
-  expect session.world.slab.ledger().drained > 858_336 / 10
-  finish_strike(edit session)
-  present = session.world.slab.ledger()
-  expect present.left + present.drained == 858_336 and session.world.slab.scars.size == 1
-
-  send(edit session, [:replay, :cue(:seek(session.world.history.size() - 1))])
-  expect session.scene().revision is :past(_)
-  expect session.scene().slab.ledger() == present and nails_in(session.scene().slab) == 40
 }

@@ -1,53 +1,60 @@
 import shading { vec2 }
-import ./eraser { covered_slab, expect_wiped_along }
+import ./brush { Paint }
+import ./rig { charge_brush, charged_world, rig_grid, run, sweep }
+import ./world { World }
 
-// Its ring has a radius of 5.1.
-const test_eraser = Brush { paint: none, radius: 6 }
+test "a brush that's held still begins to pour after a moment" {
+  var world = World(rig_grid, 1)
+  world.press(1, vec2(40, 30), charge_brush)
+  run(edit world, 20)
+  expect world.slab.painted == 0
+  run(edit world, 60)
+  expect world.slab.charge[30 * 90 + 40] == 255
+}
 
-// The eraser moves by up to 4 cells each way, or five times as far if it's quick, and then rests.
-data Move { across: u8, down: u8, is_quick: Bool, rest: u8 }
-type Moves = List<Move> where it.size <= 6
+test "a tap strikes even if it wobbles, but a stroke or a canceled touch doesn't" {
+  var world = charged_world()
+  world.press(1, vec2(45, 65), charge_brush)
+  world.cancel(1)
+  expect not world.is_striking()
 
-test "however an eraser wanders, races and rests, it wipes just its path, unless it's a tap" (
-  moves: Moves,
+  painted = world.slab.painted
+  world.press(1, vec2(45, 65), charge_brush)
+  world.drag(1, vec2(46, 66))
+  run(edit world, 10)
+  world.release(1)
+  expect world.slab.live.channels.map(channel => channel.cell) == [59 * 90 + 46]
+  expect world.slab.painted == painted
+}
+
+test "a short flick of a wide brush paints" {
+  var world = World(rig_grid, 1)
+  sweep(edit world, Brush { paint: :charge, radius: 24 }, vec2(40, 30), vec2(45, 30))
+  expect world.slab.charge[30 * 90 + 42] > 0 and not world.is_striking()
+}
+
+test "any touch on the slab either strikes or paints, and never both" (
+  paint: Paint,
+  radius: u8,
+  moves: List<(u8, u8, u8)>,
 ) {
-  set_time_limit(2m)
-  var slab = covered_slab(), path: List<Vec2> = [vec2(20, 14)]
-  var touch = Touch(test_eraser, path[0]), has_wiped = false
-  for move in moves {
-    way = vec2(F32(move.across), F32(move.down)) / 32 - 4
-    path.push(touch.at + way * (if move.is_quick { 5 } else { 1 }))
-    if touch.move_to(edit slab, path[path.size - 1]) { has_wiped = true }
-    for _ in 0..move.rest % 32 {
-      if touch.step(edit slab) { has_wiped = true }
-    }
+  var world = World(rig_grid, 1), at = vec2(45.5, 30.5)
+  world.press(1, at, Brush { paint, radius: 2.5 + F32(radius) / 5 })
+  for (across, down, steps) in moves[..min(moves.size, 4)] {
+    run(edit world, Int(steps % 16))
+    at += vec2(F32(across % 9) - 4, F32(down % 9) - 4)
+    world.drag(1, at)
   }
 
-  if touch.is_painting {
-    expect_wiped_along(slab, path, 5.1)
-  } else {
-    expect slab == covered_slab()
-  }
-
-  expect has_wiped == touch.is_painting
+  world.release(1)
+  has_painted = world.slab.painted > 0 or world.slab.toughness.any(amount => amount > 0)
+  expect has_painted != world.is_striking()
 }
 
-test "an eraser that wobbles before it sets off wipes the way that it really went" {
-  var slab = covered_slab()
-  path: List<Vec2> = [vec2(10, 14), vec2(10, 11), vec2(7, 14), vec2(10, 17), vec2(33, 17)]
-  var touch = Touch(test_eraser, path[0])
-  for at in path[1..] {
-    expect slab == covered_slab()
-    touch.move_to(edit slab, at)
-  }
-
-  expect_wiped_along(slab, path, 5.1)
-}
-
-test "an eraser that's held still wipes under its ring after a moment" {
-  var slab = covered_slab(), touch = Touch(test_eraser, vec2(20, 14))
-  for _ in 0..20 { touch.step(edit slab) }
-  expect slab == covered_slab()
-  for _ in 0..10 { touch.step(edit slab) }
-  expect_wiped_along(slab, [touch.at, touch.at], 5.1)
+test "a long press beside the slab is still a tap" {
+  var world = charged_world()
+  world.press(1, vec2(45, 63), charge_brush)
+  run(edit world, 120)
+  world.release(1)
+  expect world.is_striking()
 }
