@@ -1,8 +1,8 @@
 import shading { vec2 }
-import ./brush { Brush }
 import ./desk { run, run_until_replayable, send, small_brush }
 import ./grid { Grid }
 import ./session { Input, Opening }
+import ./tool { Implement }
 
 fn opened(opening: Opening) -> Session { Session(Grid { columns: 72, rows: 40 }, 1, opening) }
 
@@ -16,7 +16,7 @@ fn pour(edit bench: Bench, steps: Int) -> Int {
 test "a slab becomes the visitor's when they paint or strike it, but not when they only look" {
   var bench = Bench(opened(:tour(:tree)))
   (press, move) = (Input.press(1, vec2(0.5, 0.5)), Input.move(1, vec2(0.7, 0.5)))
-  (inputs, brush, is_kept): (List<Input>, Brush?, Bool) = each(
+  (inputs, held, is_kept): (List<Input>, Implement?, Bool) = each(
     ([press, move], some(small_brush), true),
     ([press, :release(1)], small_brush, true),
     ([:strike], none, true),
@@ -26,7 +26,7 @@ test "a slab becomes the visitor's when they paint or strike it, but not when th
     ([:stop_tour], small_brush, false),
   )
 
-  send(edit bench.current, inputs, holding: brush)
+  send(edit bench.current, inputs, holding: held)
   bench.show(opened(:blank))
   expect (bench.kept is not none) == is_kept
 }
@@ -54,7 +54,7 @@ test "Undo doesn't lose the slab that it replaces either" {
   expect bench.current.world.slab.painted == second
 }
 
-const test_eraser = Brush { paint: none, radius: 5 }
+const test_eraser = Implement.eraser(4.25)
 
 test "the eraser takes over the tour, whose slab is the visitor's once it has wiped or struck it" {
   var bench = Bench(opened(:tour(:star)))

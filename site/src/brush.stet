@@ -10,10 +10,7 @@ pub table Paint | per_dab: F32 {
   toughness     | 60
 }
 
-// A brush that has no paint is the eraser.
-pub data Brush { paint: Paint?, radius: F32 }
-
-pub fn Brush.is_eraser(self) -> Bool { @paint is none }
+pub data Brush { paint: Paint, radius: F32 }
 
 // Paint has faded to nothing at a brush's radius, so the ring that's shown is a little inside that.
 pub fn Brush.ring_radius(self) -> F32 { @radius * 0.85 }
@@ -25,7 +22,6 @@ pub fn Brush.dab(self, edit slab: Slab, center: Vec2) -> ignorable Bool {
   claim @paint == :charge or slab.charge == old slab.charge
   claim @paint == :toughness or slab.toughness == old slab.toughness
 
-  paint = @paint else panic("the eraser doesn't dab")
   span = @radius.to_int_clamped(0, 1024) + 1
   (middle_column, middle_row) = (center.x.to_int_clamped(), center.y.to_int_clamped())
   var has_painted = false
@@ -36,8 +32,8 @@ pub fn Brush.dab(self, edit slab: Slab, center: Vec2) -> ignorable Bool {
       cell = slab.grid.cell_at(column, row) else continue
       distance = (layout.center_of(slab.grid, cell) - center).length()
       share = smoothstep(@radius, @radius * 0.45, distance)
-      amount = u8((paint.per_dab * share + 0.5).to_int_clamped(0, 255))
-      has_fit = match paint {
+      amount = u8((@paint.per_dab * share + 0.5).to_int_clamped(0, 255))
+      has_fit = match @paint {
         :charge => slab.add_charge(cell, amount)
         :toughness => slab.toughen(cell, amount)
       }

@@ -1,7 +1,7 @@
 import shading { vec2 }
-import ./brush { Brush }
 import ./grid { Grid }
-import ./rig { finish_strike, sweep }
+import ./rig { brush_of, finish_strike, sweep }
+import ./tool { Implement }
 import ./tree { Breach }
 
 fn strike(edit world: World) {
@@ -11,7 +11,7 @@ fn strike(edit world: World) {
 }
 
 test "the caption follows a visitor from painting to striking and back" {
-  brush = Brush { paint: :charge, radius: 8 }
+  brush = brush_of(:charge, 8)
   var world = World(Grid { columns: 40, rows: 30 }, 1)
   strike(edit world)
   expect of(world).starts_with("Drag across")
@@ -23,7 +23,7 @@ test "the caption follows a visitor from painting to striking and back" {
   expect of(world)
     .starts_with("{scar.channels.size} channels drained {scar.drained.with_commas()} nC.")
 
-  sweep(edit world, Brush { paint: :toughness, radius: 6 }, vec2(0, 29), vec2(40, 29))
+  sweep(edit world, brush_of(:toughness, 6), vec2(0, 29), vec2(40, 29))
   strike(edit world)
   expect of(world).starts_with("The field there was too weak.")
   sweep(edit world, brush, vec2(10, 10), vec2(30, 10))
@@ -31,12 +31,12 @@ test "the caption follows a visitor from painting to striking and back" {
 }
 
 // Crosses the slab from top to bottom.
-fn stripe(edit world: World, brush: Brush, x: F32) {
-  sweep(edit world, brush, vec2(x, -5), vec2(x, 35))
+fn stripe(edit world: World, implement: Implement, x: F32) {
+  sweep(edit world, implement, vec2(x, -5), vec2(x, 35))
 }
 
 test "the caption invites a tap while there's fresh charge, however much else has been wiped" {
-  (brush, eraser) = (Brush { paint: :charge, radius: 4 }, Brush { paint: none, radius: 6 })
+  (brush, eraser) = (brush_of(:charge, 4), Implement.eraser(5.1))
   var world = World(Grid { columns: 90, rows: 30 }, 1)
   stripe(edit world, brush, 20)
   stripe(edit world, eraser, 20)
@@ -44,7 +44,7 @@ test "the caption invites a tap while there's fresh charge, however much else ha
 
   // The strike drains the first of these, and a wall keeps it from the rest.
   for x in [F32(20), 55, 55, 70, 70] { stripe(edit world, brush, x) }
-  stripe(edit world, Brush { paint: :toughness, radius: 4 }, 40)
+  stripe(edit world, brush_of(:toughness, 4), 40)
   strike(edit world)
   summary = of(world)
   expect world.slab.ledger().left > world.slab.painted * 3 / 4

@@ -1,6 +1,8 @@
 // The designs and their tour, as a visitor sees them on the page.
 import test_tabs { becomes_true, wait }
-import ./visitor { caption, color, draw, is_amber, is_teal, open_on_tour, open_small_slab, scan, totals }
+import ./visitor {
+  caption, color, draw, is_amber, is_teal, open_on_tour, open_small_slab, scan, totals,
+}
 
 with test_tabs
 

@@ -1,15 +1,20 @@
 // How the tests work a session, as the page would but without a browser. Places run from (0, 0) to
 // (1, 1) across the canvas.
 import shading { Vec2 }
-import ./brush { Brush }
 import ./layout
+import ./rig { brush_of }
 import ./session { Input, Session }
-import ./tool { Tool }
+import ./tool { Implement, Tool }
 
 pub const steps_per_second = 60
-pub const small_brush = Brush { paint: :charge, radius: 5 }
+pub const small_brush = brush_of(:charge, 5)
 
-pub fn send(edit session: Session, inputs: [Input], holding: Brush? = small_brush, aspect: F32 = 1.8) {
+pub fn send(
+  edit session: Session,
+  inputs: [Input],
+  holding: Implement? = small_brush,
+  aspect: F32 = 1.8,
+) {
   for input in inputs { session.apply(input, holding, aspect) }
 }
 
@@ -39,7 +44,7 @@ pub fn stroke(edit session: Session, tool: Tool, from: Vec2, to: Vec2) {
   send(
     edit session,
     [:press(1, from), :move(1, to), :release(1)],
-    holding: tool.brush(6, session.world.slab.grid),
+    holding: tool.implement(6, session.world.slab.grid),
     aspect: F32(canvas_width / canvas_height),
   )
 }

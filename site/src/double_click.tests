@@ -1,7 +1,10 @@
 // Double clicks and double taps on a design.
 import test_tabs { BrowserTab, css, wait }
 import ./designs { Design }
-import ./visitor { caption, open_desktop_slab, open_phone_slab, paint_stroke, replace_and_undo, stroke_totals, totals }
+import ./visitor {
+  caption, open_desktop_slab, open_phone_slab, paint_stroke, replace_and_undo, stroke_totals,
+  totals,
+}
 
 with test_tabs
 

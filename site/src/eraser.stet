@@ -1,5 +1,5 @@
-// The eraser has a hard edge, and wipes all that its ring passes over. It doesn't dab as the other
-// brushes do, since that would leave paint between the dabs and after the last.
+// The eraser has a hard edge, and wipes all that its ring passes over. It doesn't dab as a brush
+// does, since that would leave paint between the dabs and after the last.
 import shading { Vec2, saturate }
 import ./grid { Grid }
 import ./layout
@@ -60,7 +60,7 @@ spec fn Swath.is_wiped_up_to(self, row: Int, column: Int, after: Slab, before: S
 }
 
 // Returns whether there was anything to wipe.
-pub fn Swath.wipe(self, edit slab: Slab) -> Bool {
+fn Swath.wipe(self, edit slab: Slab) -> Bool {
   claim is_wiped_along(slab, old slab, [self])
   claim result == (slab != old slab)
 
@@ -75,5 +75,28 @@ pub fn Swath.wipe(self, edit slab: Slab) -> Bool {
     }
   }
 
+  has_wiped
+}
+
+// An eraser that's down. `unwiped` is the way that it has come since it last wiped.
+pub type Eraser { pub readonly radius: F32, pub readonly unwiped: List<Swath> = [] }
+
+pub fn Eraser.new(radius: F32) -> Eraser { Eraser { radius } }
+
+pub fn Eraser.pass_over(edit self, from: Vec2, to: Vec2) {
+  @unwiped.push(Swath { from, to, radius: @radius })
+}
+
+// Wipes all that it has passed over, and returns whether there was anything there.
+pub fn Eraser.wipe(edit self, edit slab: Slab) -> Bool {
+  claim is_wiped_along(slab, old slab, old @unwiped) and @unwiped.is_empty()
+  claim result == (slab != old slab)
+
+  var has_wiped = false
+  for swath in @unwiped {
+    if swath.wipe(edit slab) { has_wiped = true }
+  }
+
+  @unwiped.clear()
   has_wiped
 }

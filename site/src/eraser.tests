@@ -1,7 +1,7 @@
 // The eraser's path, and what it leaves. eraser_page.tests has it on the page.
 import shading { vec2 }
-import ./brush { Brush }
-import ./rig { charge_brush, charged_world, finish_strike, rig_grid, run, sweep }
+import ./rig { brush_of, charge_brush, charged_world, finish_strike, rig_grid, run, sweep }
+import ./tool { Implement }
 import ./touch { Touch }
 import ./world { World }
 
@@ -79,8 +79,7 @@ test "a ring that crosses the slab from far away wipes a band from edge to edge"
 
 // ## In a visitor's hand
 
-// Its ring has a radius of 5.1.
-const small_eraser = Brush { paint: none, radius: 6 }
+const small_eraser = Implement.eraser(5.1)
 
 // The eraser moves by up to 4 cells each way, or five times as far if it's quick, and then rests.
 data Move { across: u8, down: u8, is_quick: Bool, rest: u8 }
@@ -101,13 +100,9 @@ test "however an eraser wanders, races and rests, it wipes just its path, unless
     }
   }
 
-  if touch.is_painting {
-    expect_wiped_along(slab, path, 5.1)
-  } else {
-    expect slab == covered_slab()
-  }
+  if touch.is_tap { expect slab == covered_slab() } else { expect_wiped_along(slab, path, 5.1) }
 
-  expect has_wiped == touch.is_painting
+  expect has_wiped != touch.is_tap
 }
 
 test "an eraser that wobbles before it sets off wipes the way that it really went" {
@@ -132,7 +127,7 @@ test "an eraser that's held still wipes under its ring after a moment" {
 
 // ## Among brushes and strikes
 
-const test_eraser = Brush { paint: none, radius: 10 }
+const test_eraser = Implement.eraser(8.5)
 
 test "a tap with the eraser drives in a nail and wipes nothing, even if it wobbles" {
   var world = charged_world(), untouched = charged_world()
@@ -146,7 +141,7 @@ test "a tap with the eraser drives in a nail and wipes nothing, even if it wobbl
 
 test "a slab whose slips have been wiped is one that never had them, and takes paint as that does" {
   var world = charged_world(), careful = charged_world()
-  for brush in [Brush { paint: :toughness, radius: 4 }, Brush { paint: :charge, radius: 8 }] {
+  for brush in [brush_of(:toughness, 4), brush_of(:charge, 8)] {
     for _ in 0..3 { sweep(edit world, brush, vec2(20, 50), vec2(70, 50)) }
   }
 
@@ -180,7 +175,7 @@ test "wiping everything during a strike ends it, and leaves its tree and what th
   world.tap(vec2(45, 60))
   run(edit world, 60)
   tree = copy world.slab.live
-  sweep(edit world, Brush { paint: none, radius: 60 }, vec2(0, 30), vec2(90, 30))
+  sweep(edit world, :eraser(51), vec2(0, 30), vec2(90, 30))
   finish_strike(edit world)
   expect world.slab.scars == [Frozen.of(tree)] and world.slab.painted == tree.drained > 0
 }

@@ -122,13 +122,13 @@ fn play(edit session: Session, canvas: HTMLCanvasElement) {
 }
 
 fn hand_over(queued: [Input], edit session: Session, canvas: HTMLCanvasElement) {
-  brush = settings.brush_for(session.world.slab.grid)
+  implement = settings.implement_for(session.world.slab.grid)
   aspect = F32(canvas.width) / F32(max(canvas.height, 1))
-  for input in queued { session.apply(input, brush, aspect) }
+  for input in queued { session.apply(input, implement, aspect) }
 }
 
 fn show(session: Session, edit renderer: Renderer, canvas: HTMLCanvasElement) {
-  overlay = session.overlay(settings.brush_for(session.world.slab.grid), settings.shows_field)
+  overlay = session.overlay(settings.implement_for(session.world.slab.grid), settings.shows_field)
   renderer.draw(session.scene(), canvas, overlay)
   @ledger = session.scene().slab.ledger()
   @power = session.power()

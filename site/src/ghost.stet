@@ -48,7 +48,7 @@ fn paint(edit world: World, brush: Brush, path: [Vec2], step: Int) -> Bool {
   for k in 1..path.size { length += (path[k] - path[k - 1]).length() }
   steps = (length * steps_per_cell).to_int_clamped(fewest_steps, most_steps)
 
-  if step == 0 { world.press(pointer, path[0], brush) }
+  if step == 0 { world.press(pointer, path[0], :brush(brush)) }
   legs = path.size - 1
   for part in step * legs + 1..=(step + 1) * legs {
     leg = (part - 1) / steps

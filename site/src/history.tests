@@ -1,6 +1,5 @@
 import shading { vec2 }
-import ./brush { Brush }
-import ./rig { sweep }
+import ./rig { brush_of, sweep }
 import ./witness { Witness, eventful_strike, second_nail, three_strikes }
 
 test "a rival, a stroke and a wall are absent from the rounds before they came" {
@@ -20,7 +19,7 @@ test "a wipe is absent from the rounds before it came, and shows in all the rest
   seen.stroke(:toughness, vec2(34, 0), vec2(34, 28))
   seen.tap(vec2(8, 28))
   seen.run(20)
-  sweep(edit seen.world, Brush { paint: none, radius: 6 }, vec2(34, 0), vec2(34, 28))
+  sweep(edit seen.world, :eraser(5.1), vec2(34, 0), vec2(34, 28))
   seen.finish_strike()
   for round, note in seen.notes {
     then = seen.world.history.slab_at(round)
@@ -39,11 +38,11 @@ test "whatever several visitors do at once, each moment is what the slab held th
     match kind % 9 {
       0 => seen.tap(at)
       1 => seen.stroke(:charge, at, vec2(10, 7))
-      2 => seen.world.press(pointer, at, Brush { paint: :charge, radius: 6 })
-      3 => seen.world.press(pointer, at, Brush { paint: :toughness, radius: 2 })
+      2 => seen.world.press(pointer, at, brush_of(:charge, 6))
+      3 => seen.world.press(pointer, at, brush_of(:toughness, 2))
       4 => seen.world.drag(pointer, at)
       5 => seen.world.cancel(pointer)
-      6 => seen.world.press(pointer, at, Brush { paint: none, radius: 4 })
+      6 => seen.world.press(pointer, at, :eraser(3.4))
       else => seen.run(Int(x) / 3)
     }
   }

@@ -2,9 +2,10 @@
 import gpu
 import graphics { RenderPass }
 import shading { Quad, Rgb, Vec2, abs, rgb, saturate, sin, smoothstep, vec2 }
-import ./brush { Brush }
+import ./brush { Paint }
 import ./figure { Segment }
 import ./pigments
+import ./tool { Implement }
 import ./tracing { Branch }
 
 const crown_color = rgb(2.2, 1.1, 0.12)
@@ -16,14 +17,16 @@ pub data Overlay { shows_field: Bool, lighting: F32, outlines: List<Outline>, br
 
 pub data Outline { center: Vec2, radius: F32, color: Rgb }
 
-pub fn Outline.of(brush: Brush, center: Vec2) -> Outline {
-  color = match brush.paint {
-    some(:charge) => pigments.charge_color
-    some(:toughness) => pigments.toughness_color
-    none => eraser_color
+pub fn Outline.of(implement: Implement, center: Vec2) -> Outline {
+  match implement {
+    :brush(brush) => Outline { center, radius: brush.ring_radius(), color: color_of(brush.paint) }
+    :eraser(radius) => Outline { center, radius, color: eraser_color }
   }
+}
 
-  Outline { center, radius: brush.ring_radius(), color }
+table color_of(paint: Paint) -> Rgb {
+  :charge    => pigments.charge_color
+  :toughness => pigments.toughness_color
 }
 
 pub fn Overlay.draw(self, edit pass: RenderPass, pixel_width: F32, time: F32) {

@@ -1,6 +1,9 @@
 // What the picture shows of the paint, a strike and its tree. replay_picture.tests has a replay's.
 import test_tabs { BrowserTab, wait }
-import ./visitor { color, draw, finish_strike, is_amber, is_dark, is_frost, is_teal, is_violet, open_small_slab, scan, streaks_in, stroke, tap, totals }
+import ./visitor {
+  color, draw, finish_strike, is_amber, is_dark, is_frost, is_teal, is_violet, open_small_slab,
+  scan, streaks_in, stroke, tap, totals,
+}
 
 with test_tabs
 

@@ -1,6 +1,9 @@
 // What the picture shows of a replay, after all that the renderer has drawn before.
 import test_tabs { BrowserTab, TestColor, becomes_true, wait }
-import ./visitor { click, color, draw, finish_strike, is_dark, is_frost, is_teal, is_violet, open_desktop_slab, open_on_tour, paint_stroke, position, scan, seek, stroke, tap }
+import ./visitor {
+  click, color, draw, finish_strike, is_dark, is_frost, is_teal, is_violet, open_desktop_slab,
+  open_on_tour, paint_stroke, position, scan, seek, stroke, tap,
+}
 
 with test_tabs
 

@@ -1,16 +1,19 @@
 // How the tests work a bare world. Places are in cells.
 import random
 import shading { Vec2, vec2 }
-import ./brush { Brush }
+import ./brush { Brush, Paint }
 import ./grid { Grid }
 import ./layout
+import ./tool { Implement }
 import ./world { World }
 
 pub const rig_grid = Grid { columns: 90, rows: 60 }
-pub const charge_brush = Brush { paint: :charge, radius: 12 }
+pub const charge_brush = brush_of(:charge, 12)
 
-pub fn sweep(edit world: World, brush: Brush, from: Vec2, to: Vec2) {
-  world.press(1, from, brush)
+pub fn brush_of(paint: Paint, radius: F32) -> Implement { :brush(Brush { paint, radius }) }
+
+pub fn sweep(edit world: World, implement: Implement, from: Vec2, to: Vec2) {
+  world.press(1, from, implement)
   world.drag(1, to)
   world.release(1)
 }

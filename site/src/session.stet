@@ -2,7 +2,6 @@
 // pointing at it.
 import shading { Vec2 }
 import ./aim
-import ./brush { Brush }
 import ./designs { Act, Design }
 import ./ghost { Ghost }
 import ./grid { Grid }
@@ -10,6 +9,7 @@ import ./layout
 import ./overlay { Outline, Overlay }
 import ./replay { Cue, Replay }
 import ./scene { Scene }
+import ./tool { Implement }
 import ./tracing
 import ./world { World, step_seconds }
 
@@ -138,8 +138,8 @@ fn Session.lighting(self) -> F32 {
   F32((min(@world.time, until_change) / seconds_to_dim).clamp(0.0, 1.0))
 }
 
-// `brush` is none while the visitor is tracing. `aspect` is the canvas's width over its height.
-pub fn Session.apply(edit self, input: Input, brush: Brush?, aspect: F32) {
+// `implement` is none while the visitor is tracing. `aspect` is the canvas's width over its height.
+pub fn Session.apply(edit self, input: Input, implement: Implement?, aspect: F32) {
   // Input makes a slab the visitor's just when it changes that slab.
   claim @is_visitors == (old @is_visitors or @world.slab != old @world.slab)
 
@@ -150,7 +150,7 @@ pub fn Session.apply(edit self, input: Input, brush: Brush?, aspect: F32) {
     :press(pointer, spot) => {
       at = camera.top_left + spot * camera.size
       (@pointing_at, @is_lifted) = (at, false)
-      if brush is some(held) and @replay is none { @world.press(pointer, at, held) }
+      if implement is some(held) and @replay is none { @world.press(pointer, at, held) }
     }
     :move(pointer, spot) => {
       at = camera.top_left + spot * camera.size
@@ -180,17 +180,17 @@ pub fn Session.apply(edit self, input: Input, brush: Brush?, aspect: F32) {
   if @world.slab.live.channels.size > channels_before { @is_visitors = true }
 }
 
-pub fn Session.overlay(self, brush: Brush?, shows_field: Bool) -> Overlay {
+pub fn Session.overlay(self, implement: Implement?, shows_field: Bool) -> Overlay {
   var overlay = Overlay {
     shows_field,
     lighting: @lighting(),
-    outlines: @world.touches.map((_, touch) => Outline.of(touch.brush, touch.at)),
+    outlines: @world.touches.map((_, touch) => Outline.of(touch.implement(), touch.at)),
     branch: none,
   }
 
   // A finger that's lifted leaves no outline behind, but the branch that it traced stays lit.
   at = @pointing_at else return overlay
-  match brush {
+  match implement {
     some(held) if @replay is none => if overlay.outlines.is_empty() and not @is_lifted {
       overlay.outlines.push(Outline.of(held, at))
     }

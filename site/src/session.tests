@@ -2,6 +2,7 @@ import random
 import shading { vec2 }
 import ./brush { Paint }
 import ./desk { finish_strike, run, run_until_replayable, send, small_brush, steps_per_second }
+import ./rig { brush_of }
 
 const test_grid = Grid { columns: 72, rows: 40 }
 
@@ -100,7 +101,7 @@ test "a replay lifts a brush without a tap, and nothing done in it paints or str
 
 test "a replay lifts an eraser too, and nothing done in it wipes" {
   var session = finished_tour()
-  (before, eraser) = (copy session.world.slab, Brush { paint: none, radius: 60 })
+  (before, eraser) = (copy session.world.slab, Implement.eraser(51))
   middle = vec2(0.5, 0.5)
   send(edit session, [:press(1, middle), :replay], holding: eraser)
   send(edit session, [:press(2, middle), :move(2, vec2(0.2, 0.2))], holding: eraser)
@@ -123,7 +124,7 @@ test "a replay crackles only while it's playing" {
 fn retry_of_full_slab(grid: Grid) -> Session {
   var session = Session(grid, 1, :blank)
   for paint in Paint.all {
-    session.apply(:press(1, vec2(0.5, 0.5)), Brush { paint, radius: 99 }, 1.5)
+    session.apply(:press(1, vec2(0.5, 0.5)), brush_of(paint, 99), 1.5)
     run(edit session, 2 * steps_per_second)
   }
 
@@ -170,9 +171,9 @@ test "a slab is the visitor's from just when it differs from one that they only 
   head_start = rng.below(120)
   for turn in 0..head_start + 150 {
     if turn >= head_start and rng.chance(0.15) {
-      paint: Paint? = [some(Paint.charge), :toughness, none][rng.below(3)]
-      brush = if rng.chance(0.9) { some(Brush { paint, radius: 2.5 }) } else { none }
-      touched.apply(any_input(edit rng), brush, 1.5)
+      implement = [brush_of(:charge, 2.5), brush_of(:toughness, 2.5), :eraser(2.125)][rng.below(3)]
+      held = if rng.chance(0.9) { some(implement) } else { none }
+      touched.apply(any_input(edit rng), held, 1.5)
       if touched.touring is none { twin.apply(:stop_tour, none, 1.5) }
     } else {
       touched.step()

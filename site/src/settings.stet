@@ -1,7 +1,6 @@
 // What the visitor has chosen with the controls.
-import ./brush { Brush }
 import ./grid { Grid }
-import ./tool { Tool }
+import ./tool { Implement, Tool }
 
 pub var tool = Tool.charge
 pub var brush_size = 6
@@ -13,4 +12,4 @@ pub fn set_brush_size(size: Int) { @brush_size = size.clamp(1, 10) }
 
 pub fn toggle_field() { @shows_field = not @shows_field }
 
-pub fn brush_for(grid: Grid) -> Brush? { @tool.brush(@brush_size, grid) }
+pub fn implement_for(grid: Grid) -> Implement? { @tool.implement(@brush_size, grid) }

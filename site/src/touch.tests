@@ -1,6 +1,6 @@
 import shading { vec2 }
 import ./brush { Paint }
-import ./rig { charge_brush, charged_world, rig_grid, run, sweep }
+import ./rig { brush_of, charge_brush, charged_world, rig_grid, run, sweep }
 import ./world { World }
 
 test "a brush that's held still begins to pour after a moment" {
@@ -29,7 +29,7 @@ test "a tap strikes even if it wobbles, but a stroke or a canceled touch doesn't
 
 test "a short flick of a wide brush paints" {
   var world = World(rig_grid, 1)
-  sweep(edit world, Brush { paint: :charge, radius: 24 }, vec2(40, 30), vec2(45, 30))
+  sweep(edit world, brush_of(:charge, 24), vec2(40, 30), vec2(45, 30))
   expect world.slab.charge[30 * 90 + 42] > 0 and not world.is_striking()
 }
 
@@ -39,7 +39,7 @@ test "any touch on the slab either strikes or paints, and never both" (
   moves: List<(u8, u8, u8)>,
 ) {
   var world = World(rig_grid, 1), at = vec2(45.5, 30.5)
-  world.press(1, at, Brush { paint, radius: 2.5 + F32(radius) / 5 })
+  world.press(1, at, brush_of(paint, 2.5 + F32(radius) / 5))
   for (across, down, steps) in moves[..min(moves.size, 4)] {
     run(edit world, Int(steps % 16))
     at += vec2(F32(across % 9) - 4, F32(down % 9) - 4)

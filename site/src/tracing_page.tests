@@ -1,6 +1,8 @@
 // Trace, as a visitor works it on the page.
 import test_tabs
-import ./visitor { caption, draw, finish_strike, is_amber, open_small_slab, scan, stroke, tap, totals, traced_sum }
+import ./visitor {
+  caption, draw, finish_strike, is_amber, open_small_slab, scan, stroke, tap, totals, traced_sum,
+}
 
 with test_tabs
 

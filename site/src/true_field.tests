@@ -8,7 +8,7 @@ import ./ghost { Ghost }
 import ./grid { Grid }
 import ./layout
 import ./referee { Referee }
-import ./rig { any_place, run }
+import ./rig { any_place, brush_of, run }
 import ./slab { Slab }
 import ./world { World, world_around }
 
@@ -31,7 +31,7 @@ test "a channel doesn't extend where the solver's error only seems to have gone"
 fn scribble(edit world: World, edit rng: random.Rng) {
   paint: Paint = if rng.chance(0.25) { :toughness } else { :charge }
   radius = F32(2.0 + rng.float() * (if paint == :charge { 7.0 } else { 2.0 }))
-  world.press(1, any_place(world.slab.grid, edit rng), Brush { paint, radius })
+  world.press(1, any_place(world.slab.grid, edit rng), brush_of(paint, radius))
   for _ in 0..=rng.below(3) { world.drag(1, any_place(world.slab.grid, edit rng)) }
 }
 
@@ -98,8 +98,8 @@ fn judge_wiping(seed: Int) {
   world.tap(if rng.chance(0.5) { aim.best_edge(world.slab) } else { any_place(grid, edit rng) })
   for _ in 0..20 + rng.below(60) {
     if rng.chance(0.08) {
-      radius = F32(2.0 + rng.float() * 10.0)
-      world.press(2, any_place(grid, edit rng), Brush { paint: none, radius })
+      radius = F32(1.7 + rng.float() * 8.5)
+      world.press(2, any_place(grid, edit rng), :eraser(radius))
       world.drag(2, any_place(grid, edit rng))
     }
 
@@ -157,8 +157,8 @@ fn judge_wiped_design(design: Design, grid: Grid, seed: Int) -> Referee {
   var world = just_struck(design, grid, seed), referee = Referee(grid), rng = random.new(seed)
   for _ in 0..3 {
     run(edit world, 20)
-    radius = layout.shorter_side(grid) * F32(2 + rng.below(10)) * 0.02
-    world.press(1, size * vec2(F32(rng.float()), F32(rng.float())), Brush { paint: none, radius })
+    radius = layout.shorter_side(grid) * F32(2 + rng.below(10)) * 0.017
+    world.press(1, size * vec2(F32(rng.float()), F32(rng.float())), :eraser(radius))
     world.drag(1, size * vec2(F32(rng.float()), F32(rng.float())))
     world.cancel(1)
     for _ in 0..3 { referee.watch_step(edit world) }

@@ -1,8 +1,9 @@
 // Plays strikes for the tests, and keeps a plain copy of what each round held.
 import shading { Vec2, vec2 }
-import ./brush { Brush, Paint }
+import ./brush { Paint }
 import ./figure { Segment }
 import ./grid { Grid }
+import ./rig { brush_of }
 import ./slab { Slab }
 import ./world { World }
 
@@ -18,7 +19,7 @@ pub fn Witness.new(seed: Int, grid: Grid = small_grid) -> Witness {
 }
 
 pub fn Witness.stroke(edit self, paint: Paint, from: Vec2, to: Vec2) {
-  @world.press(9, from, Brush { paint, radius: if paint == :charge { 7 } else { 2.5 } })
+  @world.press(9, from, brush_of(paint, if paint == :charge { 7 } else { 2.5 }))
   @world.drag(9, to)
   @world.cancel(9)
 }

@@ -1,7 +1,6 @@
 // The exhibit: a slab, the hands that paint it, and the strikes that drain it. It holds nothing on
 // the GPU, so a visitor's work outlives a GPU that's lost.
 import shading { Vec2 }
-import ./brush { Brush }
 import ./figure { Figure }
 import ./grid { Grid }
 import ./history { History }
@@ -9,8 +8,9 @@ import ./layout
 import ./scene { Scene }
 import ./slab { Slab, gains_no_charge, gains_no_paint, keeps_trees, loses_no_paint }
 import ./strike { Strike, has_at_most_a_nail_more, has_followed }
-import ./tree { Tree }
+import ./tool { Implement }
 import ./touch { Touch }
+import ./tree { Tree }
 
 pub const step_seconds = 1.0 / 60.0
 
@@ -39,12 +39,10 @@ pub type World {
   }
   // Erasers never add paint, and nothing else takes it back.
   claim every method {
-    if (every _, touch in old @touches { touch.brush.is_eraser() }) {
-      gains_no_paint(@slab, old @slab)
-    }
+    if (every _, touch in old @touches { touch.is_eraser() }) { gains_no_paint(@slab, old @slab) }
   }
   claim every method {
-    if (every _, touch in old @touches { not touch.brush.is_eraser() }) {
+    if (every _, touch in old @touches { not touch.is_eraser() }) {
       loses_no_paint(@slab, old @slab)
     }
   }
@@ -93,10 +91,10 @@ pub fn World.has_fresh_charge(self) -> Bool {
   @slab.painted > @painted_before_tap
 }
 
-pub fn World.press(edit self, pointer: Int, at: Vec2, brush: Brush) {
+pub fn World.press(edit self, pointer: Int, at: Vec2, implement: Implement) {
   // Where old charge has been drained or wiped, all that this brush adds is fresh.
   for cell, edit amount in @old_charge { amount = min(amount, @slab.charge[cell]) }
-  @touches[pointer] = Touch(brush, at)
+  @touches[pointer] = Touch(implement, at)
 }
 
 // Returns whether it added or wiped any paint.
@@ -113,7 +111,7 @@ pub fn World.release(edit self, pointer: Int) {
   claim has_noted_any_start(self, old self)
 
   touch = @touches.swap_remove(pointer) else return
-  if not touch.is_painting { @tap(touch.at) }
+  if touch.is_tap { @tap(touch.at) }
 }
 
 // The browser has taken the pointer away, which isn't a tap.

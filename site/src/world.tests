@@ -1,5 +1,5 @@
 import shading { vec2 }
-import ./rig { charge_brush, charged_world, finish_strike, rig_grid, run, sweep }
+import ./rig { brush_of, charge_brush, charged_world, finish_strike, rig_grid, run, sweep }
 
 // A world whose slab has been painted already, but not struck.
 pub fn world_around(slab: Slab, seed: Int) -> World { World { ..World(slab.grid, seed), slab } }
@@ -7,7 +7,7 @@ pub fn world_around(slab: Slab, seed: Int) -> World { World { ..World(slab.grid,
 test "two fingers paint at once, each with its own brush" {
   var world = World(rig_grid, 1)
   world.press(1, vec2(10, 15), charge_brush)
-  world.press(2, vec2(10, 45), Brush { paint: :toughness, radius: 5 })
+  world.press(2, vec2(10, 45), brush_of(:toughness, 5))
   for x in 11..80 {
     world.drag(1, vec2(F32(x), 15))
     world.drag(2, vec2(F32(x), 45))
@@ -76,12 +76,12 @@ test "whatever several visitors do at once, no charge is lost and no scar change
     scars = copy world.slab.scars
     (pointer, at) = (Int(kind) / 9 % 3, vec2(F32(x % 32) - 4, F32(y % 24) - 4))
     match kind % 9 {
-      0 | 1 => world.press(pointer, at, Brush { paint: :charge, radius: 6 })
-      2 => world.press(pointer, at, Brush { paint: :toughness, radius: 2 })
+      0 | 1 => world.press(pointer, at, brush_of(:charge, 6))
+      2 => world.press(pointer, at, brush_of(:toughness, 2))
       3 | 4 => world.drag(pointer, at)
       5 => world.release(pointer)
       6 => world.tap(at)
-      7 => world.press(pointer, at, Brush { paint: none, radius: 4 })
+      7 => world.press(pointer, at, :eraser(3.4))
       else => run(edit world, Int(x) / 4)
     }
 
