@@ -12,20 +12,20 @@ spec fn holds(place: Session?, session: Session) -> Bool {
 // A slab that the visitor only watched isn't kept, so the tour never pushes out one of their own.
 pub fn Bench.show(edit self, take next: Session) {
   claim identical(@current, next)
-  claim if old @current.is_visitors {
+  claim if old @current.is_visitors() {
     holds(@kept, old @current)
   } else {
     identical(@kept, old @kept)
   }
 
   var last = replace(edit @current, next)
-  if not last.is_visitors { return }
+  if not last.is_visitors() { return }
   last.let_go()
   @kept = last
 }
 
 pub fn Bench.try_again(edit self, seed: Int) {
-  claim if old @current.is_visitors and old @current.replay is not none {
+  claim if old @current.is_visitors() and old @current.replay is not none {
     holds(@kept, old @current)
   }
 
@@ -35,7 +35,7 @@ pub fn Bench.try_again(edit self, seed: Int) {
 // Brings the kept slab back. If the one on show is the visitor's too, the two change places.
 pub fn Bench.undo(edit self) {
   claim if old @kept is some(was) {
-    identical(@current, was) and (if old @current.is_visitors { holds(@kept, old @current) })
+    identical(@current, was) and (if old @current.is_visitors() { holds(@kept, old @current) })
   } else {
     identical(@current, old @current)
   }

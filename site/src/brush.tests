@@ -1,7 +1,7 @@
 import random
 import shading { vec2 }
 import ./grid { Grid }
-import ./rig { any_place, brush_of, rig_grid, run }
+import ./rig { any_place, brush_of, finger, rig_grid, run }
 import ./world { World }
 
 const test_grid = Grid { columns: 100, rows: 40 }
@@ -44,11 +44,11 @@ test "Charge and Toughen paint as they always have, whether they wobble, race or
   for number in 0..12 {
     paint: Paint = if number % 3 == 2 { :toughness } else { :charge }
     start = any_place(rig_grid, edit rng)
-    world.press(1, start, brush_of(paint, 2.5 + F32(number)))
-    for nudge in [vec2(0, 2), vec2(-3, 1), vec2(4, 2)] { world.drag(1, start + nudge) }
-    world.drag(1, any_place(rig_grid, edit rng))
+    world.press(finger, start, brush_of(paint, 2.5 + F32(number)))
+    for nudge in [vec2(0, 2), vec2(-3, 1), vec2(4, 2)] { world.drag(finger, start + nudge) }
+    world.drag(finger, any_place(rig_grid, edit rng))
     run(edit world, number * 4)
-    world.release(1)
+    world.release(finger)
   }
 
   slab = world.slab

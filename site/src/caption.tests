@@ -1,11 +1,11 @@
 import shading { vec2 }
 import ./grid { Grid }
-import ./rig { brush_of, finish_strike, sweep }
+import ./rig { brush_of, finger, finish_strike, sweep }
 import ./tool { Implement }
 import ./tree { Breach }
 
 fn strike(edit world: World) {
-  world.tap(vec2(20, 30))
+  world.tap(finger, vec2(20, 30))
   expect of(world).starts_with("The channels race")
   finish_strike(edit world)
 }

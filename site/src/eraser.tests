@@ -1,6 +1,6 @@
 // The eraser's path, and what it leaves. eraser_page.tests has it on the page.
 import shading { vec2 }
-import ./rig { brush_of, charge_brush, charged_world, finish_strike, rig_grid, run, sweep }
+import ./rig { brush_of, charge_brush, charged_world, finger, finish_strike, rig_grid, run, sweep }
 import ./tool { Implement }
 import ./touch { Touch }
 import ./world { World }
@@ -131,11 +131,11 @@ const test_eraser = Implement.eraser(8.5)
 
 test "a tap with the eraser drives in a nail and wipes nothing, even if it wobbles" {
   var world = charged_world(), untouched = charged_world()
-  world.press(1, vec2(45, 25), test_eraser)
-  world.drag(1, vec2(47, 27))
+  world.press(finger, vec2(45, 25), test_eraser)
+  world.drag(finger, vec2(47, 27))
   run(edit world, 20)
-  world.release(1)
-  untouched.tap(vec2(47, 27))
+  world.release(finger)
+  untouched.tap(finger, vec2(47, 27))
   expect world.is_striking() and world.slab == untouched.slab
 }
 
@@ -155,15 +155,15 @@ test "a slab whose slips have been wiped is one that never had them, and takes p
 
 test "two erasers and a brush work at once, and each does only its own job" {
   var world = charged_world(), expected = World(rig_grid, 1)
-  world.press(1, vec2(0, 19), test_eraser)
-  world.press(2, vec2(90, 31), test_eraser)
-  world.press(3, vec2(0, 52), charge_brush)
-  expected.press(3, vec2(0, 52), charge_brush)
+  world.press(finger, vec2(0, 19), test_eraser)
+  world.press(:pointer(2), vec2(90, 31), test_eraser)
+  world.press(:pointer(3), vec2(0, 52), charge_brush)
+  expected.press(:pointer(3), vec2(0, 52), charge_brush)
   for x in 1..=90 {
-    world.drag(1, vec2(F32(x), 19))
-    world.drag(2, vec2(F32(90 - x), 31))
-    world.drag(3, vec2(F32(x), 52))
-    expected.drag(3, vec2(F32(x), 52))
+    world.drag(finger, vec2(F32(x), 19))
+    world.drag(:pointer(2), vec2(F32(90 - x), 31))
+    world.drag(:pointer(3), vec2(F32(x), 52))
+    expected.drag(:pointer(3), vec2(F32(x), 52))
     world.step()
   }
 
@@ -172,7 +172,7 @@ test "two erasers and a brush work at once, and each does only its own job" {
 
 test "wiping everything during a strike ends it, and leaves its tree and what that drained" {
   var world = charged_world()
-  world.tap(vec2(45, 60))
+  world.tap(finger, vec2(45, 60))
   run(edit world, 60)
   tree = copy world.slab.live
   sweep(edit world, :eraser(51), vec2(0, 30), vec2(90, 30))

@@ -4,9 +4,6 @@ import ./brush { Brush }
 import ./designs { Act }
 import ./world { World }
 
-// No real pointer has this number.
-pub const pointer = -99
-
 // A stroke takes this many steps for each cell of its length, within these limits.
 const steps_per_cell: F32 = 0.04
 const fewest_steps = 18
@@ -24,7 +21,7 @@ pub fn Ghost.step(edit self, edit world: World) {
   is_finished = match act {
     :stroke(brush, path) => paint(edit world, brush, path, @steps)
     :tap(at) => {
-      world.tap(at)
+      world.tap(:ghost, at)
       true
     }
     :wait => not world.is_striking()
@@ -38,7 +35,7 @@ pub fn Ghost.step(edit self, edit world: World) {
 }
 
 pub fn Ghost.give_up(edit self, edit world: World) {
-  world.cancel(pointer)
+  world.cancel(:ghost)
   @acts.clear()
 }
 
@@ -48,14 +45,14 @@ fn paint(edit world: World, brush: Brush, path: [Vec2], step: Int) -> Bool {
   for k in 1..path.size { length += (path[k] - path[k - 1]).length() }
   steps = (length * steps_per_cell).to_int_clamped(fewest_steps, most_steps)
 
-  if step == 0 { world.press(pointer, path[0], :brush(brush)) }
+  if step == 0 { world.press(:ghost, path[0], :brush(brush)) }
   legs = path.size - 1
   for part in step * legs + 1..=(step + 1) * legs {
     leg = (part - 1) / steps
-    world.drag(pointer, path[leg].mix(path[leg + 1], F32(part - leg * steps) / F32(steps)))
+    world.drag(:ghost, path[leg].mix(path[leg + 1], F32(part - leg * steps) / F32(steps)))
   }
 
   if step + 1 < steps { return false }
-  world.cancel(pointer)
+  world.cancel(:ghost)
   true
 }

@@ -1,6 +1,7 @@
 import shading { vec2 }
 import ./rig { brush_of, sweep }
 import ./witness { Witness, eventful_strike, second_nail, three_strikes }
+import ./world { Hand }
 
 test "a rival, a stroke and a wall are absent from the rounds before they came" {
   history = eventful_strike().world.history
@@ -34,15 +35,15 @@ test "whatever several visitors do at once, each moment is what the slab held th
   set_time_limit(2m)
   var seen = Witness(1, grid: Grid { columns: 20, rows: 14 })
   for (kind, x, y) in acts {
-    (pointer, at) = (Int(kind) / 9 % 3, vec2(F32(x % 28) - 4, F32(y % 22) - 4))
+    (hand, at) = (Hand.pointer(Int(kind) / 9 % 3), vec2(F32(x % 28) - 4, F32(y % 22) - 4))
     match kind % 9 {
       0 => seen.tap(at)
       1 => seen.stroke(:charge, at, vec2(10, 7))
-      2 => seen.world.press(pointer, at, brush_of(:charge, 6))
-      3 => seen.world.press(pointer, at, brush_of(:toughness, 2))
-      4 => seen.world.drag(pointer, at)
-      5 => seen.world.cancel(pointer)
-      6 => seen.world.press(pointer, at, :eraser(3.4))
+      2 => seen.world.press(hand, at, brush_of(:charge, 6))
+      3 => seen.world.press(hand, at, brush_of(:toughness, 2))
+      4 => seen.world.drag(hand, at)
+      5 => seen.world.cancel(hand)
+      6 => seen.world.press(hand, at, :eraser(3.4))
       else => seen.run(Int(x) / 3)
     }
   }

@@ -5,17 +5,18 @@ import ./brush { Brush, Paint }
 import ./grid { Grid }
 import ./layout
 import ./tool { Implement }
-import ./world { World }
+import ./world { Hand, World }
 
+pub const finger = Hand.pointer(1)
 pub const rig_grid = Grid { columns: 90, rows: 60 }
 pub const charge_brush = brush_of(:charge, 12)
 
 pub fn brush_of(paint: Paint, radius: F32) -> Implement { :brush(Brush { paint, radius }) }
 
 pub fn sweep(edit world: World, implement: Implement, from: Vec2, to: Vec2) {
-  world.press(1, from, implement)
-  world.drag(1, to)
-  world.release(1)
+  world.press(finger, from, implement)
+  world.drag(finger, to)
+  world.release(finger)
 }
 
 pub fn run(edit world: World, steps: Int) {

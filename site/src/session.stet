@@ -36,12 +36,10 @@ const seconds_on_show = 8.0
 const seconds_to_dim = 0.35
 
 // `touring` is the design that the tour is showing, and `on_show` is how long ago it was finished.
-// `is_visitors` says that the visitor has added paint to this slab, wiped some or driven in a nail,
-// and `is_lifted` that the pointer has gone from `pointing_at`.
+// `is_lifted` says that the pointer has gone from `pointing_at`.
 pub type Session {
   pub readonly world: World,
   pub readonly touring: Design?,
-  pub readonly is_visitors: Bool = false,
   pub readonly replay: Replay? = none,
   ghost: Ghost,
   on_show: F64 = 0.0,
@@ -54,12 +52,12 @@ pub type Session {
   claim if @replay is not none { @world.is_at_rest() and @ghost.is_done() }
   claim every method {
     if @replay is not none or old @replay is not none {
-      identical(@world.slab, old @world.slab) and @is_visitors == old @is_visitors
+      identical(@world.slab, old @world.slab) and @is_visitors() == old @is_visitors()
     }
   }
 
 pub fn Session.new(grid: Grid, seed: Int, opening: Opening) -> Session {
-  claim not result.is_visitors
+  claim not result.is_visitors()
 
   size = layout.size_of(grid)
   (acts, touring): (List<Act>, Design?) = match opening {
@@ -74,7 +72,7 @@ pub fn Session.new(grid: Grid, seed: Int, opening: Opening) -> Session {
 // A new slab, on which to try the strike that's being replayed again.
 pub fn Session.retry(self, seed: Int) -> Session? {
   claim (result is none) == (@replay is none)
-  claim if result is some(next) { not next.is_visitors }
+  claim if result is some(next) { not next.is_visitors() }
   claim if result is some(next) and @replay is some(shown) {
     next.world.slab == @world.history.slabs[@world.history.starts[shown.playhead.place.strike]]
   }
@@ -83,14 +81,17 @@ pub fn Session.retry(self, seed: Int) -> Session? {
   Session { world, touring: none, ghost: Ghost([]) }
 }
 
+// A slab is the visitor's once any hand but the ghost's has changed it.
+pub fn Session.is_visitors(self) -> Bool { @world.changed_by.any(hand => hand != :ghost) }
+
 pub fn Session.step(edit self) {
   // Nothing that the ghost or a strike does makes a slab the visitor's.
-  claim if (every pointer, _ in old @world.touches { pointer == ghost.pointer }) {
-    @is_visitors == old @is_visitors
+  claim if (every hand, _ in old @world.touches { hand == :ghost }) {
+    @is_visitors() == old @is_visitors()
   }
 
   @ghost.step(edit @world)
-  if @world.step().any(pointer => pointer != ghost.pointer) { @is_visitors = true }
+  @world.step()
   if @ghost.is_done() { @on_show += step_seconds }
   if edit @replay is some(shown) { shown.step(@world) }
 }
@@ -141,32 +142,31 @@ fn Session.lighting(self) -> F32 {
 // `implement` is none while the visitor is tracing. `aspect` is the canvas's width over its height.
 pub fn Session.apply(edit self, input: Input, implement: Implement?, aspect: F32) {
   // Input makes a slab the visitor's just when it changes that slab.
-  claim @is_visitors == (old @is_visitors or @world.slab != old @world.slab)
+  claim @is_visitors() == (old @is_visitors() or @world.slab != old @world.slab)
 
   camera = layout.camera_for(@world.slab.grid, aspect)
-  channels_before = @world.slab.live.channels.size
   if input is :press(_, _) | :strike { @stop_tour() }
   match input {
     :press(pointer, spot) => {
       at = camera.top_left + spot * camera.size
       (@pointing_at, @is_lifted) = (at, false)
-      if implement is some(held) and @replay is none { @world.press(pointer, at, held) }
+      if implement is some(held) and @replay is none { @world.press(:pointer(pointer), at, held) }
     }
     :move(pointer, spot) => {
       at = camera.top_left + spot * camera.size
       (@pointing_at, @is_lifted) = (at, false)
-      if @world.drag(pointer, at) { @is_visitors = true }
+      @world.drag(:pointer(pointer), at)
     }
     :release(pointer) => {
-      @world.release(pointer)
+      @world.release(:pointer(pointer))
       @is_lifted = true
     }
     :cancel(pointer) => {
-      @world.cancel(pointer)
+      @world.cancel(:pointer(pointer))
       @is_lifted = true
     }
     :leave => @pointing_at = none
-    :strike => if @replay is none { @world.tap(aim.best_edge(@world.slab)) }
+    :strike => if @replay is none { @world.tap(:strike_button, aim.best_edge(@world.slab)) }
     :stop_tour => @stop_tour()
     :replay => if @can_replay() {
       @stop_tour()
@@ -176,8 +176,6 @@ pub fn Session.apply(edit self, input: Input, implement: Implement?, aspect: F32
     :cue(cue) => if edit @replay is some(shown) { shown.obey(@world, cue) }
     :end_replay => @replay = none
   }
-
-  if @world.slab.live.channels.size > channels_before { @is_visitors = true }
 }
 
 pub fn Session.overlay(self, implement: Implement?, shows_field: Bool) -> Overlay {

@@ -107,7 +107,7 @@ test "a replay lifts an eraser too, and nothing done in it wipes" {
   send(edit session, [:press(2, middle), :move(2, vec2(0.2, 0.2))], holding: eraser)
   run(edit session, steps_per_second)
   send(edit session, [:end_replay, :move(1, vec2(0.8, 0.8)), :release(1), :release(2)])
-  expect session.world.slab == before and before.ledger().left > 0 and not session.is_visitors
+  expect session.world.slab == before and before.ledger().left > 0 and not session.is_visitors()
 }
 
 test "a replay crackles only while it's playing" {
@@ -180,7 +180,8 @@ test "a slab is the visitor's from just when it differs from one that they only 
       twin.step()
     }
 
-    expect touched.is_visitors == (touched.world.slab != twin.world.slab) and not twin.is_visitors
-    if touched.is_visitors { return }
+    expect touched.is_visitors() == (touched.world.slab != twin.world.slab)
+      and not twin.is_visitors()
+    if touched.is_visitors() { return }
   }
 }

@@ -57,15 +57,18 @@ pub spec fn has_at_most_a_nail_more(after: Slab, before: Slab) -> Bool {
       or (after.live.channels.size == count + 1 and after.live.channels[count].parent is none))
 }
 
-// Starts a strike at a cell, or gives the one that's under way another root.
-pub fn Strike.ground(edit self, edit slab: Slab, cell: Size) {
+// Starts a strike at a cell, or gives the one that's under way another root. Returns whether a nail
+// went in, which it doesn't where the cell is grounded already.
+pub fn Strike.ground(edit self, edit slab: Slab, cell: Size) -> ignorable Bool {
+  claim result == (slab != old slab)
   claim keeps_trees(slab, old slab) and gains_no_charge(slab, old slab)
   claim has_at_most_a_nail_more(slab, old slab) and not slab.live.channels.is_empty()
 
   if slab.live.channels.is_empty() { @rounds_to_start = settling_rounds }
-  if not slab.ground(cell) { return }
+  if not slab.ground(cell) { return false }
   @headings.push(inward(slab.grid, cell))
   (@rounds_to_settle, @quiet_rounds) = (settling_rounds, 0)
+  true
 }
 
 // A nail in an edge splits the slab straight inward, and one in the face favors no direction.

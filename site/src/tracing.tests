@@ -1,12 +1,12 @@
 import shading { vec2 }
 import ./grid { Grid }
-import ./rig { brush_of, finish_strike, sweep }
+import ./rig { brush_of, finger, finish_strike, sweep }
 import ./world { World }
 
 fn struck_world() -> World {
   var world = World(Grid { columns: 90, rows: 50 }, 1)
   sweep(edit world, brush_of(:charge, 14), vec2(5, 20), vec2(45, 20))
-  world.tap(vec2(25, 50))
+  world.tap(finger, vec2(25, 50))
   finish_strike(edit world)
   world
 }

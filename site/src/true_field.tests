@@ -8,7 +8,7 @@ import ./ghost { Ghost }
 import ./grid { Grid }
 import ./layout
 import ./referee { Referee }
-import ./rig { any_place, brush_of, run }
+import ./rig { any_place, brush_of, finger, run }
 import ./slab { Slab }
 import ./world { World, world_around }
 
@@ -22,7 +22,7 @@ test "a channel doesn't extend where the solver's error only seems to have gone"
   (corner, _) = brush.drag(edit slab, vec2(33.3, 36.8), vec2(58.6, 48.1))
   _ = brush.drag(edit slab, corner, vec2(53.1, 61.2))
   var world = world_around(slab, 228), referee = Referee(slab.grid)
-  world.tap(aim.best_edge(world.slab))
+  world.tap(finger, aim.best_edge(world.slab))
   referee.watch_strike(edit world)
   expect referee.channels_judged > 62
 }
@@ -31,8 +31,15 @@ test "a channel doesn't extend where the solver's error only seems to have gone"
 fn scribble(edit world: World, edit rng: random.Rng) {
   paint: Paint = if rng.chance(0.25) { :toughness } else { :charge }
   radius = F32(2.0 + rng.float() * (if paint == :charge { 7.0 } else { 2.0 }))
-  world.press(1, any_place(world.slab.grid, edit rng), brush_of(paint, radius))
-  for _ in 0..=rng.below(3) { world.drag(1, any_place(world.slab.grid, edit rng)) }
+  world.press(finger, any_place(world.slab.grid, edit rng), brush_of(paint, radius))
+  for _ in 0..=rng.below(3) { world.drag(finger, any_place(world.slab.grid, edit rng)) }
+}
+
+// Half of the time, this taps where Strike would.
+fn tap_anywhere(edit world: World, edit rng: random.Rng) {
+  grid = world.slab.grid
+  at = if rng.chance(0.5) { aim.best_edge(world.slab) } else { any_place(grid, edit rng) }
+  world.tap(finger, at)
 }
 
 test "in any visit, channels extend only where the true field exceeds the strength, until it's spent" (
@@ -44,17 +51,17 @@ test "in any visit, channels extend only where the true field exceeds the streng
   var world = World(grid, seed), referee = Referee(grid)
   for _ in 0..2 {
     for _ in 0..=rng.below(3) { scribble(edit world, edit rng) }
-    world.cancel(1)
-    world.tap(if rng.chance(0.5) { aim.best_edge(world.slab) } else { any_place(grid, edit rng) })
+    world.cancel(finger)
+    tap_anywhere(edit world, edit rng)
 
     // For a while, the visitor may add rival nails, or paint and pour in the strike's way.
     for _ in 0..rng.below(80) {
-      if rng.chance(0.02) { world.tap(any_place(grid, edit rng)) }
+      if rng.chance(0.02) { world.tap(finger, any_place(grid, edit rng)) }
       if rng.chance(0.02) { scribble(edit world, edit rng) }
       referee.watch_step(edit world)
     }
 
-    world.cancel(1)
+    world.cancel(finger)
     referee.watch_strike(edit world)
   }
 }
@@ -64,7 +71,7 @@ test "in any visit, channels extend only where the true field exceeds the streng
 fn judge_drumming(seed: Int, grid: Grid) {
   var rng = random.new(seed), world = World(grid, seed), referee = Referee(grid)
   for _ in 0..2 + rng.below(5) { scribble(edit world, edit rng) }
-  world.cancel(1)
+  world.cancel(finger)
   fingers = List.filled_by(1 + rng.below(3), _ => {
     (1 + rng.below(20), any_place(grid, edit rng), any_place(grid, edit rng), rng.chance(0.3))
   })
@@ -72,7 +79,10 @@ fn judge_drumming(seed: Int, grid: Grid) {
   for round in 0..90 {
     for (rounds_apart, from, to, is_wild) in fingers {
       if round % rounds_apart != 0 { continue }
-      world.tap(if is_wild { any_place(grid, edit rng) } else { from.mix(to, F32(round) / 90) })
+      world.tap(
+        finger,
+        if is_wild { any_place(grid, edit rng) } else { from.mix(to, F32(round) / 90) },
+      )
     }
 
     referee.time_step(edit world)
@@ -94,13 +104,13 @@ fn judge_wiping(seed: Int) {
   grid = Grid { columns: 16 + rng.below(32), rows: 16 + rng.below(32) }
   var world = World(grid, seed), referee = Referee(grid)
   for _ in 0..2 + rng.below(6) { scribble(edit world, edit rng) }
-  world.cancel(1)
-  world.tap(if rng.chance(0.5) { aim.best_edge(world.slab) } else { any_place(grid, edit rng) })
+  world.cancel(finger)
+  tap_anywhere(edit world, edit rng)
   for _ in 0..20 + rng.below(60) {
     if rng.chance(0.08) {
       radius = F32(1.7 + rng.float() * 8.5)
-      world.press(2, any_place(grid, edit rng), :eraser(radius))
-      world.drag(2, any_place(grid, edit rng))
+      world.press(:pointer(2), any_place(grid, edit rng), :eraser(radius))
+      world.drag(:pointer(2), any_place(grid, edit rng))
     }
 
     if rng.chance(0.03) { scribble(edit world, edit rng) }
@@ -158,9 +168,9 @@ fn judge_wiped_design(design: Design, grid: Grid, seed: Int) -> Referee {
   for _ in 0..3 {
     run(edit world, 20)
     radius = layout.shorter_side(grid) * F32(2 + rng.below(10)) * 0.017
-    world.press(1, size * vec2(F32(rng.float()), F32(rng.float())), :eraser(radius))
-    world.drag(1, size * vec2(F32(rng.float()), F32(rng.float())))
-    world.cancel(1)
+    world.press(finger, size * vec2(F32(rng.float()), F32(rng.float())), :eraser(radius))
+    world.drag(finger, size * vec2(F32(rng.float()), F32(rng.float())))
+    world.cancel(finger)
     for _ in 0..3 { referee.watch_step(edit world) }
   }
 
@@ -187,7 +197,7 @@ test "on the largest slab, a strike grows through ten taps a second, where the t
     judged = referee.channels_judged
     for round in 0..24 {
       if round % 6 == 0 {
-        world.tap(layout.size_of(grid) * vec2(F32(rng.float()), F32(rng.float())))
+        world.tap(finger, layout.size_of(grid) * vec2(F32(rng.float()), F32(rng.float())))
       }
 
       if 18 <= round < 21 { referee.watch_step(edit world) } else { world.step() }

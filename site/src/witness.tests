@@ -5,9 +5,12 @@ import ./figure { Segment }
 import ./grid { Grid }
 import ./rig { brush_of }
 import ./slab { Slab }
-import ./world { World }
+import ./world { Hand, World }
 
 pub const small_grid = Grid { columns: 40, rows: 28 }
+
+// The tests keep the lower numbers for hands of their own.
+const own_hand = Hand.pointer(9)
 
 // `segments` are those of the strike's own figure.
 pub data Note { strike: Size, round: Size, slab: Slab, segments: List<Segment> }
@@ -19,9 +22,9 @@ pub fn Witness.new(seed: Int, grid: Grid = small_grid) -> Witness {
 }
 
 pub fn Witness.stroke(edit self, paint: Paint, from: Vec2, to: Vec2) {
-  @world.press(9, from, brush_of(paint, if paint == :charge { 7 } else { 2.5 }))
-  @world.drag(9, to)
-  @world.cancel(9)
+  @world.press(own_hand, from, brush_of(paint, if paint == :charge { 7 } else { 2.5 }))
+  @world.drag(own_hand, to)
+  @world.cancel(own_hand)
 }
 
 pub fn Witness.tap(edit self, at: Vec2) {
@@ -29,7 +32,7 @@ pub fn Witness.tap(edit self, at: Vec2) {
     @notes.push(Note { strike: @world.slab.scars.size, round: 0, slab: @world.slab, segments: [] })
   }
 
-  @world.tap(at)
+  @world.tap(own_hand, at)
 }
 
 pub fn Witness.run(edit self, steps: Int) {

@@ -14,16 +14,20 @@ import ./tree { Tree }
 
 pub const step_seconds = 1.0 / 60.0
 
+// Who or what is working the slab. A pointer goes by the browser's number for it.
+pub type Hand = pointer(Int) | strike_button | ghost
+
 // There's a figure for each of the slab's scars, and then one for its live tree during a strike.
-// `touches` has the pointers that are down, by the browser's numbers for them. `revision` goes up
-// whenever the slab may have changed. `old_charge` is each cell's share of the charge from before
-// the latest tap.
+// `touches` has the hands that are down, and `changed_by` those that have added paint, wiped some
+// or driven in a nail. `revision` goes up whenever the slab may have changed. `old_charge` is each
+// cell's share of the charge from before the latest tap.
 pub type World {
   pub readonly slab: Slab,
   pub readonly strike: Strike,
   pub readonly history: History,
   pub readonly figures: List<Frozen<Figure>> = [],
-  pub readonly touches: Map<Int, Touch> = Map(),
+  pub readonly touches: Map<Hand, Touch> = Map(),
+  pub readonly changed_by: Set<Hand> = Set(),
   pub readonly time: F64 = 0.0,
   pub readonly revision: Int = 0,
   painted_before_tap: Int = 0,
@@ -91,31 +95,31 @@ pub fn World.has_fresh_charge(self) -> Bool {
   @slab.painted > @painted_before_tap
 }
 
-pub fn World.press(edit self, pointer: Int, at: Vec2, implement: Implement) {
+pub fn World.press(edit self, hand: Hand, at: Vec2, implement: Implement) {
   // Where old charge has been drained or wiped, all that this brush adds is fresh.
   for cell, edit amount in @old_charge { amount = min(amount, @slab.charge[cell]) }
-  @touches[pointer] = Touch(implement, at)
+  @touches[hand] = Touch(implement, at)
 }
 
-// Returns whether it added or wiped any paint.
-pub fn World.drag(edit self, pointer: Int, at: Vec2) -> ignorable Bool {
-  claim result == (@slab != old @slab)
+pub fn World.drag(edit self, hand: Hand, at: Vec2) {
+  claim has_credited(hand, self, old self)
 
-  edit touch = @touches.get(pointer) else return false
+  edit touch = @touches.get(hand) else return
   @revision += 1
-  touch.move_to(edit @slab, at)
+  if touch.move_to(edit @slab, at) { @changed_by.add(hand) }
 }
 
-pub fn World.release(edit self, pointer: Int) {
+pub fn World.release(edit self, hand: Hand) {
   claim has_at_most_a_nail_more(@slab, old @slab)
   claim has_noted_any_start(self, old self)
+  claim has_credited(hand, self, old self)
 
-  touch = @touches.swap_remove(pointer) else return
-  if touch.is_tap { @tap(touch.at) }
+  touch = @touches.swap_remove(hand) else return
+  if touch.is_tap { @tap(hand, touch.at) }
 }
 
 // The browser has taken the pointer away, which isn't a tap.
-pub fn World.cancel(edit self, pointer: Int) { _ = @touches.swap_remove(pointer) }
+pub fn World.cancel(edit self, hand: Hand) { _ = @touches.swap_remove(hand) }
 
 pub fn World.cancel_all(edit self) {
   claim identical(@slab, old @slab)
@@ -123,9 +127,10 @@ pub fn World.cancel_all(edit self) {
   @touches.clear()
 }
 
-pub fn World.tap(edit self, at: Vec2) {
+pub fn World.tap(edit self, hand: Hand, at: Vec2) {
   claim @is_striking() and has_at_most_a_nail_more(@slab, old @slab)
   claim has_noted_any_start(self, old self)
+  claim has_credited(hand, self, old self)
 
   if not @is_striking() {
     @history.begin_strike(@slab)
@@ -133,7 +138,15 @@ pub fn World.tap(edit self, at: Vec2) {
   }
 
   (@painted_before_tap, @old_charge) = (@slab.painted, @slab.charge)
-  @strike.ground(edit @slab, layout.cell_to_ground(@slab.grid, at))
+  if @strike.ground(edit @slab, layout.cell_to_ground(@slab.grid, at)) { @changed_by.add(hand) }
+}
+
+// Whether this hand, and no other, has joined `changed_by` just if the slab has changed.
+spec fn has_credited(hand: Hand, after: World, before: World) -> Bool {
+  every other: Hand {
+    after.changed_by.has(other)
+      == (before.changed_by.has(other) or (other == hand and after.slab != before.slab))
+  }
 }
 
 // If a strike has begun, the one new moment is the slab just before it, and otherwise there's none.
@@ -149,9 +162,9 @@ spec fn has_noted_any_start(after: World, before: World) -> Bool {
 // Whether no strike is under way, and no brush is down.
 pub spec fn World.is_at_rest(self) -> Bool { not @is_striking() and @touches.is_empty() }
 
-// Returns the pointers whose brushes added or wiped any paint.
-pub fn World.step(edit self) -> ignorable List<Int> {
-  claim every pointer in result { old @touches.has(pointer) }
+pub fn World.step(edit self) {
+  claim every hand in @changed_by { old @changed_by.has(hand) or old @touches.has(hand) }
+  claim every hand in old @changed_by { @changed_by.has(hand) }
 
   // Each round is noted just as it leaves the slab, and the time between strikes isn't.
   claim if old @is_striking() {
@@ -161,15 +174,14 @@ pub fn World.step(edit self) -> ignorable List<Int> {
   }
 
   claim if old @is_at_rest() {
-    @is_at_rest() and identical(@slab, old @slab) and result.is_empty()
+    @is_at_rest() and identical(@slab, old @slab) and @changed_by == old @changed_by
   }
 
   @time += step_seconds
   is_round = @is_striking()
   if is_round or not @touches.is_empty() { @revision += 1 }
-  var painters = List<Int>()
-  for pointer, edit touch in @touches {
-    if touch.step(edit @slab) { painters.push(pointer) }
+  for hand, edit touch in @touches {
+    if touch.step(edit @slab) { @changed_by.add(hand) }
   }
 
   @strike.advance(edit @slab)
@@ -180,8 +192,6 @@ pub fn World.step(edit self) -> ignorable List<Int> {
     tree = tree_of(@slab, number)
     figure.edit_value((edit it) => it.follow(tree, @slab.grid, is_live, F32(step_seconds)))
   }
-
-  painters
 }
 
 // The figures of the strikes before this one, with no afterglow left.

@@ -1,16 +1,16 @@
 import shading { vec2 }
-import ./rig { brush_of, charge_brush, charged_world, finish_strike, rig_grid, run, sweep }
+import ./rig { brush_of, charge_brush, charged_world, finger, finish_strike, rig_grid, run, sweep }
 
 // A world whose slab has been painted already, but not struck.
 pub fn world_around(slab: Slab, seed: Int) -> World { World { ..World(slab.grid, seed), slab } }
 
 test "two fingers paint at once, each with its own brush" {
   var world = World(rig_grid, 1)
-  world.press(1, vec2(10, 15), charge_brush)
-  world.press(2, vec2(10, 45), brush_of(:toughness, 5))
+  world.press(finger, vec2(10, 15), charge_brush)
+  world.press(:pointer(2), vec2(10, 45), brush_of(:toughness, 5))
   for x in 11..80 {
-    world.drag(1, vec2(F32(x), 15))
-    world.drag(2, vec2(F32(x), 45))
+    world.drag(finger, vec2(F32(x), 15))
+    world.drag(:pointer(2), vec2(F32(x), 45))
     world.step()
   }
 
@@ -21,11 +21,11 @@ test "two fingers paint at once, each with its own brush" {
 
 test "each strike gets a figure of its own, with a segment for every channel" {
   var world = charged_world()
-  world.tap(vec2(0, 25))
+  world.tap(finger, vec2(0, 25))
   run(edit world, 30)
-  world.tap(vec2(90, 25))
+  world.tap(finger, vec2(90, 25))
   finish_strike(edit world)
-  world.tap(vec2(45, 60))
+  world.tap(finger, vec2(45, 60))
   finish_strike(edit world)
   sizes = world.figures.map(figure => figure.segments.size)
   expect sizes.size == 2 and sizes[0] > 200
@@ -34,8 +34,8 @@ test "each strike gets a figure of its own, with a segment for every channel" {
 
 test "all through a strike, the channels that have carried more charge are the thicker ones" {
   var world = charged_world()
-  world.tap(vec2(45, 60))
-  world.tap(vec2(0, 25))
+  world.tap(finger, vec2(45, 60))
+  world.tap(finger, vec2(0, 25))
   while world.is_striking() {
     world.step()
     (channels, segments) = (tree_of(world.slab, 0).channels[..], world.figures[0].segments[..])
@@ -53,13 +53,13 @@ test "all through a strike, the channels that have carried more charge are the t
 
 test "a finished figure keeps its shape and its thickness while a later strike crosses it" {
   var world = charged_world()
-  world.tap(vec2(45, 60))
+  world.tap(finger, vec2(45, 60))
   finish_strike(edit world)
   run(edit world, 6 * 60 + 10)
   first = copy world.figures[0].segments
 
   sweep(edit world, charge_brush, vec2(10, 25), vec2(80, 25))
-  world.tap(vec2(45, 0))
+  world.tap(finger, vec2(45, 0))
   finish_strike(edit world)
   (earlier, later) = (world.slab.scars[0].channels[..], world.slab.scars[1].channels[..])
   expect later.count(channel => earlier.any(other => other.cell == channel.cell)) > 20
@@ -74,14 +74,14 @@ test "whatever several visitors do at once, no charge is lost and no scar change
   var world = World(Grid { columns: 24, rows: 16 }, 1)
   for (kind, x, y) in acts {
     scars = copy world.slab.scars
-    (pointer, at) = (Int(kind) / 9 % 3, vec2(F32(x % 32) - 4, F32(y % 24) - 4))
+    (hand, at) = (Hand.pointer(Int(kind) / 9 % 3), vec2(F32(x % 32) - 4, F32(y % 24) - 4))
     match kind % 9 {
-      0 | 1 => world.press(pointer, at, brush_of(:charge, 6))
-      2 => world.press(pointer, at, brush_of(:toughness, 2))
-      3 | 4 => world.drag(pointer, at)
-      5 => world.release(pointer)
-      6 => world.tap(at)
-      7 => world.press(pointer, at, :eraser(3.4))
+      0 | 1 => world.press(hand, at, brush_of(:charge, 6))
+      2 => world.press(hand, at, brush_of(:toughness, 2))
+      3 | 4 => world.drag(hand, at)
+      5 => world.release(hand)
+      6 => world.tap(hand, at)
+      7 => world.press(hand, at, :eraser(3.4))
       else => run(edit world, Int(x) / 4)
     }
 
@@ -94,7 +94,7 @@ test "whatever several visitors do at once, no charge is lost and no scar change
 
 test "a strike's power rises when it reaches the charge, and is gone when it ends" {
   var world = charged_world()
-  world.tap(vec2(45, 60))
+  world.tap(finger, vec2(45, 60))
   var powers = List<F32>()
   while world.is_striking() {
     powers.push(world.scene().power())
