@@ -1,6 +1,6 @@
 // One slab's time in the exhibit: its world, any tour or replay that's on, and where the visitor is
 // pointing at it.
-import shading { Vec2 }
+import shading { Camera2d, Vec2 }
 import ./aim
 import ./designs { Act, Design }
 import ./ghost { Ghost }
@@ -11,7 +11,7 @@ import ./replay { Cue, Replay }
 import ./scene { Scene }
 import ./tool { Implement }
 import ./tracing
-import ./world { World, step_seconds }
+import ./world { Hand, World, step_seconds }
 
 // A `spot` runs from (0, 0) to (1, 1) across the canvas.
 pub type Input =
@@ -26,6 +26,20 @@ pub type Input =
   | cue(Cue)
   | end_replay
 
+// Where the visitor is pointing, in cells.
+type Pointing = nowhere | at(Vec2) | lifted_from(Vec2)
+
+fn Pointing.after(self, input: Input, camera: Camera2d) -> Pointing {
+  match input {
+    :press(_, spot) | :move(_, spot) => :at(place_of(spot, camera))
+    :release(_) | :cancel(_) if self is :at(place) => :lifted_from(place)
+    :leave => :nowhere
+    else => self
+  }
+}
+
+fn place_of(spot: Vec2, camera: Camera2d) -> Vec2 { camera.top_left + spot * camera.size }
+
 // What a new slab begins with. A design is painted, and then left for the visitor to strike. The
 // tour strikes it too, and then goes on to the next.
 pub type Opening = blank | design(Design) | tour(Design)
@@ -36,15 +50,13 @@ const seconds_on_show = 8.0
 const seconds_to_dim = 0.35
 
 // `touring` is the design that the tour is showing, and `on_show` is how long ago it was finished.
-// `is_lifted` says that the pointer has gone from `pointing_at`.
 pub type Session {
   pub readonly world: World,
   pub readonly touring: Design?,
   pub readonly replay: Replay? = none,
   ghost: Ghost,
   on_show: F64 = 0.0,
-  pointing_at: Vec2? = none,
-  is_lifted: Bool = false,
+  pointing: Pointing = :nowhere,
 }
   // A replayed moment is exactly what the slab held then, however it was reached.
   claim if @replay is some(shown) { shown.is_true_to(@world.history) }
@@ -130,7 +142,7 @@ pub fn Session.let_go(edit self) {
   claim identical(@world.slab, old @world.slab)
 
   @world.cancel_all()
-  (@ghost, @pointing_at, @replay) = (Ghost([]), none, none)
+  (@ghost, @pointing, @replay) = (Ghost([]), :nowhere, none)
 }
 
 // How far up the lights are, from 0 to 1.
@@ -145,37 +157,41 @@ pub fn Session.apply(edit self, input: Input, implement: Implement?, aspect: F32
   claim @is_visitors() == (old @is_visitors() or @world.slab != old @world.slab)
 
   camera = layout.camera_for(@world.slab.grid, aspect)
-  if input is :press(_, _) | :strike { @stop_tour() }
+  @pointing = @pointing.after(input, camera)
   match input {
-    :press(pointer, spot) => {
-      at = camera.top_left + spot * camera.size
-      (@pointing_at, @is_lifted) = (at, false)
-      if implement is some(held) and @replay is none { @world.press(:pointer(pointer), at, held) }
-    }
-    :move(pointer, spot) => {
-      at = camera.top_left + spot * camera.size
-      (@pointing_at, @is_lifted) = (at, false)
-      @world.drag(:pointer(pointer), at)
-    }
-    :release(pointer) => {
-      @world.release(:pointer(pointer))
-      @is_lifted = true
-    }
-    :cancel(pointer) => {
-      @world.cancel(:pointer(pointer))
-      @is_lifted = true
-    }
-    :leave => @pointing_at = none
-    :strike => if @replay is none { @world.tap(:strike_button, aim.best_edge(@world.slab)) }
+    :press(pointer, spot) => @press(:pointer(pointer), place_of(spot, camera), implement)
+    :move(pointer, spot) => @world.drag(:pointer(pointer), place_of(spot, camera))
+    :release(pointer) => @world.release(:pointer(pointer))
+    :cancel(pointer) => @world.cancel(:pointer(pointer))
+    :leave => {}
+    :strike => @strike()
     :stop_tour => @stop_tour()
-    :replay => if @can_replay() {
-      @stop_tour()
-      @let_go()
-      @replay = Replay(@world)
-    }
+    :replay => @begin_replay()
     :cue(cue) => if edit @replay is some(shown) { shown.obey(@world, cue) }
     :end_replay => @replay = none
   }
+}
+
+fn Session.press(edit self, hand: Hand, at: Vec2, implement: Implement?) {
+  @stop_tour()
+  if @usable(implement) is some(held) { @world.press(hand, at, held) }
+}
+
+// In a replay, every tool only traces.
+fn Session.usable(self, implement: Implement?) -> Implement? {
+  if @replay is none { implement } else { none }
+}
+
+fn Session.strike(edit self) {
+  @stop_tour()
+  if @replay is none { @world.tap(:strike_button, aim.best_edge(@world.slab)) }
+}
+
+fn Session.begin_replay(edit self) {
+  if not @can_replay() { return }
+  @stop_tour()
+  @let_go()
+  @replay = Replay(@world)
 }
 
 pub fn Session.overlay(self, implement: Implement?, shows_field: Bool) -> Overlay {
@@ -187,12 +203,13 @@ pub fn Session.overlay(self, implement: Implement?, shows_field: Bool) -> Overla
   }
 
   // A finger that's lifted leaves no outline behind, but the branch that it traced stays lit.
-  at = @pointing_at else return overlay
-  match implement {
-    some(held) if @replay is none => if overlay.outlines.is_empty() and not @is_lifted {
-      overlay.outlines.push(Outline.of(held, at))
+  match (@usable(implement), @pointing) {
+    (some(held), :at(place)) if overlay.outlines.is_empty() => {
+      overlay.outlines.push(Outline.of(held, place))
     }
-    else => overlay.branch = tracing.branch_near(@scene(), at)
+    (none, :at(place) | :lifted_from(place)) =>
+      overlay.branch = tracing.branch_near(@scene(), place)
+    else => {}
   }
 
   overlay
