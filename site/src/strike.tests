@@ -1,5 +1,5 @@
 import shading
-import ./desk { finish_strike, run, send }
+import ./desk { finish_strike, run, send, steps_per_second }
 import ./slab { Slab }
 
 const test_grid = Grid { columns: 72, rows: 48 }
@@ -173,4 +173,15 @@ test "a strike grows through forty quick taps, each of which gets its nail" {
   send(edit session, [:replay, :cue(:seek(session.world.history.size() - 1))])
   expect session.scene().revision is :past(_)
   expect session.scene().slab.ledger() == present and nails_in(session.scene().slab) == 40
+}
+
+test "a strike that finds nothing ends 25 rounds after its latest nail, and a live cell takes none" {
+  (second_tap, rounds): (F32?, Int) = each((none, 25), (some(F32(0.5)), 25), (0.7, 37))
+  var session = desk.new_slab(1)
+  desk.tap(edit session, shading.vec2(0.5, 0.5))
+  run(edit session, steps_per_second / 5)
+  if second_tap is some(x) { desk.tap(edit session, shading.vec2(x, 0.5)) }
+  finish_strike(edit session)
+  send(edit session, [:replay])
+  expect session.replay?.playhead.place.rounds == rounds
 }
