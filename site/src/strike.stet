@@ -32,13 +32,13 @@ const settling_rounds = 15
 // end.
 const quiet_rounds_to_end = 10
 
-// `headings` has one entry for each of the slab's live channels.
+// `headings` has one entry for each of the slab's live channels. `round` is the latest that this
+// strike has played, and it ends with `last_round` unless a nail or a channel puts that off.
 pub type Strike {
   pub readonly field: Field,
   headings: List<Vec2<F64>> = [],
-  rounds_to_start: Size = 0,
-  rounds_to_settle: Size = 0,
-  quiet_rounds: Size = 0,
+  round: Size = 0,
+  last_round: Size = 0,
   rng: random.Rng,
 }
 
@@ -64,10 +64,10 @@ pub fn Strike.ground(edit self, edit slab: Slab, cell: Size) -> ignorable Bool {
   claim keeps_trees(slab, old slab) and gains_no_charge(slab, old slab)
   claim has_at_most_a_nail_more(slab, old slab) and not slab.live.channels.is_empty()
 
-  if slab.live.channels.is_empty() { @rounds_to_start = settling_rounds }
+  if slab.live.channels.is_empty() { @round = 0 }
   if not slab.ground(cell) { return false }
   @headings.push(inward(slab.grid, cell))
-  (@rounds_to_settle, @quiet_rounds) = (settling_rounds, 0)
+  @last_round = @round + settling_rounds + quiet_rounds_to_end
   true
 }
 
@@ -122,15 +122,12 @@ pub fn Strike.advance(edit self, edit slab: Slab) {
 
   if slab.live.channels.is_empty() { return }
   @field.solve(slab.charge, slab.is_live, cycles_per_round)
-  is_settling = @rounds_to_settle > 0
-  if is_settling { @rounds_to_settle -= 1 }
-  if @rounds_to_start > 0 {
-    @rounds_to_start -= 1
-    return
-  }
+  @round += 1
+  if @round <= settling_rounds { return }
 
-  @quiet_rounds = if @grow(edit slab) or is_settling { 0 } else { @quiet_rounds + 1 }
-  if @quiet_rounds == quiet_rounds_to_end {
+  if @grow(edit slab) {
+    @last_round = max(@last_round, @round + quiet_rounds_to_end)
+  } else if @round == @last_round {
     slab.cool()
     @headings.clear()
   }

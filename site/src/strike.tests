@@ -49,7 +49,7 @@ test "a tap on an empty slab leaves only the nail's mark" {
 test "charge that's painted in a strike's very last round keeps it going" {
   var slab = Slab(test_grid), strike = Strike(test_grid, 1)
   strike.ground(edit slab, bottom_middle)
-  while strike.quiet_rounds < quiet_rounds_to_end - 1 { strike.advance(edit slab) }
+  while strike.round < strike.last_round - 1 { strike.advance(edit slab) }
   for cell in 0..72 { slab.add_charge(cell, 50) }
   play_out(edit strike, edit slab)
   expect slab.scars[0].channels.any(channel => test_grid.row_of(channel.cell) <= 1)
