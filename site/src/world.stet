@@ -5,6 +5,7 @@ import ./figure { Figure }
 import ./grid { Grid }
 import ./history { History }
 import ./layout
+import ./old_charge { OldCharge }
 import ./scene { Scene }
 import ./slab { Slab, gains_no_charge, gains_no_paint, keeps_trees, loses_no_paint }
 import ./strike { Strike, has_at_most_a_nail_more, has_followed }
@@ -19,8 +20,7 @@ pub type Hand = pointer(Int) | strike_button | ghost
 
 // There's a figure for each of the slab's scars, and then one for its live tree during a strike.
 // `touches` has the hands that are down, and `changed_by` those that have added paint, wiped some
-// or driven in a nail. `revision` goes up whenever the slab may have changed. `old_charge` is each
-// cell's share of the charge from before the latest tap.
+// or driven in a nail. `revision` goes up whenever the slab may have changed.
 pub type World {
   pub readonly slab: Slab,
   pub readonly strike: Strike,
@@ -30,8 +30,7 @@ pub type World {
   pub readonly changed_by: Set<Hand> = Set(),
   pub readonly time: F64 = 0.0,
   pub readonly revision: Int = 0,
-  painted_before_tap: Int = 0,
-  old_charge: List<u8> = [],
+  old_charge: OldCharge = OldCharge(),
 }
   claim @figures.size == @slab.scars.size + (if @slab.live.channels.is_empty() { 0 } else { 1 })
   // Nothing that a visitor does harms a tree, and only a brush adds charge or toughness.
@@ -85,19 +84,11 @@ pub fn World.scene(self) -> Scene {
   }
 }
 
-// Whether any charge has been painted since the latest tap, and not wiped away. The total can't
-// always tell, since older charge may have been wiped too.
-pub fn World.has_fresh_charge(self) -> Bool {
-  for cell, amount in @old_charge {
-    if @slab.charge[cell] > amount { return true }
-  }
-
-  @slab.painted > @painted_before_tap
-}
+// Whether any charge has been painted since the latest tap, and not wiped away.
+pub fn World.has_fresh_charge(self) -> Bool { @old_charge.is_exceeded_in(@slab) }
 
 pub fn World.press(edit self, hand: Hand, at: Vec2, implement: Implement) {
-  // Where old charge has been drained or wiped, all that this brush adds is fresh.
-  for cell, edit amount in @old_charge { amount = min(amount, @slab.charge[cell]) }
+  @old_charge.forget_lost(@slab)
   @touches[hand] = Touch(implement, at)
 }
 
@@ -137,7 +128,7 @@ pub fn World.tap(edit self, hand: Hand, at: Vec2) {
     @figures.push(Frozen.of(Figure()))
   }
 
-  (@painted_before_tap, @old_charge) = (@slab.painted, @slab.charge)
+  @old_charge = OldCharge.all_of(@slab)
   if @strike.ground(edit @slab, layout.cell_to_ground(@slab.grid, at)) { @changed_by.add(hand) }
 }
 
