@@ -9,16 +9,22 @@ import ./ways
 // The charge of up to this many cells in a row is weighed as one clump.
 const clump_width = 8
 
+// How far along each edge the evenly spaced places are.
+const eighths_from_the_middle_out = [4, 3, 5, 2, 6, 1, 7]
+
 // Walls divide the slab into bays, and a strike usually stays in its own. `bay` is none in a wall.
 data Clump { at: Vec2, cell: Size, charge: F32, bay: Size? }
 
-// How hard a place is pulled by the charge in its own bay, and by all of it. Both go by straight
-// lines, unless `is_measured` says that the first now goes round the walls.
-data Choice { place: Vec2, in_bay: F32, in_all: F32, is_measured: Bool = false }
+// How hard a place is pulled by the charge in its own bay and by all of it, going by straight
+// lines. `round_walls` is the first of those again once the ways round the walls are measured.
+data Choice { place: Vec2, in_bay: F32, in_all: F32, round_walls: F32? = none }
+
+// Going round walls can only weaken a pull, so this is the most that it could turn out to be.
+fn Choice.best_case(self) -> F32 { @round_walls else @in_bay }
 
 // The place on an edge that has the most charge within reach, going round the walls. If all the
-// charge is walled in, it's the one that has the most beyond the wall. The bottom wins a tie, since
-// a tree looks best standing up.
+// charge is walled in, it's the one that has the most beyond the wall. A tie goes to the first of
+// `places_to_try`.
 pub fn best_edge(slab: Slab) -> Vec2 {
   bays = bays_of(slab)
   clumps = clumps_of(slab, bays)
@@ -26,29 +32,28 @@ pub fn best_edge(slab: Slab) -> Vec2 {
     straight_pulls(place, bays[layout.cell_to_ground(slab.grid, place)], clumps)
   })
 
-  // Finding the ways round is slow, and can only weaken a pull. So it's done for the leader alone,
-  // until one keeps its lead.
+  // Finding the ways round is slow, so it's done for the leader alone, until one keeps its lead.
   has_walls = slab.toughness.any(amount => amount > 0)
   numbers = List.filled_by(choices.size, k => k)
   loop {
-    leader = numbers.min_by(k => (-choices[k].in_bay, -choices[k].in_all))
+    leader = numbers.min_by(k => (-choices[k].best_case(), -choices[k].in_all))
       else panic("every slab has places to try")
     edit choice = choices[leader]
-    if choice.is_measured or choice.in_bay == 0 or not has_walls { return choice.place }
-    choice.in_bay = pull_round_walls(choice.place, slab, clumps)
-    choice.is_measured = true
+    if choice.round_walls is not none or choice.in_bay == 0 or not has_walls { return choice.place }
+    choice.round_walls = pull_round_walls(choice.place, slab, clumps)
   }
 }
 
 // Places that are evenly spaced, and then the middle of each stretch of edge between two walls.
+// Their order settles ties. It works outward from the middles of the edges, and takes the bottom
+// edge first each time, since a tree looks best standing up.
 fn places_to_try(slab: Slab) -> List<Vec2> {
   (grid, size) = (slab.grid, layout.size_of(slab.grid))
   var places = List<Vec2>()
-  for k in [4, 3, 5, 2, 6, 1, 7] {
-    share = F32(k) / 8
-    for place in [vec2(share, 1), vec2(0, share), vec2(1, share), vec2(share, 0)] {
-      places.push(place * size)
-    }
+  for eighths in eighths_from_the_middle_out {
+    share = F32(eighths) / 8
+    (bottom, left, right, top) = (vec2(share, 1), vec2(0, share), vec2(1, share), vec2(share, 0))
+    for place in [bottom, left, right, top] { places.push(place * size) }
   }
 
   for (row, y) in [(grid.rows - 1, size.y), (0, F32(0))] {
@@ -92,16 +97,18 @@ fn bays_of(slab: Slab) -> List<Size?> {
   bays
 }
 
+// A clump ends at every eighth column, at the end of its row, and where its bay does.
 fn clumps_of(slab: Slab, bays: [Size?]) -> List<Clump> {
   var clumps = List<Clump>(), charge: F32 = 0, moment = Vec2.zero()
   for cell, amount in slab.charge {
     charge += F32(amount)
     moment += layout.center_of(slab.grid, cell) * F32(amount)
-    next_column = slab.grid.column_of(cell + 1)
-    is_last = next_column % clump_width == 0 or bays[cell + 1] != bays[cell]
+    column = slab.grid.column_of(cell)
+    ends_row = column + 1 == slab.grid.columns
+    is_last = ends_row or (column + 1) % clump_width == 0 or bays[cell + 1] != bays[cell]
     if is_last and charge > 0 {
       at = moment / charge
-      middle = cell - slab.grid.column_of(cell) + at.x.to_int_clamped()
+      middle = cell - column + at.x.to_int_clamped()
       clumps.push(Clump { at, cell: middle, charge, bay: bays[cell] })
       (charge, moment) = (0, Vec2.zero())
     }

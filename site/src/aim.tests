@@ -13,6 +13,19 @@ test "it aims at the edge that's nearest the charge, or at the bottom if there's
   expect best_edge(slab) == vec2(160, 30)
 }
 
+// Where Strike aims at one charged cell. On this slab, it tries a place at each side of a cell.
+fn aim_at(column: Int, row: Int) -> Vec2 {
+  var slab = Slab(Grid { columns: 8, rows: 8 })
+  slab.add_charge(row * 8 + column, 1)
+  best_edge(slab)
+}
+
+test "a tie goes to the place nearer the middle of its edge, and then to the bottom, left or right" {
+  expect aim_at(2, 7) == vec2(3, 8) and aim_at(5, 7) == vec2(5, 8)
+  expect aim_at(3, 4) == vec2(4, 8) and aim_at(3, 3) == vec2(0, 4)
+  expect aim_at(4, 3) == vec2(8, 4)
+}
+
 // Presses Strike, and returns the column and the row of its nail, and what it drained.
 fn press_strike(edit session: Session) -> (Int, Int, Int) {
   session.apply(:strike, none, 1)

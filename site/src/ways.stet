@@ -23,11 +23,17 @@ fn all_hops() -> List<Hop> {
 }
 
 // Whether a hop from this cell lands in the clear, and passes only clear cells on its way.
+//
+// A hop's midpoint lies between two cells, which are the ones that it passes. To find them, it's
+// rounded to a whole cell toward the start along one axis, and toward the end along the other. So
+// (2, 1) passes (1, 0) and (1, 1). A diagonal hop passes the cells on both sides, which keeps it
+// from slipping through a slanted wall. A straight one has only its own two ends.
 fn Hop.is_clear(self, toughness: [u8], columns: Int, cell: Size) -> Bool {
-  (short_across, short_down) = (@across / 2, @down / 2)
+  (near_across, near_down) = (@across / 2, @down / 2)
+  (far_across, far_down) = (@across - near_across, @down - near_down)
   toughness[cell + @down * columns + @across] == 0
-    and toughness[cell + short_down * columns + @across - short_across] == 0
-    and toughness[cell + (@down - short_down) * columns + short_across] == 0
+    and toughness[cell + near_down * columns + far_across] == 0
+    and toughness[cell + far_down * columns + near_across] == 0
 }
 
 // How far each cell is from `start`, which is infinite where there's no way. The zigzag is taken
