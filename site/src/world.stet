@@ -165,7 +165,7 @@ pub fn World.step(edit self) {
   }
 
   claim if old @is_at_rest() {
-    @is_at_rest() and identical(@slab, old @slab) and @changed_by == old @changed_by
+    @is_at_rest() and identical(@slab, old @slab) and identical(@changed_by, old @changed_by)
   }
 
   @time += step_seconds
