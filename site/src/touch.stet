@@ -26,6 +26,8 @@ pub type Touch {
   claim every method { identical(@implement(), old @implement()) }
 
 pub fn Touch.new(implement: Implement, at: Vec2) -> Touch {
+  claim identical(result.implement(), implement)
+
   work: Work = match implement {
     :brush(brush) => :painting(brush, at)
     :eraser(radius) => :wiping(Eraser(radius))
