@@ -39,6 +39,8 @@ fn Hop.is_clear(self, toughness: [u8], columns: Int, cell: Size) -> Bool {
 // How far each cell is from `start`, which is infinite where there's no way. The zigzag is taken
 // off, so a length may be 3% short, but one through open slab is never too long.
 export fn lengths_from(grid: Grid, toughness: [u8], start: Size) -> List<F64> {
+  require toughness.size == grid.size()
+
   (columns, rows) = (grid.columns, grid.rows)
   var lengths = List.filled(grid.size(), F64.infinity())
   var is_settled = List.filled(grid.size(), false)
